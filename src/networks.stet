@@ -1,0 +1,23 @@
+// A network is a set of companies and the contracts between them, such as one year's program.
+import error
+import json { Json }
+import sql { Row }
+import server/db { Tx }
+import server/http { Created }
+import server/row_ids { Id }
+import server/verbs { Verbs }
+import ./access { Modeler, Networks }
+import ./names { Name }
+
+pub fn add_routes(edit router: http.Router<Text>) { router.change("POST /networks", add_network) }
+
+data Network is Json, Row { id: Id<Networks>, name: Text }
+data NewNetwork is Json { name: Name }
+
+fn add_network(modeler: Modeler, edit tx: Tx, new: NewNetwork) -> Created<Network> {
+  added = tx.execute_one<Network>("""
+    insert into {access.networks_to_edit(modeler)} (name) values ({new.name})
+    on conflict (name) do nothing returning *
+    """)
+  Created(added else fail error.conflict("A network has that name.", code: "name_taken"))
+}
