@@ -1,0 +1,27 @@
+import ./examples { layer, market_of, quota }
+
+test "a loss goes one contract further in each round" {
+  chain = market_of([100, 0, 0], [quota(0, 1, 0.5, limit: 1000), layer(1, 2, 1000, above: 20)])
+  expect chain.pass_on(0).gross == [100, 0, 0]
+  expect chain.pass_on(1).gross == [100, 50, 0]
+  expect chain.pass_on(2).gross == [100, 50, 30]
+  expect chain.pass_on(99).claimed_for == [100, 50, 30]
+}
+
+test "a loss goes around a circle until a limit stops it" {
+  circle = market_of([100, 0], [quota(0, 1, 1, limit: 1000), quota(1, 0, 1, limit: 450)])
+  expect circle.pass_on(99).gross == [550, 550]
+}
+
+test "a circle makes no loss out of nothing" {
+  circle = market_of([0, 0], [quota(0, 1, 1, limit: 1000), quota(1, 0, 1, limit: 1000)])
+  expect circle.pass_on(99).gross == [0, 0]
+}
+
+test "a market has no contract with a stranger, and no overlap" {
+  companies: List<Company> = [Company { loss: 1 }, Company { loss: 0 }]
+  most = quota(0, 1, 0.6, limit: 10)
+  expect Market.of(companies, [quota(0, 2, 1, limit: 10)]) is none
+  expect Market.of(companies, [most, most]) is none
+  expect Market.of(companies, [most, quota(1, 0, 0.6, limit: 10)]) is not none
+}
