@@ -32,6 +32,12 @@ fn covers_of(contracts: [Contract], company: Int) -> List<Cover> {
   contracts.filter(contract => contract.cedent == company).map(contract => contract.cover)
 }
 
+// The same market, if one company had bought no cover.
+pub fn Market.without_cover_for(self, company: Size) -> Market {
+  contracts = @contracts.filter(contract => contract.cedent != company)
+  Market { companies: @companies, contracts }
+}
+
 // ## Rounds
 
 // What has been paid under a contract, once its cedent has claimed for its entry in `losses`.

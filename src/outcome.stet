@@ -19,6 +19,7 @@ pub data Burden {
   unsettled: Money,  // what others were still due to pay it
   retained: Money,   // its final burden
   unpaid: Money,     // the part of that burden which failed reinsurers owed it
+  returned: Money,   // the part of `assumed` that it had passed on itself
 }
 
 // Each list is in the market's order.
@@ -27,7 +28,9 @@ pub data Outcome { burdens: List<Burden>, recoveries: List<Recovery> }
 pub fn settle(market: Market, max_rounds: Size) -> Outcome {
   losses = market.pass_on(max_rounds)
   Outcome {
-    burdens: List.filled_by(market.companies.size, company => burden_of(market, losses, company)),
+    burdens: List.filled_by(market.companies.size, company => {
+      burden_of(market, losses, company, max_rounds)
+    }),
     recoveries: market.contracts.map(contract => recovery_of(market, losses, contract)),
   }
 }
@@ -45,7 +48,7 @@ fn recovery_of(market: Market, losses: Losses, contract: Contract) -> Recovery {
   }
 }
 
-fn burden_of(market: Market, losses: Losses, company: Size) -> Burden {
+fn burden_of(market: Market, losses: Losses, company: Size, max_rounds: Size) -> Burden {
   var recovered: Money = 0, unsettled: Money = 0, unpaid: Money = 0
   for contract in market.contracts {
     if contract.cedent != company { continue }
@@ -57,6 +60,30 @@ fn burden_of(market: Market, losses: Losses, company: Size) -> Burden {
 
   loss = market.companies[company].loss
   gross = losses.gross[company]
-  retained = gross - recovered - unsettled
-  Burden { loss, assumed: gross - loss, recovered, unsettled, retained, unpaid }
+  Burden {
+    loss,
+    assumed: gross - loss,
+    recovered,
+    unsettled,
+    retained: gross - recovered - unsettled,
+    unpaid,
+    returned: returned_to(market, company, gross, recovered, max_rounds),
+  }
+}
+
+// What has returned to a company is the loss that it would have been spared, had it passed nothing
+// on. That counts a loss each time that it comes around.
+fn returned_to(
+  market: Market,
+  company: Size,
+  gross: Money,
+  recovered: Money,
+  max_rounds: Size,
+) -> Money {
+  // Finding out takes a whole run, so skip a company that only cedes or only assumes.
+  if recovered == 0 or gross == market.companies[company].loss { return 0 }
+  spared = gross - market.without_cover_for(company).pass_on(max_rounds).gross[company]
+
+  // One cent can release others that rounding had held back, but those were never this company's.
+  min(spared, recovered)
 }

@@ -47,3 +47,38 @@ test "a failed company passes on only what it paid" {
 test "an empty market has an empty outcome" {
   expect settle(market_of([], []), 99) == Outcome { burdens: [], recoveries: [] }
 }
+
+// ## Losses that return
+
+fn Outcome.returned(self) -> List<Money> { @burdens.map(burden => burden.returned) }
+
+test "nothing returns along a chain" {
+  chain = [quota(0, 1, 1, limit: 1000), quota(1, 2, 0.5, limit: 1000)]
+  expect settle(market_of([100, 40, 0], chain), 99).returned() == [0, 0, 0]
+}
+
+test "a loss returns through a third company" {
+  circle = [layer(0, 1, 80, above: 20), quota(1, 2, 0.5, limit: 99), quota(2, 0, 0.5, limit: 99)]
+  outcome = settle(market_of([100, 0, 0], circle), 99)
+  expect outcome.retained() == [40, 40, 20]
+  expect outcome.returned() == [20, 0, 0]
+}
+
+test "another company's own loss doesn't count as returned" {
+  swap = [layer(0, 1, 80, above: 20), quota(1, 0, 0.5, limit: 1000)]
+  outcome = settle(market_of([100, 60], swap), 99)
+  expect outcome.burdens[0].assumed == 70
+  expect outcome.burdens[0].returned == 40
+}
+
+test "a loss counts each time that it returns" {
+  spiral = [layer(0, 1, 500, above: 10), layer(1, 0, 1000, above: 10)]
+  expect settle(market_of([100, 0], spiral), 99).returned() == [490, 410]
+}
+
+test "no more returns than was passed on, even if it frees a cent of rounding" {
+  half_back = quota(1, 0, 0.5, limit: 10)
+  swap = [quota(0, 1, 1, limit: 0.01), half_back, half_back]
+  burden = settle(market_of([0.01, 0.01], swap), 99).burdens[0]
+  expect burden.assumed == 0.02 and burden.returned == 0.01
+}
