@@ -1,4 +1,9 @@
+import random
+import ./cover { Cover }
 import ./examples { layer, market_of, quota }
+import ./market { Company }
+import ./model { Cents, Deal, Quarters, World }
+import ./money { Fraction }
 
 fn Outcome.retained(self) -> List<Money> { @burdens.map(burden => burden.retained) }
 
@@ -81,4 +86,94 @@ test "no more returns than was passed on, even if it frees a cent of rounding" {
   swap = [quota(0, 1, 1, limit: 0.01), half_back, half_back]
   burden = settle(market_of([0.01, 0.01], swap), 99).burdens[0]
   expect burden.assumed == 0.02 and burden.returned == 0.01
+}
+
+// ## Generated markets
+
+type FewRounds = Int where 0 <= it <= 12
+
+fn quarters(count: Quarters) -> Fraction { Fraction.units(count * 250_000) }
+
+fn market_for(world: World) -> Market? {
+  companies = List.filled_by(4, seat => {
+    Company { loss: Money.units(world.losses[seat]), pays: quarters(world.pays[seat]) }
+  })
+
+  contracts = world.deals.map(deal => {
+    (threshold, limit) = (Money.units(deal.threshold), Money.units(deal.limit))
+    terms = Cover { share: quarters(deal.share), threshold, limit }
+    Contract { cedent: deal.cedent, reinsurer: deal.reinsurer, cover: terms }
+  })
+
+  Market.of(companies, contracts)
+}
+
+// Leaves out the deals that the service would refuse.
+fn accepted(wanted: World) -> (World, Market) {
+  var world = World { ..wanted, deals: [] }
+  for deal in wanted.deals {
+    if deal.share == 0 or deal.limit == 0 { continue }
+    world.deals.push(deal)
+    if market_for(world) is none { _ = world.deals.pop() }
+  }
+
+  (world, market_for(world) else panic("each deal was tried"))
+}
+
+fn expect_as_in_model(wanted: World, rounds: Size) {
+  (world, market) = accepted(wanted)
+  outcome = settle(market, rounds)
+  (books, next) = (model.books_after(world, rounds), model.books_after(world, rounds + 1))
+
+  for at, recovery in outcome.recoveries {
+    expect recovery.claimed.units == next.claimed[at]
+    expect recovery.paid.units == books.paid[at]
+    expect recovery.unsettled.units == next.paid[at] - books.paid[at]
+    expect recovery.unpaid.units == next.claimed[at] - next.paid[at]
+    expect recovery.is_exhausted == (next.claimed[at] == world.deals[at].limit)
+  }
+
+  for seat, burden in outcome.burdens {
+    expect (burden.retained + burden.unsettled).units == books.held[seat]
+    expect burden.assumed.units == books.gross[seat] - world.losses[seat]
+    expect burden.recovered.units == books.gross[seat] - books.held[seat]
+
+    uncovered = World { ..world, deals: world.deals.filter(deal => deal.cedent != seat) }
+    spared = books.gross[seat] - model.books_after(uncovered, rounds).gross[seat]
+    expect burden.returned.units == min(spared, burden.recovered.units)
+    expect 0 <= burden.returned <= burden.assumed
+  }
+}
+
+test "a run that's cut short agrees with the model" (world: World, rounds: FewRounds) {
+  expect_as_in_model(world, rounds)
+}
+
+// Generated markets are often quiet, so these have many deals and low thresholds.
+test "a busy market agrees with the model" (seed: u64) {
+  var rng = random.new(seed)
+  deals = List.filled_by(12, _ => Deal {
+    cedent: rng.below(4),
+    reinsurer: rng.below(4),
+    share: 1 + rng.below(4),
+    threshold: rng.below(3) * 10,
+    limit: 1 + rng.below(60),
+  })
+
+  losses: [Cents; 4] = [rng.below(61), rng.below(61), rng.below(10), 0]
+  for rounds in [2, 100] {
+    expect_as_in_model(World { losses, pays: [4, 4, 4, rng.below(5)], deals }, rounds)
+  }
+}
+
+test "the order of entry changes nothing" (wanted: World, rounds: FewRounds) {
+  (_, market) = accepted(wanted)
+  mirrored = market.contracts.reversed().map(contract => {
+    Contract { ..contract, cedent: 3 - contract.cedent, reinsurer: 3 - contract.reinsurer }
+  })
+
+  reversed = Market.of(market.companies.reversed(), mirrored) else panic("the covers are the same")
+  (first, second) = (settle(market, rounds), settle(reversed, rounds))
+  expect first.burdens == second.burdens.reversed()
+  expect first.recoveries == second.recoveries.reversed()
 }
