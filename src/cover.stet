@@ -10,7 +10,7 @@ pub data Cover { share: Share, threshold: Amount, limit: Limit }
 
 // What a company can claim in all, once it has lost this much in all.
 pub fn Cover.claim_for(self, loss: Money) -> Money {
-  claim result.units == @exact_claim(loss.units) / whole
+  claim result.units == @cents_claimed(loss.units)
   claim 0 <= result <= @limit
   claim if loss <= @threshold { result == 0 }
 
@@ -18,19 +18,25 @@ pub fn Cover.claim_for(self, loss: Money) -> Money {
   min(money.part_of(loss - @threshold, @share), @limit)
 }
 
+pub spec fn Cover.cents_claimed(self, cents: Int) -> Int { @exact_claim(cents) / whole }
+
 // The claim for a loss of this many cents before it's rounded, in millionths of a cent.
-pub spec fn Cover.exact_claim(self, cents: Int) -> Int {
+spec fn Cover.exact_claim(self, cents: Int) -> Int {
   min(max(cents - @threshold.units, 0) * @share.units, @limit.units * whole)
 }
 
 // The share that this takes of the next cent, once a company has lost this much.
 fn Cover.share_above(self, loss: Amount) -> Fraction {
+  claim result.units == @slope(loss.units)
+
   if @threshold <= loss and @claim_for(loss) < @limit { @share } else { 0 }
 }
 
 // Returns a loss above which one company's covers take more than 100% between them, if there is
 // one. Their total share only rises at a threshold, so no other loss has to be tried.
 pub fn find_overlap(covers: [Cover]) -> Amount? {
+  claim (result is none) == fit_at_thresholds(covers)
+
   for cover in covers {
     if covers.sum(other => other.share_above(cover.threshold).units) > whole {
       return cover.threshold
@@ -38,4 +44,57 @@ pub fn find_overlap(covers: [Cover]) -> Amount? {
   }
 
   none
+}
+
+// ## Why covers with no overlap never claim more than the loss
+
+spec fn Cover.slope(self, cents: Int) -> Int {
+  if @threshold.units <= cents and @exact_claim(cents) < @limit.units * whole {
+    @share.units
+  } else {
+    0
+  }
+}
+
+spec fn total_slope(covers: [Cover], cents: Int) -> Int { covers.sum(cover => cover.slope(cents)) }
+
+pub spec fn fit_at_thresholds(covers: [Cover]) -> Bool {
+  every cover in covers { total_slope(covers, cover.threshold.units) <= whole }
+}
+
+proof fn fit_everywhere(covers: [Cover], cents: Int) {
+  require fit_at_thresholds(covers)
+  claim total_slope(covers, cents) <= whole
+
+  if cents < 0 {
+    sum_le(covers, cover => cover.slope(cents), _ => 0)
+  } else if not covers.any(cover => cover.threshold.units == cents) {
+    fit_everywhere(covers, cents - 1)
+    sum_le(covers, cover => cover.slope(cents), cover => cover.slope(cents - 1))
+  }
+}
+
+proof fn exact_claims_fit(covers: [Cover], cents: Int) {
+  require fit_at_thresholds(covers), cents >= 0
+  claim covers.sum(cover => cover.exact_claim(cents)) <= cents * whole
+
+  if cents == 0 {
+    sum_le(covers, cover => cover.exact_claim(cents), _ => 0)
+  } else {
+    exact_claims_fit(covers, cents - 1)
+    fit_everywhere(covers, cents - 1)
+    sum_le(
+      covers,
+      cover => cover.exact_claim(cents),
+      cover => cover.exact_claim(cents - 1) + cover.slope(cents - 1),
+    )
+  }
+}
+
+pub proof fn claims_fit(covers: [Cover], cents: Int) {
+  require fit_at_thresholds(covers), cents >= 0
+  claim covers.sum(cover => cover.cents_claimed(cents)) <= cents
+
+  exact_claims_fit(covers, cents)
+  sum_le(covers, cover => cover.cents_claimed(cents) * whole, cover => cover.exact_claim(cents))
 }
