@@ -14,6 +14,25 @@ pub data Company { loss: Amount, pays: Fraction = 1 }
 pub data Contract { cedent: Size, reinsurer: Size, cover: Cover }
 
 pub type Market { pub readonly companies: List<Company>, pub readonly contracts: List<Contract> }
+  claim every contract in @contracts {
+    contract.cedent < @companies.size and contract.reinsurer < @companies.size
+  }
+  claim every company in 0..@companies.size { never_overclaims(@contracts, company) }
+
+// Whatever a company loses, its claims add up to no more than that.
+pub spec fn never_overclaims(contracts: [Contract], company: Int) -> Bool {
+  every cents: Int {
+    if cents >= 0 { total_claim(contracts, company, cents) <= cents }
+  }
+}
+
+pub spec fn total_claim(contracts: [Contract], company: Int, cents: Int) -> Int {
+  contracts.sum(contract => if contract.cedent == company {
+    contract.cover.cents_claimed(cents)
+  } else {
+    0
+  })
+}
 
 // Returns none if a contract names no company, or a company's covers overlap.
 pub fn Market.of(take companies: List<Company>, take contracts: List<Contract>) -> Market? {
@@ -22,13 +41,25 @@ pub fn Market.of(take companies: List<Company>, take contracts: List<Contract>) 
   }
 
   for company in 0..companies.size {
-    if cover.find_overlap(covers_of(contracts, company)) is not none { return none }
+    invariant every earlier in 0..company { never_overclaims(contracts, earlier) }
+
+    covers = covers_of(contracts, company)
+    if cover.find_overlap(covers) is not none { return none }
+    prove every cents: Int {
+      if cents >= 0 { total_claim(contracts, company, cents) <= cents }
+    } by {
+      cover.claims_fit(covers, cents)
+    }
   }
 
   Market { companies, contracts }
 }
 
 fn covers_of(contracts: [Contract], company: Int) -> List<Cover> {
+  claim every cents: Int {
+    result.sum(terms => terms.cents_claimed(cents)) == total_claim(contracts, company, cents)
+  }
+
   contracts.filter(contract => contract.cedent == company).map(contract => contract.cover)
 }
 
@@ -42,12 +73,16 @@ pub fn Market.without_cover_for(self, company: Size) -> Market {
 
 // What has been paid under a contract, once its cedent has claimed for its entry in `losses`.
 pub fn Market.payment(self, contract: Contract, losses: [Money]) -> Money {
+  claim result.units == @cents_paid(contract, losses)
+
   claimed = contract.cover.claim_for(losses[contract.cedent])
   money.part_of(claimed, @companies[contract.reinsurer].pays)
 }
 
 // Each company's own loss plus what it has paid to others, once all have claimed for `losses`.
 fn Market.losses_after(self, losses: [Money]) -> List<Money> {
+  claim @leads_to(losses, result)
+
   var totals: List<Money> = @companies.map(company => company.loss)
   for contract in @contracts { totals[contract.reinsurer] += @payment(contract, losses) }
   totals
@@ -60,13 +95,74 @@ pub data Losses { claimed_for: List<Money>, gross: List<Money> }
 // Runs rounds until one changes nothing, or there have been `max_rounds` of them. It starts from
 // nothing paid, so a circle of contracts can't make a loss out of nothing.
 pub fn Market.pass_on(self, max_rounds: Size) -> Losses {
+  claim @is_consistent(result)
+
   var claimed_for = List.filled(@companies.size, Money.units(0))
   var gross = @losses_after(claimed_for)
   for _ in 0..max_rounds {
+    invariant @leads_to(claimed_for, gross) and is_at_most(claimed_for, gross)
+
     if gross == claimed_for { break }
+    proof payments_only_grow(self, claimed_for, gross)
     claimed_for = gross
     gross = @losses_after(claimed_for)
   }
 
   Losses { claimed_for, gross }
+}
+
+// ## What the rounds keep true
+
+pub spec fn cents_at(losses: [Money], company: Int) -> Int {
+  if 0 <= company < losses.size { losses[company].units } else { 0 }
+}
+
+pub spec fn Market.cents_paid(self, contract: Contract, losses: [Money]) -> Int {
+  reinsurer = @companies.get(contract.reinsurer) else return 0
+  contract.cover.cents_claimed(cents_at(losses, contract.cedent)) * reinsurer.pays.units / whole
+}
+
+pub spec fn Market.paid_by(self, company: Int, losses: [Money]) -> Int {
+  @contracts.sum(contract => if contract.reinsurer == company {
+    @cents_paid(contract, losses)
+  } else {
+    0
+  })
+}
+
+pub spec fn Market.leads_to(self, losses: [Money], gross: [Money]) -> Bool {
+  gross.size == @companies.size and every at, company in @companies {
+    gross[at].units == company.loss.units + @paid_by(at, losses)
+  }
+}
+
+pub spec fn is_at_most(smaller: [Money], larger: [Money]) -> Bool {
+  smaller.size == larger.size and every at, loss in smaller { loss <= larger[at] }
+}
+
+pub spec fn Market.is_consistent(self, losses: Losses) -> Bool {
+  @leads_to(losses.claimed_for, losses.gross) and is_at_most(losses.claimed_for, losses.gross)
+}
+
+pub proof fn payment_only_grows(
+  market: Market,
+  contract: Contract,
+  smaller: [Money],
+  larger: [Money],
+) {
+  require is_at_most(smaller, larger)
+  claim 0 <= market.cents_paid(contract, smaller) <= market.cents_paid(contract, larger)
+}
+
+proof fn payments_only_grow(market: Market, smaller: [Money], larger: [Money]) {
+  require is_at_most(smaller, larger)
+  claim every company: Int {
+    market.paid_by(company, smaller) <= market.paid_by(company, larger)
+  }
+
+  prove every contract in market.contracts {
+    market.cents_paid(contract, smaller) <= market.cents_paid(contract, larger)
+  } by {
+    payment_only_grows(market, contract, smaller, larger)
+  }
 }
