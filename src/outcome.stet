@@ -1,6 +1,7 @@
 // Where a scenario's losses end up, for each contract and each company.
-import ./market { Contract, Losses, Market }
-import ./money { Money }
+import ./cover { Cover }
+import ./market { Company, Contract, Losses, Market, cents_at, payment_only_grows, total_claim }
+import ./money { Money, whole }
 
 // What became of the claim under one contract.
 pub data Recovery {
@@ -26,16 +27,59 @@ pub data Burden {
 pub data Outcome { burdens: List<Burden>, recoveries: List<Recovery> }
 
 pub fn settle(market: Market, max_rounds: Size) -> Outcome {
-  losses = market.pass_on(max_rounds)
-  Outcome {
-    burdens: List.filled_by(market.companies.size, company => {
-      burden_of(market, losses, company, max_rounds)
-    }),
-    recoveries: market.contracts.map(contract => recovery_of(market, losses, contract)),
+  claim result.burdens.size == market.companies.size
+  claim result.recoveries.size == market.contracts.size
+
+  // What's kept and what's unsettled add up to the original loss.
+  claim result.burdens.sum(burden => burden.retained.units + burden.unsettled.units)
+    == market.companies.sum(company => company.loss.units)
+
+  // No contract pays beyond its limit, even once what's unsettled has been paid.
+  claim every at, recovery in result.recoveries {
+    recovery.paid >= 0
+      and recovery.unsettled >= 0
+      and recovery.paid + recovery.unsettled <= market.contracts[at].cover.limit
   }
+
+  // Each claim follows its contract's terms, and its reinsurer pays just the part that it can.
+  claim every at, contract in market.contracts {
+    follows_terms(
+      result.recoveries[at],
+      contract.cover,
+      result.burdens[contract.cedent],
+      market.companies[contract.reinsurer],
+    )
+  }
+
+  // A company's loss is its own plus what it has paid under contracts.
+  claim every company, burden in result.burdens {
+    burden.loss == market.companies[company].loss
+      and burden.assumed.units == paid_out(market.contracts, result.recoveries, company)
+  }
+
+  // A company keeps what it had no cover for, and all that failed reinsurers couldn't pay it.
+  claim every company, burden in result.burdens {
+    keeps_what_is_unpaid(market.contracts, result.recoveries, company, burden)
+  }
+
+  // Nobody profits from a loss, or makes up for a failed reinsurer elsewhere.
+  claim every burden in result.burdens { burden.retained >= burden.unpaid >= 0 }
+
+  losses = market.pass_on(max_rounds)
+  recoveries = market.contracts.map(contract => recovery_of(market, losses, contract))
+  burdens = List.filled_by(market.companies.size, company => {
+    burden_of(market, losses, company, max_rounds)
+  })
+
+  proof nothing_is_lost(market, losses, burdens)
+  Outcome { burdens, recoveries }
 }
 
 fn recovery_of(market: Market, losses: Losses, contract: Contract) -> Recovery {
+  proved require market.is_consistent(losses)
+  claim is_recovery(market, losses, contract, result)
+
+  proof payment_only_grows(market, contract, losses.claimed_for, losses.gross)
   claimed = contract.cover.claim_for(losses.gross[contract.cedent])
   payable = market.payment(contract, losses.gross)
   paid = market.payment(contract, losses.claimed_for)
@@ -49,6 +93,9 @@ fn recovery_of(market: Market, losses: Losses, contract: Contract) -> Recovery {
 }
 
 fn burden_of(market: Market, losses: Losses, company: Size, max_rounds: Size) -> Burden {
+  proved require market.is_consistent(losses)
+  claim is_burden(market, losses, company, result)
+
   var recovered: Money = 0, unsettled: Money = 0, unpaid: Money = 0
   for contract in market.contracts {
     if contract.cedent != company { continue }
@@ -86,4 +133,156 @@ fn returned_to(
 
   // One cent can release others that rounding had held back, but those were never this company's.
   min(spared, recovered)
+}
+
+// ## Terms for the claims
+
+spec fn follows_terms(
+  recovery: Recovery,
+  terms: Cover,
+  cedent: Burden,
+  reinsurer: Company,
+) -> Bool {
+  recovery.claimed.units == terms.cents_claimed(cedent.loss.units + cedent.assumed.units)
+    and recovery.paid.units + recovery.unsettled.units
+      == recovery.claimed.units * reinsurer.pays.units / whole
+    and recovery.paid.units + recovery.unsettled.units + recovery.unpaid.units
+      == recovery.claimed.units
+    and recovery.is_exhausted == (recovery.claimed == terms.limit)
+}
+
+spec fn paid_out(contracts: [Contract], recoveries: [Recovery], company: Int) -> Int {
+  count = min(contracts.size, recoveries.size)
+  range_list(0, count).sum(at => {
+    if 0 <= at < count and contracts[at].reinsurer == company {
+      recoveries[at].paid.units
+    } else {
+      0
+    }
+  })
+}
+
+spec fn keeps_what_is_unpaid(
+  contracts: [Contract],
+  recoveries: [Recovery],
+  company: Int,
+  burden: Burden,
+) -> Bool {
+  gross = burden.loss.units + burden.assumed.units
+  count = min(contracts.size, recoveries.size)
+  unpaid = range_list(0, count).sum(at => {
+    if 0 <= at < count and contracts[at].cedent == company {
+      recoveries[at].unpaid.units
+    } else {
+      0
+    }
+  })
+
+  burden.unpaid.units == unpaid
+    and burden.retained.units == gross - total_claim(contracts, company, gross) + unpaid
+}
+
+// ## Proofs
+
+spec fn is_recovery(
+  market: Market,
+  losses: Losses,
+  contract: Contract,
+  recovery: Recovery,
+) -> Bool {
+  recovery.claimed.units == contract.cover.cents_claimed(cents_at(losses.gross, contract.cedent))
+    and recovery.paid.units == market.cents_paid(contract, losses.claimed_for)
+    and recovery.paid.units + recovery.unsettled.units == market.cents_paid(contract, losses.gross)
+    and recovery.unpaid.units == recovery.claimed.units - market.cents_paid(contract, losses.gross)
+    and recovery.paid >= 0
+    and recovery.unsettled >= 0
+    and recovery.unpaid >= 0
+    and recovery.is_exhausted == (recovery.claimed == contract.cover.limit)
+}
+
+spec fn paid_to(market: Market, company: Int, losses: [Money]) -> Int {
+  market.contracts.sum(contract => if contract.cedent == company {
+    market.cents_paid(contract, losses)
+  } else {
+    0
+  })
+}
+
+spec fn is_burden(market: Market, losses: Losses, company: Int, burden: Burden) -> Bool {
+  gross = cents_at(losses.gross, company)
+  payable = paid_to(market, company, losses.gross)
+  burden.loss.units + burden.assumed.units == gross
+    and burden.assumed.units == market.paid_by(company, losses.claimed_for)
+    and burden.recovered.units == paid_to(market, company, losses.claimed_for)
+    and burden.recovered.units + burden.unsettled.units == payable
+    and burden.retained.units == gross - payable
+    and burden.unpaid.units == total_claim(market.contracts, company, gross) - payable
+    and burden.unpaid >= 0
+}
+
+// Every payment leaves one company and reaches another, so they cancel out.
+proof fn nothing_is_lost(market: Market, losses: Losses, burdens: [Burden]) {
+  require market.is_consistent(losses), burdens.size == market.companies.size
+  require every company, burden in burdens { is_burden(market, losses, company, burden) }
+  claim burdens.sum(burden => burden.retained.units + burden.unsettled.units)
+    == market.companies.sum(company => company.loss.units)
+
+  companies = range_list(0, market.companies.size)
+  prove every contract in market.contracts {
+    companies.sum(company => if contract.cedent == company {
+      market.cents_paid(contract, losses.claimed_for)
+    } else {
+      0
+    }) == market.cents_paid(contract, losses.claimed_for)
+  } by {
+    counted_once(
+      market.companies.size,
+      contract.cedent,
+      market.cents_paid(contract, losses.claimed_for),
+    )
+  }
+
+  prove every contract in market.contracts {
+    companies.sum(company => if contract.reinsurer == company {
+      market.cents_paid(contract, losses.claimed_for)
+    } else {
+      0
+    }) == market.cents_paid(contract, losses.claimed_for)
+  } by {
+    counted_once(
+      market.companies.size,
+      contract.reinsurer,
+      market.cents_paid(contract, losses.claimed_for),
+    )
+  }
+
+  sum_by_rows_or_columns(
+    companies,
+    market.contracts,
+    (company, contract) => if contract.cedent == company {
+      market.cents_paid(contract, losses.claimed_for)
+    } else {
+      0
+    },
+    company => paid_to(market, company, losses.claimed_for),
+    contract => market.cents_paid(contract, losses.claimed_for),
+  )
+  sum_by_rows_or_columns(
+    companies,
+    market.contracts,
+    (company, contract) => if contract.reinsurer == company {
+      market.cents_paid(contract, losses.claimed_for)
+    } else {
+      0
+    },
+    company => market.paid_by(company, losses.claimed_for),
+    contract => market.cents_paid(contract, losses.claimed_for),
+  )
+}
+
+proof fn counted_once(count: Int, chosen: Int, cents: Int) {
+  require 0 <= chosen < count
+  claim range_list(0, count).sum(at => if chosen == at { cents } else { 0 }) == cents
+
+  sum_differs_at(range_list(0, count), chosen, at => if chosen == at { cents } else { 0 }, _ => 0)
 }
