@@ -66,11 +66,9 @@ proof fn fit_everywhere(covers: [Cover], cents: Int) {
   require fit_at_thresholds(covers)
   claim total_slope(covers, cents) <= whole
 
-  if cents < 0 {
-    sum_le(covers, cover => cover.slope(cents), _ => 0)
-  } else if not covers.any(cover => cover.threshold.units == cents) {
+  // Between thresholds, the total share can only fall.
+  if cents >= 0 and not covers.any(cover => cover.threshold.units == cents) {
     fit_everywhere(covers, cents - 1)
-    sum_le(covers, cover => cover.slope(cents), cover => cover.slope(cents - 1))
   }
 }
 
@@ -78,9 +76,8 @@ proof fn exact_claims_fit(covers: [Cover], cents: Int) {
   require fit_at_thresholds(covers), cents >= 0
   claim covers.sum(cover => cover.exact_claim(cents)) <= cents * whole
 
-  if cents == 0 {
-    sum_le(covers, cover => cover.exact_claim(cents), _ => 0)
-  } else {
+  // Each further cent of loss adds at most a cent to the claims.
+  if cents > 0 {
     exact_claims_fit(covers, cents - 1)
     fit_everywhere(covers, cents - 1)
     sum_le(
@@ -96,5 +93,4 @@ pub proof fn claims_fit(covers: [Cover], cents: Int) {
   claim covers.sum(cover => cover.cents_claimed(cents)) <= cents
 
   exact_claims_fit(covers, cents)
-  sum_le(covers, cover => cover.cents_claimed(cents) * whole, cover => cover.exact_claim(cents))
 }

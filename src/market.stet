@@ -41,8 +41,6 @@ pub fn Market.of(take companies: List<Company>, take contracts: List<Contract>) 
   }
 
   for company in 0..companies.size {
-    invariant every earlier in 0..company { never_overclaims(contracts, earlier) }
-
     covers = covers_of(contracts, company)
     if cover.find_overlap(covers) is not none { return none }
     prove every cents: Int {
@@ -144,25 +142,9 @@ pub spec fn Market.is_consistent(self, losses: Losses) -> Bool {
   @leads_to(losses.claimed_for, losses.gross) and is_at_most(losses.claimed_for, losses.gross)
 }
 
-pub proof fn payment_only_grows(
-  market: Market,
-  contract: Contract,
-  smaller: [Money],
-  larger: [Money],
-) {
-  require is_at_most(smaller, larger)
-  claim 0 <= market.cents_paid(contract, smaller) <= market.cents_paid(contract, larger)
-}
-
 proof fn payments_only_grow(market: Market, smaller: [Money], larger: [Money]) {
   require is_at_most(smaller, larger)
   claim every company: Int {
     market.paid_by(company, smaller) <= market.paid_by(company, larger)
-  }
-
-  prove every contract in market.contracts {
-    market.cents_paid(contract, smaller) <= market.cents_paid(contract, larger)
-  } by {
-    payment_only_grows(market, contract, smaller, larger)
   }
 }

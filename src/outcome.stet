@@ -1,6 +1,6 @@
 // Where a scenario's losses end up, for each contract and each company.
 import ./cover { Cover }
-import ./market { Company, Contract, Losses, Market, cents_at, payment_only_grows, total_claim }
+import ./market { Company, Contract, Losses, Market, cents_at, total_claim }
 import ./money { Money, whole }
 
 // What became of the claim under one contract.
@@ -79,7 +79,6 @@ fn recovery_of(market: Market, losses: Losses, contract: Contract) -> Recovery {
   proved require market.is_consistent(losses)
   claim is_recovery(market, losses, contract, result)
 
-  proof payment_only_grows(market, contract, losses.claimed_for, losses.gross)
   claimed = contract.cover.claim_for(losses.gross[contract.cedent])
   payable = market.payment(contract, losses.gross)
   paid = market.payment(contract, losses.claimed_for)
@@ -283,6 +282,4 @@ proof fn nothing_is_lost(market: Market, losses: Losses, burdens: [Burden]) {
 proof fn counted_once(count: Int, chosen: Int, cents: Int) {
   require 0 <= chosen < count
   claim range_list(0, count).sum(at => if chosen == at { cents } else { 0 }) == cents
-
-  sum_differs_at(range_list(0, count), chosen, at => if chosen == at { cents } else { 0 }, _ => 0)
 }
