@@ -2,10 +2,11 @@
 // data, so roles only decide who may write. A statement has to take each table from a function
 // here, and those that allow a write ask for a caller who may make it.
 
+import json { Json }
 import keys
-import sql
+import sql { Row }
 import server/auth
-import server/http { SignedIn }
+import server/http { SignedIn, Staff }
 import server/row_ids
 import server/tables
 import server/verbs
@@ -14,6 +15,8 @@ import server/verbs
 
 // In order of rank, since the library knows a role by its number.
 pub type Role = risk_officer | modeler | admin
+pub Role is Json
+pub Role is Row
 
 // Anyone who has a token.
 pub type Reader = SignedIn<Text>
@@ -24,18 +27,35 @@ expect modeler_rank == Int(Role.modeler)
 // A modeler or an admin.
 pub type Modeler = verbs.HasRole<Text, modeler_rank>
 
+pub type Admin = Staff<Text>
+
+// A migration adds this account.
 const admin_id: Str = "1"
 
-// The admin's token is a setting.
+data TokenOwner is Row { id: Int, role: Role }
+
+// The first admin's token is a setting. Every other is stored, as its hash.
 pub fn sign_in(request: http.SignInRequest, admin_token: keys.Key) -> auth.SignIn<Text> {
   proof = auth.verify_key("ADMIN_TOKEN", request.bearer(), admin_token) catch e {
     return auth.key_unavailable(e)
   }
 
-  auth.by_proof_lookup(proof, _ => :found(copy admin_id, Int(Role.admin)))
+  if proof is not none {
+    return auth.by_proof_lookup(proof, _ => :found(copy admin_id, Int(Role.admin)))
+  }
+
+  auth.by_hash(request.bearer(), hash => {
+    owner = Accounts.whole().find_by_token<TokenOwner>("token_hash", hash) else return :unknown
+    :found("{owner.id}", Int(owner.role))
+  })
 }
 
 // ## Tables
+
+pub type Accounts {}
+Accounts is tables.Shared { name = "account" }
+
+pub fn accounts(_: Admin) -> sql.Writable<Accounts, sql.Everyone> { Accounts.rows() }
 
 pub type Networks {}
 Networks is tables.Shared { name = "network" }
@@ -45,4 +65,5 @@ pub Networks is row_ids.Table {
   fn column() -> row_ids.Column { Networks.whole().ids_in("id") }
 }
 
+pub fn networks(_: Reader) -> sql.Rows<Networks> { Networks.rows().read_only() }
 pub fn networks_to_edit(_: Modeler) -> sql.Writable<Networks, sql.Everyone> { Networks.rows() }

@@ -14,5 +14,16 @@ pub Migrations is db.Schema {
       "create_network",
       "create table network (id bigserial primary key, name text not null unique)",
     ),
+    db.step(
+      "create_account",
+      """
+        create table account (
+          id bigserial primary key,
+          name text not null,
+          role text not null check (role in ('risk_officer', 'modeler', 'admin')),
+          token_hash bytea unique);
+        insert into account (name, role) values ('admin', 'admin')
+        """,
+    ),
   ]
 }

@@ -10,10 +10,12 @@ import server/config
 import server/db { Db }
 import server/http
 import ./access { Role }
+import ./accounts
 import ./database
 import ./networks
 
 fn add_routes(edit router: http.Router<Text>) {
+  accounts.add_routes(edit router)
   networks.add_routes(edit router)
   router.health("/healthz", () => true)
 }

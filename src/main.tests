@@ -23,7 +23,44 @@ fn admin() -> TestClient { with_token("admin", admin_token) }
 
 fn named(name: Str) -> Text { json.object().put("name", name).finish() }
 
+fn add_account(name: Str, role: Str) -> TestClient {
+  id = admin()
+    .post("/accounts", json.object().put("name", name).put("role", role).finish())
+    .int_at("id")
+  with_token(name, admin().post("/accounts/{id}/token", "").text_at("token"))
+}
+
+// ## Accounts
+
+test "only an admin hands out tokens, and a token can be replaced or withdrawn" {
+  with_server(() => {
+    mia = add_account("mia", "modeler")
+    expect mia.get("/networks").status() == 200
+    expect mia.get("/accounts").status() == 403
+    expect mia.post("/accounts", `{"name":"me","role":"admin"}`).status() == 403
+    expect mia.post("/accounts/1/token", "").status() == 403
+    expect mia.delete("/accounts/1/token").status() == 403
+
+    renewed = with_token("mia", admin().post("/accounts/2/token", "").text_at("token"))
+    expect mia.get("/networks").status() == 401 and renewed.get("/networks").status() == 200
+
+    expect admin().delete("/accounts/2/token").status() == 204
+    expect renewed.get("/networks").status() == 401
+    expect admin().get("/accounts").json_at("items.1")
+      == `{"id":2,"name":"mia","role":"modeler","has_token":false}`
+  })
+}
+
 // ## Networks
+
+test "a risk officer sees the networks that a modeler adds, and can't add one" {
+  with_server(() => {
+    (mia, rolf) = (add_account("mia", "modeler"), add_account("rolf", "risk_officer"))
+    expect mia.post("/networks", named("2027")).status() == 201
+    expect rolf.post("/networks", named("2028")).status() == 403
+    expect rolf.get("/networks").json_at("items") == `[{"id":1,"name":"2027"}]`
+  })
+}
 
 test "a network needs a token and a name of its own" {
   with_server(() => {

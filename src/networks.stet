@@ -2,14 +2,17 @@
 import error
 import json { Json }
 import sql { Row }
-import server/db { Tx }
+import server/db { Page, Tx }
 import server/http { Created }
 import server/row_ids { Id }
 import server/verbs { Verbs }
-import ./access { Modeler, Networks }
-import ./names { Name }
+import ./access { Modeler, Networks, Reader }
+import ./inputs { Name, Paging }
 
-pub fn add_routes(edit router: http.Router<Text>) { router.change("POST /networks", add_network) }
+pub fn add_routes(edit router: http.Router<Text>) {
+  router.change("POST /networks", add_network)
+  router.read("GET /networks", list_networks)
+}
 
 data Network is Json, Row { id: Id<Networks>, name: Text }
 data NewNetwork is Json { name: Name }
@@ -20,4 +23,8 @@ fn add_network(modeler: Modeler, edit tx: Tx, new: NewNetwork) -> Created<Networ
     on conflict (name) do nothing returning *
     """)
   Created(added else fail error.conflict("A network has that name.", code: "name_taken"))
+}
+
+fn list_networks(reader: Reader, paging: Paging) -> Page<Network> {
+  db.page<Network>(access.networks(reader), "id", paging.page())
 }
