@@ -67,3 +67,23 @@ pub Networks is row_ids.Table {
 
 pub fn networks(_: Reader) -> sql.Rows<Networks> { Networks.rows().read_only() }
 pub fn networks_to_edit(_: Modeler) -> sql.Writable<Networks, sql.Everyone> { Networks.rows() }
+
+pub type Companies {}
+
+Companies is tables.Shared {
+  name = "company"
+  fixed = ["network_id"]
+}
+
+pub Companies is row_ids.Table {
+  Key = Int
+  fn column() -> row_ids.Column { Companies.whole().ids_in("id") }
+}
+
+pub fn companies(_: Reader, network: Int) -> sql.Rows<Companies> {
+  Companies.rows().where("network_id = {network}").read_only()
+}
+
+pub fn companies_to_edit(_: Modeler, network: Int) -> sql.Writable<Companies, sql.Everyone> {
+  Companies.rows().restrict_to("network_id = {network}")
+}

@@ -25,5 +25,16 @@ pub Migrations is db.Schema {
         insert into account (name, role) values ('admin', 'admin')
         """,
     ),
+    db.step(
+      "create_company",
+      """
+        create table company (
+          id bigserial primary key,
+          network_id bigint not null references network,
+          name text not null,
+          unique (network_id, id),
+          unique (network_id, name))
+        """,
+    ),
   ]
 }

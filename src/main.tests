@@ -73,3 +73,42 @@ test "a network needs a token and a name of its own" {
     }
   })
 }
+
+// ## Companies
+
+// Makes network 1, with companies 1 to 3, and returns its modeler.
+fn set_up_network() -> TestClient {
+  mia = add_account("mia", "modeler")
+  expect mia.post("/networks", named("2027")).int_at("id") == 1
+  for at, name in ["Alpina", "Boreal", "Corsair"] {
+    expect mia.post("/networks/1/companies", named(name)).int_at("id") == at + 1
+  }
+
+  mia
+}
+
+test "a company has a name of its own in its network, and can be renamed or deleted" {
+  with_server(() => {
+    mia = set_up_network()
+    expect mia.post("/networks/1/companies", named("Alpina")).text_at("code") == "name_taken"
+    expect mia.put("/networks/1/companies/2", named("Alpina")).text_at("code") == "name_taken"
+    expect mia.put("/networks/1/companies/2", named("Bündner Rück")).status() == 200
+    expect mia.delete("/networks/1/companies/3").status() == 204
+    expect mia.get("/networks/1/companies").json_at("items")
+      == `[{"id":1,"name":"Alpina"},{"id":2,"name":"Bündner Rück"}]`
+  })
+}
+
+test "a company is only found through its own network" {
+  with_server(() => {
+    mia = set_up_network()
+    expect mia.get("/networks/2/companies").status() == 404
+    expect mia.post("/networks/2/companies", named("Alpina")).status() == 404
+
+    _ = mia.post("/networks", named("2028"))
+    expect mia.post("/networks/2/companies", named("Alpina")).status() == 201
+    expect mia.get("/networks/2/companies").int_at("items.size") == 1
+    expect mia.put("/networks/2/companies/1", named("Other")).status() == 404
+    expect mia.delete("/networks/2/companies/1").status() == 404
+  })
+}

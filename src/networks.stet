@@ -28,3 +28,8 @@ fn add_network(modeler: Modeler, edit tx: Tx, new: NewNetwork) -> Created<Networ
 fn list_networks(reader: Reader, paging: Paging) -> Page<Network> {
   db.page<Network>(access.networks(reader), "id", paging.page())
 }
+
+// Fails with 404 if there's no such network.
+pub fn check_exists(edit tx: Tx, reader: Reader, id: Int) {
+  _ = error.found(tx.find<Network>(access.networks(reader), id))
+}

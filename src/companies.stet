@@ -1,0 +1,75 @@
+// The insurers and reinsurers in a network.
+import error
+import json { Json }
+import sql { Row }
+import server/db { Page, Tx }
+import server/http { Created }
+import server/row
+import server/row_ids { Id }
+import server/verbs { Verbs }
+import ./access { Companies, Modeler, Reader }
+import ./inputs { Name, Paging }
+import ./networks
+
+pub fn add_routes(edit router: http.Router<Text>) {
+  router.change("POST /networks/:network/companies", add_company)
+  router.query("GET /networks/:network/companies", list_companies)
+  router.change("PUT /networks/:network/companies/:id", rename_company)
+  router.change("DELETE /networks/:network/companies/:id", delete_company)
+}
+
+// A run's time grows with this, since it follows each company's losses separately.
+const max_companies = 200
+
+pub data Company is Json, Row { id: Id<Companies>, name: Text }
+data NewCompany is Json { name: Name }
+
+pub fn all_in(edit tx: Tx, reader: Reader, network: Int) -> List<Company> {
+  tx.all<Company>("select id, name from {access.companies(reader, network)} order by id")
+}
+
+fn add_company(modeler: Modeler, edit tx: Tx, network: Int, new: NewCompany) -> Created<Company> {
+  networks.check_exists(edit tx, modeler.caller, network)
+  existing = all_in(edit tx, modeler.caller, network)
+  if existing.any(company => company.name == new.name) { fail name_taken() }
+  if existing.size >= max_companies {
+    fail error.conflict("A network holds up to {max_companies} companies.", code: "network_full")
+  }
+
+  Created(row.required(tx.execute_one<Company>("""
+    insert into {access.companies_to_edit(modeler, network)} (network_id, name)
+    values ({network}, {new.name}) returning id, name
+    """)))
+}
+
+fn name_taken() -> error.Error {
+  error.conflict("A company in this network has that name.", code: "name_taken")
+}
+
+fn list_companies(reader: Reader, edit tx: Tx, network: Int, paging: Paging) -> Page<Company> {
+  networks.check_exists(edit tx, reader, network)
+  tx.page<Company>(access.companies(reader, network), "id", paging.page())
+}
+
+fn rename_company(
+  modeler: Modeler,
+  edit tx: Tx,
+  network: Int,
+  id: Int,
+  new: NewCompany,
+) -> Company {
+  rows = access.companies_to_edit(modeler, network)
+  company = error.found(tx.find<Company>(rows, id))
+  if tx.one<Int>("select id from {rows} where name = {new.name} and id <> {id}") is not none {
+    fail name_taken()
+  }
+
+  renamed = Company { ..company, name: new.name }
+  tx.save(rows, company, renamed)
+  renamed
+}
+
+// Foreign keys refuse this, with a 409, while anything still names the company.
+fn delete_company(modeler: Modeler, edit tx: Tx, network: Int, id: Int) {
+  tx.must_change("delete from {access.companies_to_edit(modeler, network)} where id = {id}")
+}
