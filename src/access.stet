@@ -87,3 +87,23 @@ pub fn companies(_: Reader, network: Int) -> sql.Rows<Companies> {
 pub fn companies_to_edit(_: Modeler, network: Int) -> sql.Writable<Companies, sql.Everyone> {
   Companies.rows().restrict_to("network_id = {network}")
 }
+
+pub type Contracts {}
+
+Contracts is tables.Shared {
+  name = "contract"
+  fixed = ["network_id"]
+}
+
+pub Contracts is row_ids.Table {
+  Key = Int
+  fn column() -> row_ids.Column { Contracts.whole().ids_in("id") }
+}
+
+pub fn contracts(_: Reader, network: Int) -> sql.Rows<Contracts> {
+  Contracts.rows().where("network_id = {network}").read_only()
+}
+
+pub fn contracts_to_edit(_: Modeler, network: Int) -> sql.Writable<Contracts, sql.Everyone> {
+  Contracts.rows().restrict_to("network_id = {network}")
+}

@@ -28,6 +28,14 @@ pub fn all_in(edit tx: Tx, reader: Reader, network: Int) -> List<Company> {
   tx.all<Company>("select id, name from {access.companies(reader, network)} order by id")
 }
 
+// Fails with 400 unless each id is that of a company in the network.
+pub fn check_known(edit tx: Tx, reader: Reader, network: Int, ids: [Int]) {
+  known = tx.all<Int>("select id from {access.companies(reader, network)} where id = any({ids})")
+  if ids.first_where(id => not known.has(id)) is some(id) {
+    fail error.bad_request("This network has no company {id}.", code: "unknown_company")
+  }
+}
+
 fn add_company(modeler: Modeler, edit tx: Tx, network: Int, new: NewCompany) -> Created<Company> {
   networks.check_exists(edit tx, modeler.caller, network)
   existing = all_in(edit tx, modeler.caller, network)

@@ -36,5 +36,25 @@ pub Migrations is db.Schema {
           unique (network_id, name))
         """,
     ),
+    db.step(
+      "create_contract",
+      """
+        create table contract (
+          id bigserial primary key,
+          network_id bigint not null references network,
+          name text not null,
+          cedent_id bigint not null,
+          reinsurer_id bigint not null check (reinsurer_id <> cedent_id),
+          share numeric(7, 6) not null check (share > 0 and share <= 1),
+          threshold numeric(15, 2) not null check (threshold >= 0),
+          max_payment numeric(15, 2) not null check (max_payment > 0),
+          unique (network_id, name),
+          foreign key (network_id, cedent_id) references company (network_id, id),
+          foreign key (network_id, reinsurer_id) references company (network_id, id));
+        create index on contract (network_id, id);
+        create index on contract (network_id, cedent_id);
+        create index on contract (network_id, reinsurer_id)
+        """,
+    ),
   ]
 }

@@ -12,6 +12,7 @@ import server/http
 import ./access { Role }
 import ./accounts
 import ./companies
+import ./contracts
 import ./database
 import ./networks
 
@@ -19,6 +20,7 @@ fn add_routes(edit router: http.Router<Text>) {
   accounts.add_routes(edit router)
   networks.add_routes(edit router)
   companies.add_routes(edit router)
+  contracts.add_routes(edit router)
   router.health("/healthz", () => true)
 }
 

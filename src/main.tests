@@ -1,6 +1,7 @@
 // These tests run the real server beside an empty database, on a simulated network and clock.
 import json
 import keys { FakeKeys }
+import tasks
 import server/db { Schema }
 import server/scenarios { Reply, TestClient, anonymous, as_user }
 import server/test_db
@@ -110,5 +111,85 @@ test "a company is only found through its own network" {
     expect mia.get("/networks/2/companies").int_at("items.size") == 1
     expect mia.put("/networks/2/companies/1", named("Other")).status() == 404
     expect mia.delete("/networks/2/companies/1").status() == 404
+  })
+}
+
+// ## Contracts
+
+fn contract(name: Str, cedent: Int, reinsurer: Int, terms: Str) -> Text {
+  "\{\"name\":{json.quote(name)},\"cedent_id\":{cedent},\"reinsurer_id\":{reinsurer},{terms}\}"
+}
+
+fn cede(client: TestClient, name: Str, cedent: Int, reinsurer: Int, terms: Str) -> Reply {
+  client.post("/networks/1/contracts", contract(name, cedent, reinsurer, terms))
+}
+
+test "a contract covers a share or a slice, and can be replaced or deleted" {
+  with_server(() => {
+    mia = set_up_network()
+    quota = cede(mia, "Quota", 1, 2, `"share":0.25,"limit":500`)
+    expect quota.contains(`"share":0.250000,"threshold":0.00,"limit":500.00`)
+    layer = cede(mia, "Layer", 2, 3, `"threshold":100.5,"limit":50`)
+    expect layer.contains(`"share":1.000000,"threshold":100.50,"limit":50.00`)
+
+    larger = contract("Quota", 1, 3, `"share":1,"limit":900`)
+    replaced = mia.put("/networks/1/contracts/1", larger)
+    expect replaced.contains(`"reinsurer_id":3,"share":1.000000,"threshold":0.00,"limit":900.00`)
+    expect mia.put("/networks/2/contracts/1", larger).status() == 404
+
+    expect mia.delete("/networks/1/companies/2").status() == 409
+    expect mia.delete("/networks/1/contracts/2").status() == 204
+    expect mia.delete("/networks/1/companies/2").status() == 204
+    expect mia.get("/networks/1/contracts").json_at("items") == "[{replaced.body}]"
+  })
+}
+
+test "a contract needs sound terms, and two companies of its network" {
+  with_server(() => {
+    mia = set_up_network()
+    for terms in [
+      `"share":0.5`,
+      `"limit":10`,
+      `"share":0,"limit":10`,
+      `"share":1.01,"limit":10`,
+      `"share":1,"limit":0`,
+      `"share":1,"limit":10.001`,
+      `"share":1,"limit":1000000000000.01`,
+      `"threshold":-1,"limit":10`,
+    ] {
+      expect cede(mia, "Odd", 1, 2, terms).status() == 400
+    }
+
+    _ = mia.post("/networks", named("2028"))
+    outsider = mia.post("/networks/2/companies", named("Delta")).int_at("id")
+    terms = `"share":0.1,"limit":10`
+    expect cede(mia, "Odd", 1, 1, terms).text_at("code") == "same_company"
+    expect cede(mia, "Odd", 1, outsider, terms).text_at("code") == "unknown_company"
+    expect cede(mia, "Sound", 1, 2, terms).status() == 201
+    expect cede(mia, "Sound", 2, 3, terms).text_at("code") == "name_taken"
+  })
+}
+
+test "a company can't cede more than all of a slice, by adding a contract or by changing one" {
+  with_server(() => {
+    mia = set_up_network()
+    _ = cede(mia, "Quota", 1, 2, `"share":0.3,"limit":1000`)
+    refused = cede(mia, "Layer", 1, 3, `"threshold":100,"limit":70`)
+    expect refused.status() == 409 and refused.contains("just above 100.00")
+    expect cede(mia, "Layer", 1, 3, `"share":0.7,"threshold":100,"limit":70`).status() == 201
+
+    larger = contract("Quota", 1, 2, `"share":0.31,"limit":1000`)
+    expect mia.put("/networks/1/contracts/1", larger).text_at("code") == "overlap"
+  })
+}
+
+test "modelers who cede the same slice at once can't take more than all of it" {
+  with_server(() => {
+    modelers = [set_up_network(), add_account("max", "modeler"), add_account("meg", "modeler")]
+    statuses = tasks.map_index(3, at => {
+      cede(modelers[at], "Quota {at}", 1, 2, `"share":0.4,"limit":100`).status()
+    })
+
+    expect statuses.sorted() == [201, 201, 409]
   })
 }

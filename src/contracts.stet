@@ -1,0 +1,137 @@
+// The contracts in a network. Under each, a cedent passes part of its losses to a reinsurer.
+import error
+import json { Json }
+import sql { Row }
+import server/db { Page, Tx }
+import server/http { Created }
+import server/row
+import server/row_ids { Id }
+import server/verbs { Verbs }
+import ./access { Contracts, Modeler, Reader }
+import ./companies
+import ./cover { Cover, Limit, Share }
+import ./inputs { Name, Paging }
+import ./money { Amount }
+import ./networks
+
+pub fn add_routes(edit router: http.Router<Text>) {
+  router.change("POST /networks/:network/contracts", add_contract)
+  router.query("GET /networks/:network/contracts", list_contracts)
+  router.change("PUT /networks/:network/contracts/:id", replace_contract)
+  router.change("DELETE /networks/:network/contracts/:id", delete_contract)
+}
+
+const max_contracts = 2000
+
+pub data Contract is Json {
+  id: Id<Contracts>,
+  name: Text,
+  cedent_id: Int,
+  reinsurer_id: Int,
+  share: Share,
+  threshold: Amount,
+  limit: Limit,
+}
+
+pub Contract is Row { limit as "max_payment" }
+
+pub fn Contract.cover(self) -> Cover {
+  Cover { share: @share, threshold: @threshold, limit: @limit }
+}
+
+data NewContract is Json {
+  name: Name,
+  cedent_id: Int,
+  reinsurer_id: Int,
+  share: Share? = none,
+  threshold: Amount? = none,
+  limit: Limit,
+}
+
+fn add_contract(
+  modeler: Modeler,
+  edit tx: Tx,
+  network: Int,
+  new: NewContract,
+) -> Created<Contract> {
+  networks.check_exists(edit tx, modeler.caller, network)
+  rows = access.contracts_to_edit(modeler, network)
+  terms = checked_cover(edit tx, modeler.caller, network, new, replaces: none)
+  if row.required(tx.one<Int>("select count(*) from {rows}")) >= max_contracts {
+    fail error.conflict("A network holds up to {max_contracts} contracts.", code: "network_full")
+  }
+
+  Created(row.required(tx.execute_one<Contract>("""
+    insert into {rows} (network_id, name, cedent_id, reinsurer_id, share, threshold, max_payment)
+    values ({network}, {new.name}, {new.cedent_id}, {new.reinsurer_id},
+      {terms.share}, {terms.threshold}, {terms.limit})
+    returning *
+    """)))
+}
+
+fn replace_contract(
+  modeler: Modeler,
+  edit tx: Tx,
+  network: Int,
+  id: Int,
+  new: NewContract,
+) -> Contract {
+  rows = access.contracts_to_edit(modeler, network)
+  before = error.found(tx.find<Contract>(rows, id))
+  terms = checked_cover(edit tx, modeler.caller, network, new, replaces: id)
+  after = Contract {
+    id: before.id,
+    name: new.name,
+    cedent_id: new.cedent_id,
+    reinsurer_id: new.reinsurer_id,
+    share: terms.share,
+    threshold: terms.threshold,
+    limit: terms.limit,
+  }
+
+  tx.save(rows, before, after)
+  after
+}
+
+// Returns a contract's terms, or fails if it can't stand beside the network's other contracts.
+fn checked_cover(
+  edit tx: Tx,
+  reader: Reader,
+  network: Int,
+  new: NewContract,
+  replaces: Int?,
+) -> Cover {
+  if new.share is none and new.threshold is none {
+    fail error.bad_request("A contract needs a share, a threshold or both.", code: "no_terms")
+  }
+
+  if new.cedent_id == new.reinsurer_id {
+    fail error.bad_request("A company can't reinsure itself.", code: "same_company")
+  }
+
+  companies.check_known(edit tx, reader, network, [new.cedent_id, new.reinsurer_id])
+  others = access.contracts(reader, network).where("id is distinct from {replaces}")
+  if tx.one<Int>("select id from {others} where name = {new.name}") is not none {
+    fail error.conflict("A contract in this network has that name.", code: "name_taken")
+  }
+
+  terms = Cover { share: new.share else 1, threshold: new.threshold else 0, limit: new.limit }
+  held = tx.all<Contract>("select * from {others} where cedent_id = {new.cedent_id}")
+  if cover.find_overlap(held.map(contract => contract.cover()) + [terms]) is some(loss) {
+    fail error.conflict(
+      "The cedent's contracts would cover more than 100% of its loss just above {loss}.",
+      code: "overlap",
+    )
+  }
+
+  terms
+}
+
+fn list_contracts(reader: Reader, edit tx: Tx, network: Int, paging: Paging) -> Page<Contract> {
+  networks.check_exists(edit tx, reader, network)
+  tx.page<Contract>(access.contracts(reader, network), "id", paging.page())
+}
+
+fn delete_contract(modeler: Modeler, edit tx: Tx, network: Int, id: Int) {
+  tx.must_change("delete from {access.contracts_to_edit(modeler, network)} where id = {id}")
+}
