@@ -107,3 +107,41 @@ pub fn contracts(_: Reader, network: Int) -> sql.Rows<Contracts> {
 pub fn contracts_to_edit(_: Modeler, network: Int) -> sql.Writable<Contracts, sql.Everyone> {
   Contracts.rows().restrict_to("network_id = {network}")
 }
+
+pub type Scenarios {}
+
+Scenarios is tables.Shared {
+  name = "scenario"
+  fixed = ["network_id"]
+}
+
+pub Scenarios is row_ids.Table {
+  Key = Int
+  fn column() -> row_ids.Column { Scenarios.whole().ids_in("id") }
+}
+
+pub fn scenarios(_: Reader, network: Int) -> sql.Rows<Scenarios> {
+  Scenarios.rows().where("network_id = {network}").read_only()
+}
+
+pub fn scenarios_to_edit(_: Modeler, network: Int) -> sql.Writable<Scenarios, sql.Everyone> {
+  Scenarios.rows().restrict_to("network_id = {network}")
+}
+
+pub type Losses {}
+Losses is tables.Shared { name = "scenario_loss" }
+
+pub fn losses(_: Reader, scenario: Int) -> sql.Rows<Losses> {
+  Losses.rows().where("scenario_id = {scenario}").read_only()
+}
+
+pub fn losses_to_edit(_: Modeler) -> sql.Writable<Losses, sql.Everyone> { Losses.rows() }
+
+pub type Failures {}
+Failures is tables.Shared { name = "scenario_failure" }
+
+pub fn failures(_: Reader, scenario: Int) -> sql.Rows<Failures> {
+  Failures.rows().where("scenario_id = {scenario}").read_only()
+}
+
+pub fn failures_to_edit(_: Modeler) -> sql.Writable<Failures, sql.Everyone> { Failures.rows() }

@@ -56,5 +56,34 @@ pub Migrations is db.Schema {
         create index on contract (network_id, reinsurer_id)
         """,
     ),
+    db.step(
+      "create_scenario",
+      """
+        create table scenario (
+          id bigserial primary key,
+          network_id bigint not null references network,
+          name text not null,
+          unique (network_id, id),
+          unique (network_id, name));
+        create table scenario_loss (
+          network_id bigint not null,
+          scenario_id bigint not null,
+          company_id bigint not null,
+          amount numeric(15, 2) not null check (amount >= 0),
+          primary key (scenario_id, company_id),
+          foreign key (network_id, scenario_id) references scenario (network_id, id) on delete cascade,
+          foreign key (network_id, company_id) references company (network_id, id));
+        create index on scenario_loss (network_id, company_id);
+        create table scenario_failure (
+          network_id bigint not null,
+          scenario_id bigint not null,
+          company_id bigint not null,
+          pays numeric(7, 6) not null check (pays >= 0 and pays < 1),
+          primary key (scenario_id, company_id),
+          foreign key (network_id, scenario_id) references scenario (network_id, id) on delete cascade,
+          foreign key (network_id, company_id) references company (network_id, id));
+        create index on scenario_failure (network_id, company_id)
+        """,
+    ),
   ]
 }

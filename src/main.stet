@@ -15,12 +15,14 @@ import ./companies
 import ./contracts
 import ./database
 import ./networks
+import ./scenarios
 
 fn add_routes(edit router: http.Router<Text>) {
   accounts.add_routes(edit router)
   networks.add_routes(edit router)
   companies.add_routes(edit router)
   contracts.add_routes(edit router)
+  scenarios.add_routes(edit router)
   router.health("/healthz", () => true)
 }
 

@@ -3,10 +3,10 @@ import json
 import keys { FakeKeys }
 import tasks
 import server/db { Schema }
-import server/scenarios { Reply, TestClient, anonymous, as_user }
+import server/scenarios as scenes { Reply, TestClient, anonymous, as_user }
 import server/test_db
 
-with scenarios
+with scenes
 
 const admin_token: Str = "the admin's token for tests"
 
@@ -191,5 +191,55 @@ test "modelers who cede the same slice at once can't take more than all of it" {
     })
 
     expect statuses.sorted() == [201, 201, 409]
+  })
+}
+
+// ## Scenarios
+
+const storm: Str = """
+  \{"name": "Storm", "losses": [\{"company_id": 1, "amount": 100\}],
+   "failures": [\{"company_id": 3, "pays": 0.4\}]\}
+  """
+
+test "a scenario keeps its losses and failures, and its companies, until it's deleted" {
+  with_server(() => {
+    mia = set_up_network()
+    expect mia.post("/networks/1/scenarios", storm).status() == 201
+    expect mia.post("/networks/1/scenarios", storm).text_at("code") == "name_taken"
+    expect mia.get("/networks/1/scenarios").json_at("items") == `[{"id":1,"name":"Storm"}]`
+
+    shown = mia.get("/networks/1/scenarios/1")
+    expect shown.contains(`"losses":[{"company_id":1,"amount":100.00}]`)
+    expect shown.contains(`"failures":[{"company_id":3,"pays":0.400000}]`)
+    expect mia.get("/networks/2/scenarios/1").status() == 404
+
+    for id in [1, 3] {
+      expect mia.delete("/networks/1/companies/{id}").status() == 409
+    }
+
+    expect mia.delete("/networks/1/scenarios/1").status() == 204
+    for id in [1, 3] {
+      expect mia.delete("/networks/1/companies/{id}").status() == 204
+    }
+  })
+}
+
+test "a scenario needs a loss, and names each company of its network at most once in a list" {
+  with_server(() => {
+    mia = set_up_network()
+    loss = `"losses":[{"company_id":1,"amount":5}]`
+    for fields in [
+      `"losses":[]`,
+      `"losses":[{"company_id":1,"amount":-5}]`,
+      `"losses":[{"company_id":9,"amount":5}]`,
+      `"losses":[{"company_id":1,"amount":5},{"company_id":1,"amount":6}]`,
+      loss + `,"failures":[{"company_id":9}]`,
+      loss + `,"failures":[{"company_id":2,"pays":1}]`,
+      loss + `,"failures":[{"company_id":2},{"company_id":2,"pays":0.5}]`,
+    ] {
+      expect mia.post("/networks/1/scenarios", `{"name":"Odd",` + fields + "\}").status() == 400
+    }
+
+    expect mia.get("/networks/1/scenarios").int_at("items.size") == 0
   })
 }
