@@ -9,7 +9,7 @@
   refused. A layer on top of a 30% share is entered with a share of 70%.
 - **What has "returned to its sender"?** Money has no label, so it's what a company pays to others,
   less what it would have paid had it passed nothing on.
-- **What is "unsettled"?** What is still due under a contract when a spiral is stopped, after 10,000
+- **What is "unsettled"?** What is still due under a contract when a spiral is stopped, after 2,000
   rounds.
 
 ## What must always hold

@@ -50,6 +50,10 @@ pub fn sign_in(request: http.SignInRequest, admin_token: keys.Key) -> auth.SignI
   })
 }
 
+pub fn account_id(modeler: Modeler) -> Int {
+  modeler.caller.id.to_int() else panic("sign_in gives each caller their account's number")
+}
+
 // ## Tables
 
 pub type Accounts {}
@@ -145,3 +149,36 @@ pub fn failures(_: Reader, scenario: Int) -> sql.Rows<Failures> {
 }
 
 pub fn failures_to_edit(_: Modeler) -> sql.Writable<Failures, sql.Everyone> { Failures.rows() }
+
+pub type Runs {}
+Runs is tables.Shared { name = "run" }
+
+pub Runs is row_ids.Table {
+  Key = Int
+  fn column() -> row_ids.Column { Runs.whole().ids_in("id") }
+}
+
+pub fn runs(_: Reader) -> sql.Rows<Runs> { Runs.rows().read_only() }
+pub fn runs_to_add(_: Modeler) -> sql.Writable<Runs, sql.Everyone> { Runs.rows() }
+
+pub type CompanyLines {}
+CompanyLines is tables.Shared { name = "run_company" }
+
+pub fn company_lines(_: Reader, run: Int) -> sql.Rows<CompanyLines> {
+  CompanyLines.rows().where("run_id = {run}").read_only()
+}
+
+pub fn company_lines_to_add(_: Modeler) -> sql.Writable<CompanyLines, sql.Everyone> {
+  CompanyLines.rows()
+}
+
+pub type ContractLines {}
+ContractLines is tables.Shared { name = "run_contract" }
+
+pub fn contract_lines(_: Reader, run: Int) -> sql.Rows<ContractLines> {
+  ContractLines.rows().where("run_id = {run}").read_only()
+}
+
+pub fn contract_lines_to_add(_: Modeler) -> sql.Writable<ContractLines, sql.Everyone> {
+  ContractLines.rows()
+}

@@ -39,6 +39,10 @@ pub fn Contract.cover(self) -> Cover {
   Cover { share: @share, threshold: @threshold, limit: @limit }
 }
 
+pub fn all_in(edit tx: Tx, reader: Reader, network: Int) -> List<Contract> {
+  tx.all<Contract>("select * from {access.contracts(reader, network)} order by id")
+}
+
 data NewContract is Json {
   name: Name,
   cedent_id: Int,

@@ -1,4 +1,6 @@
 // The terms of one contract, and the rule for holding several at once.
+import json { Json }
+import sql { Row }
 import ./money { Amount, Fraction, Money, whole }
 
 pub type Share = Fraction where it > 0
@@ -7,6 +9,8 @@ pub type Limit = Amount where it > 0
 // Covers a share of whatever a company loses above the threshold, and pays no more than the limit.
 // A quota share has no threshold, and a plain excess-of-loss layer has a share of 1.
 pub data Cover { share: Share, threshold: Amount, limit: Limit }
+pub Cover is Json
+pub Cover is Row { limit as "max_payment" }
 
 // What a company can claim in all, once it has lost this much in all.
 pub fn Cover.claim_for(self, loss: Money) -> Money {

@@ -85,5 +85,53 @@ pub Migrations is db.Schema {
         create index on scenario_failure (network_id, company_id)
         """,
     ),
+    db.step(
+      "create_run",
+      """
+        create table run (
+          id bigserial primary key,
+          network_id bigint not null references network,
+          scenario_id bigint not null,
+          scenario_name text not null,
+          created_by bigint not null references account,
+          created_at timestamptz not null default now(),
+          loss numeric(18, 2) not null,
+          retained numeric(18, 2) not null,
+          unsettled numeric(18, 2) not null,
+          constraint run_adds_up check (retained + unsettled = loss));
+        create index on run (network_id, id);
+        create table run_company (
+          run_id bigint not null references run,
+          company_id bigint not null,
+          name text not null,
+          pays numeric(7, 6) not null,
+          loss numeric(18, 2) not null,
+          assumed numeric(18, 2) not null,
+          recovered numeric(18, 2) not null,
+          unsettled numeric(18, 2) not null,
+          retained numeric(18, 2) not null,
+          unpaid numeric(18, 2) not null,
+          returned numeric(18, 2) not null,
+          primary key (run_id, company_id),
+          constraint company_adds_up check (loss + assumed = recovered + unsettled + retained),
+          constraint unpaid_is_retained check (unpaid between 0 and retained));
+        create table run_contract (
+          run_id bigint not null references run,
+          contract_id bigint not null,
+          name text not null,
+          cedent text not null,
+          reinsurer text not null,
+          share numeric(7, 6) not null,
+          threshold numeric(15, 2) not null,
+          max_payment numeric(15, 2) not null,
+          claimed numeric(15, 2) not null,
+          paid numeric(15, 2) not null,
+          unpaid numeric(15, 2) not null,
+          unsettled numeric(15, 2) not null,
+          is_exhausted boolean not null,
+          primary key (run_id, contract_id),
+          constraint within_limit check (paid + unsettled <= max_payment))
+        """,
+    ),
   ]
 }

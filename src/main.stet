@@ -15,6 +15,8 @@ import ./companies
 import ./contracts
 import ./database
 import ./networks
+import ./reports
+import ./runs
 import ./scenarios
 
 fn add_routes(edit router: http.Router<Text>) {
@@ -23,6 +25,8 @@ fn add_routes(edit router: http.Router<Text>) {
   companies.add_routes(edit router)
   contracts.add_routes(edit router)
   scenarios.add_routes(edit router)
+  runs.add_routes(edit router)
+  reports.add_routes(edit router)
   router.health("/healthz", () => true)
 }
 

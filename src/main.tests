@@ -243,3 +243,56 @@ test "a scenario needs a loss, and names each company of its network at most onc
     expect mia.get("/networks/1/scenarios").int_at("items.size") == 0
   })
 }
+
+// ## Runs
+
+// Alpina's layer goes to Boreal, which passes half to Corsair, which passes half back to Alpina.
+fn set_up_circle() -> TestClient {
+  mia = set_up_network()
+  expect cede(mia, "Layer", 1, 2, `"threshold":20,"limit":80`).status() == 201
+  expect cede(mia, "Retro", 2, 3, `"share":0.5,"limit":500`).status() == 201
+  expect cede(mia, "Back", 3, 1, `"share":0.5,"limit":500`).status() == 201
+  expect mia.post("/networks/1/scenarios", storm).status() == 201
+  mia
+}
+
+fn run(client: TestClient) -> Reply { client.post("/networks/1/scenarios/1/runs", "") }
+
+test "a risk officer sees final burdens, exhausted contracts and what came back" {
+  with_server(() => {
+    (mia, rolf) = (set_up_circle(), add_account("rolf", "risk_officer"))
+    expect run(rolf).status() == 403 and rolf.get("/runs/1").status() == 404
+    expect mia.post("/networks/2/scenarios/1/runs", "").status() == 404
+
+    made = run(mia)
+    expect made.status() == 201 and made.int_at("created_by") == 2
+    expect made.contains(`"loss":100.00,"retained":100.00,"unsettled":0.00`)
+
+    // Corsair pays 16 of the 40 that Boreal claims, and passes 8 of that back to Alpina.
+    report = rolf.get("/runs/1")
+    expect report.json_at("companies.0")
+      == `{"company_id":2,"name":"Boreal","pays":1.000000,"loss":0.00,"assumed":80.00,`
+        + `"recovered":16.00,"unsettled":0.00,"retained":64.00,"unpaid":24.00,"returned":0.00}`
+    expect report.json_at("companies.1")
+      == `{"company_id":1,"name":"Alpina","pays":1.000000,"loss":100.00,"assumed":8.00,`
+        + `"recovered":80.00,"unsettled":0.00,"retained":28.00,"unpaid":0.00,"returned":8.00}`
+    expect report.json_at("companies.2")
+      == `{"company_id":3,"name":"Corsair","pays":0.400000,"loss":0.00,"assumed":16.00,`
+        + `"recovered":8.00,"unsettled":0.00,"retained":8.00,"unpaid":0.00,"returned":0.00}`
+    expect report.json_at("exhausted_contracts")
+      == `[{"contract_id":1,"name":"Layer","cedent":"Alpina","reinsurer":"Boreal",`
+        + `"share":1.000000,"threshold":20.00,"limit":80.00,`
+        + `"claimed":80.00,"paid":80.00,"unpaid":0.00,"unsettled":0.00,"is_exhausted":true}]`
+  })
+}
+
+test "a spiral that outlasts the rounds is reported as unsettled" {
+  with_server(() => {
+    mia = set_up_network()
+    _ = cede(mia, "There", 1, 2, `"share":1,"limit":1000000000000`)
+    _ = cede(mia, "Back", 2, 1, `"share":1,"limit":1000000000000`)
+    _ = mia.post("/networks/1/scenarios", storm)
+    expect run(mia).contains(`"loss":100.00,"retained":0.00,"unsettled":100.00`)
+    expect mia.get("/runs/1").json_at("companies.0.returned") == "100000.00"
+  })
+}

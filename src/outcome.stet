@@ -1,10 +1,12 @@
 // Where a scenario's losses end up, for each contract and each company.
+import json { Json }
+import sql { Row }
 import ./cover { Cover }
 import ./market { Company, Contract, Losses, Market, cents_at, total_claim }
 import ./money { Money, whole }
 
 // What became of the claim under one contract.
-pub data Recovery {
+pub data Recovery is Json, Row {
   claimed: Money,  // the next three together
   paid: Money,
   unpaid: Money,       // what a failed reinsurer couldn't pay
@@ -13,7 +15,7 @@ pub data Recovery {
 }
 
 // What came to one company, and where it went: loss + assumed = recovered + unsettled + retained.
-pub data Burden {
+pub data Burden is Json, Row {
   loss: Money,       // its own, from the scenario
   assumed: Money,    // what it paid to others
   recovered: Money,  // what others paid to it

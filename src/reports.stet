@@ -1,0 +1,100 @@
+// The report of a run. It has its own copy of every name and term, so it still reads the same after
+// the network has changed.
+import error
+import format { Flat }
+import json { Json }
+import sql { Row }
+import server/db { Tx }
+import server/http
+import server/row
+import server/row_ids { Id }
+import server/verbs { Verbs }
+import ./access { Modeler, Reader, Runs }
+import ./cover { Cover }
+import ./money { Fraction, Money }
+import ./outcome { Burden, Recovery }
+import ./scenarios { Scenario }
+
+pub fn add_routes(edit router: http.Router<Text>) { router.query("GET /runs/:id", show_report) }
+
+pub data Run is Json, Row {
+  id: Id<Runs>,
+  network_id: Int,
+  scenario_id: Int,
+  scenario_name: Text,
+  created_by: Int,
+  created_at: Moment,
+  loss: Money,
+  retained: Money,
+  unsettled: Money,
+}
+
+pub data CompanyLine is Json, Row {
+  company_id: Int,
+  name: Text,
+  pays: Fraction,
+  burden: Flat<Burden>,
+}
+
+pub data ContractLine is Json, Row {
+  contract_id: Int,
+  name: Text,
+  cedent: Text,
+  reinsurer: Text,
+  cover: Flat<Cover>,
+  recovery: Flat<Recovery>,
+}
+
+// A report that hasn't been saved yet.
+pub data Draft {
+  network: Int,
+  scenario: Scenario,
+  companies: List<CompanyLine>,
+  contracts: List<ContractLine>,
+}
+
+data CompanyRow is Row { run_id: Id<Runs>, line: CompanyLine }
+data ContractRow is Row { run_id: Id<Runs>, line: ContractLine }
+
+pub fn save(modeler: Modeler, edit tx: Tx, draft: Draft) -> Run {
+  // The loss comes from the scenario and not from the outcome, so the database can compare them.
+  loss: Money = draft.scenario.losses.sum(each => each.amount)
+  retained = draft.companies.sum(line => line.burden.value.retained)
+  unsettled = draft.companies.sum(line => line.burden.value.unsettled)
+  run = row.required(tx.execute_one<Run>("""
+    insert into {access.runs_to_add(modeler)}
+      (network_id, scenario_id, scenario_name, created_by, loss, retained, unsettled)
+    values ({draft.network}, {draft.scenario.id}, {draft.scenario.name}, {access.account_id(modeler)},
+      {loss}, {retained}, {unsettled})
+    returning *
+    """))
+
+  _ = tx.insert_all(
+    access.company_lines_to_add(modeler),
+    draft.companies.map(line => CompanyRow { run_id: run.id, line }),
+  )
+  _ = tx.insert_all(
+    access.contract_lines_to_add(modeler),
+    draft.contracts.map(line => ContractRow { run_id: run.id, line }),
+  )
+  run
+}
+
+data Report is Json {
+  run: Flat<Run>,
+  companies: List<CompanyLine>,
+  exhausted_contracts: List<ContractLine>,
+}
+
+// The heaviest burden comes first.
+fn show_report(reader: Reader, edit tx: Tx, id: Int) -> Report {
+  Report {
+    run: Flat(error.found(tx.find<Run>(access.runs(reader), id))),
+    companies: tx.all<CompanyLine>(
+      "select * from {access.company_lines(reader, id)} order by retained desc, company_id"
+    ),
+    exhausted_contracts: tx.all<ContractLine>(
+      "select * from {access.contract_lines(reader, id)} where is_exhausted order by contract_id"
+    ),
+  }
+}
