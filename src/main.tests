@@ -296,3 +296,20 @@ test "a spiral that outlasts the rounds is reported as unsettled" {
     expect mia.get("/runs/1").json_at("companies.0.returned") == "100000.00"
   })
 }
+
+test "a network lists its runs, and a run lists every contract" {
+  with_server(() => {
+    mia = set_up_circle()
+    for _ in 0..2 { _ = run(mia) }
+    _ = mia.post("/networks", named("2028"))
+    listed = mia.get("/networks/1/runs")
+    expect listed.int_at("items.size") == 2 and listed.int_at("items.0.id") == 2
+    expect mia.get("/networks/2/runs").int_at("items.size") == 0
+
+    first = mia.get("/runs/1/contracts?limit=2")
+    expect first.contains(`"claimed":40.00,"paid":16.00,"unpaid":24.00`)
+    rest = mia.get("/runs/1/contracts?after={first.text_at("next")}")
+    expect rest.int_at("items.size") == 1 and rest.text_at("items.0.name") == "Back"
+    expect mia.get("/runs/3/contracts").status() == 404
+  })
+}

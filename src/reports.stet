@@ -4,18 +4,24 @@ import error
 import format { Flat }
 import json { Json }
 import sql { Row }
-import server/db { Tx }
+import server/db { Page, Tx }
 import server/http
 import server/row
 import server/row_ids { Id }
 import server/verbs { Verbs }
 import ./access { Modeler, Reader, Runs }
 import ./cover { Cover }
+import ./inputs { Paging }
 import ./money { Fraction, Money }
+import ./networks
 import ./outcome { Burden, Recovery }
 import ./scenarios { Scenario }
 
-pub fn add_routes(edit router: http.Router<Text>) { router.query("GET /runs/:id", show_report) }
+pub fn add_routes(edit router: http.Router<Text>) {
+  router.query("GET /networks/:network/runs", list_runs)
+  router.query("GET /runs/:id", show_report)
+  router.query("GET /runs/:id/contracts", list_contract_lines)
+}
 
 pub data Run is Json, Row {
   id: Id<Runs>,
@@ -97,4 +103,15 @@ fn show_report(reader: Reader, edit tx: Tx, id: Int) -> Report {
       "select * from {access.contract_lines(reader, id)} where is_exhausted order by contract_id"
     ),
   }
+}
+
+// The newest comes first.
+fn list_runs(reader: Reader, edit tx: Tx, network: Int, paging: Paging) -> Page<Run> {
+  networks.check_exists(edit tx, reader, network)
+  tx.page<Run>(access.runs(reader).where("network_id = {network}"), "id desc", paging.page())
+}
+
+fn list_contract_lines(reader: Reader, edit tx: Tx, id: Int, paging: Paging) -> Page<ContractLine> {
+  _ = error.found(tx.find<Run>(access.runs(reader), id))
+  tx.page<ContractLine>(access.contract_lines(reader, id), "contract_id", paging.page())
 }
