@@ -1,5 +1,6 @@
 // The tables, and the rules that the database itself enforces.
 import server/db
+import server/db_rules
 import server/idempotency_sql
 
 pub type Migrations {}
@@ -133,5 +134,19 @@ pub Migrations is db.Schema {
           constraint within_limit check (paid + unsettled <= max_payment))
         """,
     ),
+    db_rules.always(
+      "run_totals_its_companies",
+      "run",
+      """
+        retained = (select sum(retained) from run_company where run_id = run.id)
+        and unsettled = (select sum(unsettled) from run_company where run_id = run.id)
+        """,
+    ),
+    db_rules.on_update("run_is_final", "run", "false"),
+    db_rules.on_delete("run_is_kept", "run", "false"),
+    db_rules.on_update("run_company_is_final", "run_company", "false"),
+    db_rules.on_delete("run_company_is_kept", "run_company", "false"),
+    db_rules.on_update("run_contract_is_final", "run_contract", "false"),
+    db_rules.on_delete("run_contract_is_kept", "run_contract", "false"),
   ]
 }

@@ -1,9 +1,10 @@
 // These tests run the real server beside an empty database, on a simulated network and clock.
 import json
 import keys { FakeKeys }
+import sql
 import tasks
 import server/db { Schema }
-import server/scenarios as scenes { Reply, TestClient, anonymous, as_user }
+import server/scenarios as scenes { Reply, TestClient, anonymous, as_user, kill, start }
 import server/test_db
 
 with scenes
@@ -311,5 +312,62 @@ test "a network lists its runs, and a run lists every contract" {
     rest = mia.get("/runs/1/contracts?after={first.text_at("next")}")
     expect rest.int_at("items.size") == 1 and rest.text_at("items.0.name") == "Back"
     expect mia.get("/runs/3/contracts").status() == 404
+  })
+}
+
+test "a report outlasts changes to its network, and a restart" {
+  with_server(() => {
+    mia = set_up_circle()
+    _ = run(mia)
+    (report, lines) = (mia.get("/runs/1").body, mia.get("/runs/1/contracts").body)
+
+    expect mia.put("/networks/1/companies/1", named("Alpina Re")).status() == 200
+    expect mia.delete("/networks/1/contracts/2").status() == 204
+    expect mia.delete("/networks/1/contracts/3").status() == 204
+    expect mia.get("/runs/{run(mia).int_at("id")}").json_at("companies.0.retained") == "80.00"
+    expect mia.delete("/networks/1/scenarios/1").status() == 204
+    expect mia.delete("/networks/1/companies/3").status() == 204
+
+    kill()
+    start([])
+    expect mia.get("/runs/1").body == report and mia.get("/runs/1/contracts").body == lines
+  })
+}
+
+fn is_refused(statement: sql.Statement) -> Bool {
+  with db.Pool = db.new_pool(), db.Db = test_db.of_scene() {
+    db.transaction(tx => tx.execute(statement)) catch _ { return true }
+  }
+
+  false
+}
+
+// Tries to add a line to the first run.
+fn refuses_company(loss: Int, retained: Int, unpaid: Int) -> Bool {
+  is_refused(
+    "insert into run_company values (1, 9, 'X', 1, {loss}, 0, 0, 0, {retained}, {unpaid}, 0)"
+  )
+}
+
+fn refuses_contract(limit: Int, paid: Int) -> Bool {
+  is_refused(
+    "insert into run_contract values (1, 9, 'X', 'A', 'B', 1, 0, {limit}, {paid}, {paid}, 0, 0, true)"
+  )
+}
+
+test "the database refuses to change a report, or to hold one that breaks a rule" {
+  with_server(() => {
+    _ = run(set_up_circle())
+    expect is_refused("update run set scenario_name = 'Calm'")
+    expect is_refused("update run_company set name = 'Other'")
+    expect is_refused("update run_contract set is_exhausted = false")
+    expect is_refused("delete from run_company where retained = 8")
+    expect is_refused("delete from run_contract")
+
+    expect refuses_company(loss: 5, retained: 5, unpaid: 0)  // It no longer totals.
+    expect refuses_company(loss: 5, retained: 0, unpaid: 0)
+    expect refuses_company(loss: 0, retained: 0, unpaid: 5)
+    expect not refuses_company(loss: 0, retained: 0, unpaid: 0)
+    expect refuses_contract(limit: 10, paid: 11) and not refuses_contract(limit: 10, paid: 10)
   })
 }
