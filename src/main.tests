@@ -3,6 +3,7 @@ import json
 import keys { FakeKeys }
 import sql
 import tasks
+import server/access_test { Customer }
 import server/db { Schema }
 import server/scenarios as scenes { Reply, TestClient, anonymous, as_user, kill, start }
 import server/test_db
@@ -370,4 +371,92 @@ test "the database refuses to change a report, or to hold one that breaks a rule
     expect not refuses_company(loss: 0, retained: 0, unpaid: 0)
     expect refuses_contract(limit: 10, paid: 11) and not refuses_contract(limit: 10, paid: 10)
   })
+}
+
+// ## Races, retries and roles
+
+test "a run sees a contract either before or after a change that's made at the same time" {
+  with_server(() => {
+    mia = set_up_circle()
+    smaller = contract("Layer", 1, 2, `"threshold":20,"limit":40`)
+    statuses = simulate(only: [], () => tasks.map_index(3, at => {
+      if at == 1 { mia.put("/networks/1/contracts/1", smaller).status() } else { run(mia).status() }
+    }))
+
+    expect statuses == [201, 200, 201]
+
+    listed = mia.get("/networks/1/runs")
+    expect listed.int_at("items.size") == 2
+    for at in 0..2 {
+      report = mia.get("/runs/{listed.int_at("items.{at}.id")}")
+      saw_change = report.json_at("exhausted_contracts.0.limit") == "40.00"
+      expect report.text_at("companies.0.name") == if saw_change { "Alpina" } else { "Boreal" }
+      expect report.contains(if saw_change { `"returned":4.00` } else { `"returned":8.00` })
+    }
+  })
+}
+
+test "a retry adds no second contract or run, even if a reply is lost" {
+  with_server(() => {
+    mia = set_up_circle()
+    (first, second) =
+      (mia.with_header("idempotency-key", "a"), mia.with_header("idempotency-key", "b"))
+    terms = `"share":0.1,"limit":5`
+    simulate(only: [:lost_reply], () => {
+      _ = cede(first, "Extra", 2, 1, terms)
+      _ = run(second)
+    })
+
+    expect cede(first, "Extra", 2, 1, terms).status() == 201 and run(second).status() == 201
+    expect mia.get("/networks/1/contracts").int_at("items.size") == 4
+    expect mia.get("/networks/1/runs").int_at("items.size") == 1
+  })
+}
+
+test "a crash leaves a whole report or none" {
+  with_server(() => {
+    mia = set_up_circle()
+    _ = simulate(only: [:crash], () => run(mia))
+    listed = mia.get("/networks/1/runs")
+    for at in 0..listed.int_at("items.size") {
+      id = listed.int_at("items.{at}.id")
+      expect mia.get("/runs/{id}").int_at("companies.size") == 3
+      expect mia.get("/runs/{id}/contracts").int_at("items.size") == 3
+    }
+  })
+}
+
+fn set_up_team(name: Str) -> Customer {
+  modeler = add_account("{name} modeler", "modeler")
+  officer = add_account("{name} officer", "risk_officer")
+  network = "/networks/{modeler.post("/networks", named(name)).int_at("id")}"
+  ids = ["a", "b", "spare"].map(each => {
+    modeler.post("{network}/companies", named("{name} {each}")).int_at("id")
+  })
+
+  terms = contract(name, ids[0], ids[1], `"share":0.1,"limit":5`)
+  _ = modeler.put(
+    "{network}/contracts/{modeler.post("{network}/contracts", terms).int_at("id")}",
+    terms,
+  )
+  losses = ids[..2].map(id => json.object().put("company_id", id).put("amount", 100).finish())
+  failures = ids[..2].map(id => json.object().put("company_id", id).put("pays", 0).finish())
+  scenario = modeler.post(
+    "{network}/scenarios",
+    "\{\"name\":\"{name}\",\"losses\":[{losses.join(",")}],\"failures\":[{failures.join(",")}]\}",
+  )
+  _ = modeler.post("{network}/scenarios/{scenario.int_at("id")}/runs", "")
+
+  Customer {
+    people: [modeler, officer],
+    staff: [admin()],
+    staff_only: ["/accounts/*"],
+    refused: [(officer, "POST PUT PATCH DELETE /*")],
+  }
+}
+
+// This finds each route by itself, including any that are added later.
+test "each route needs a token, and refuses a risk officer's writes" {
+  set_time_limit(5m)
+  access_test.run(with_server, set_up_team, [:shared("/*")])
 }
