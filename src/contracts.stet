@@ -60,11 +60,11 @@ fn add_contract(
 ) -> Created<Contract> {
   networks.check_exists(edit tx, modeler.caller, network)
   rows = access.contracts_to_edit(modeler, network)
-  terms = checked_cover(edit tx, modeler.caller, network, new, replaces: none)
   if row.required(tx.one<Int>("select count(*) from {rows}")) >= max_contracts {
     fail error.conflict("A network holds up to {max_contracts} contracts.", code: "network_full")
   }
 
+  terms = checked_cover(edit tx, modeler.caller, network, new, replaces: none)
   Created(row.required(tx.execute_one<Contract>("""
     insert into {rows} (network_id, name, cedent_id, reinsurer_id, share, threshold, max_payment)
     values ({network}, {new.name}, {new.cedent_id}, {new.reinsurer_id},

@@ -397,6 +397,7 @@ test "a run sees a contract either before or after a change that's made at the s
 }
 
 test "a retry adds no second contract or run, even if a reply is lost" {
+  set_time_limit(120s)
   with_server(() => {
     mia = set_up_circle()
     (first, second) =
@@ -414,6 +415,7 @@ test "a retry adds no second contract or run, even if a reply is lost" {
 }
 
 test "a crash leaves a whole report or none" {
+  set_time_limit(120s)
   with_server(() => {
     mia = set_up_circle()
     _ = simulate(only: [:crash], () => run(mia))

@@ -13,7 +13,9 @@ import ./scenarios { Scenario }
 
 // A run can take seconds, so it's worked out between two transactions and not inside one.
 pub fn add_routes(edit router: http.Router<Text>) {
-  router.change_after("POST /networks/:network/scenarios/:id/runs", work_out, save)
+  router.with(http.Options { time_limit: 5m }, group => {
+    group.change_after("POST /networks/:network/scenarios/:id/runs", work_out, save)
+  })
 }
 
 // What is still moving after this many rounds is reported as unsettled.

@@ -1,0 +1,110 @@
+#!/usr/bin/env python3
+"""Fills a network to its limits through the built server, and runs its slowest scenario."""
+import json
+import os
+import subprocess
+import time
+import urllib.error
+import urllib.request
+from concurrent.futures import ThreadPoolExecutor
+from decimal import Decimal
+
+TOKEN = "a-token-for-this-script"
+COMPANIES, CONTRACTS, LARGEST = 200, 2000, 10**12
+
+
+def call(path, body=None, status=200):
+    request = urllib.request.Request(
+        os.environ["URL"] + path,
+        data=None if body is None else json.dumps(body).encode(),
+        headers={"authorization": f"Bearer {TOKEN}", "content-type": "application/json"},
+    )
+    try:
+        reply = urllib.request.urlopen(request, timeout=300)
+    except urllib.error.HTTPError as refusal:
+        reply = refusal
+    text = reply.read()
+    assert reply.status == status, (path, reply.status, text)
+    return json.loads(text, parse_float=Decimal)
+
+
+def wait_until_up():
+    for _ in range(300):
+        try:
+            return call("/networks")
+        except urllib.error.URLError:
+            time.sleep(0.1)
+    raise SystemExit("the server didn't start")
+
+
+def long_name(number):
+    return f"{number:04}".ljust(100, "ü")
+
+
+def fill_network():
+    """Each company cedes a tenth to each of the next ten, so no loss ever comes to rest."""
+    call("/networks", {"name": "Largest"}, 201)
+    ids = [
+        call("/networks/1/companies", {"name": long_name(at)}, 201)["id"] for at in range(COMPANIES)
+    ]
+    assert call("/networks/1/companies", {"name": "Extra"}, 409)["code"] == "network_full"
+
+    def add(at):
+        reinsurer = ids[(at + 1 + at // COMPANIES) % COMPANIES]
+        parties = {"cedent_id": ids[at % COMPANIES], "reinsurer_id": reinsurer}
+        terms = {"name": long_name(at), "share": 0.1, "limit": LARGEST}
+        call("/networks/1/contracts", parties | terms, 201)
+
+    with ThreadPoolExecutor(4) as modelers:
+        list(modelers.map(add, range(CONTRACTS)))
+    return ids
+
+
+def run(name, ids, amount, failures):
+    losses = [{"company_id": each, "amount": amount} for each in ids]
+    scenario = call("/networks/1/scenarios", {"name": name, "losses": losses, "failures": failures}, 201)
+    started = time.monotonic()
+    with ThreadPoolExecutor(1) as modeler:
+        running = modeler.submit(call, f"/networks/1/scenarios/{scenario['id']}/runs", {}, 201)
+        while not running.done():
+            asked = time.monotonic()
+            call("/networks")
+            assert time.monotonic() - asked < 5, "a run holds up other callers"
+            time.sleep(0.2)
+    run_id = running.result()["id"]
+    print(f"{name}: {time.monotonic() - started:.1f} s")
+
+    report = call(f"/runs/{run_id}")
+    accounted = sum(line["retained"] + line["unsettled"] for line in report["companies"])
+    assert accounted == report["loss"] == amount * COMPANIES
+
+    page = call(f"/runs/{run_id}/contracts")
+    lines = page["items"]
+    while page.get("next"):
+        page = call(f"/runs/{run_id}/contracts?after={page['next']}")
+        lines += page["items"]
+    assert len(lines) == CONTRACTS and all(line["paid"] <= LARGEST for line in lines)
+    return report
+
+
+def main():
+    wait_until_up()
+    ids = fill_network()
+    extra = {"name": "Extra", "cedent_id": ids[0], "reinsurer_id": ids[1], "share": 0.1, "limit": 1}
+    assert call("/networks/1/contracts", extra, 409)["code"] == "network_full"
+
+    endless = run("Endless spiral", ids, 10**8, [])
+    assert endless["unsettled"] == endless["loss"]
+    assert all(line["returned"] > 0 for line in endless["companies"])
+
+    failures = [{"company_id": each, "pays": 0.999999} for each in ids]
+    ruin = run("Largest losses", ids, LARGEST, failures)
+    assert ruin["unsettled"] == 0 and len(ruin["exhausted_contracts"]) == CONTRACTS
+
+
+server = subprocess.Popen([os.environ["PROGRAM"]], env={**os.environ, "ADMIN_TOKEN": TOKEN})
+try:
+    main()
+finally:
+    server.terminate()
+    server.wait()
