@@ -20,3 +20,24 @@
 5. The order in which companies and contracts were entered never changes a result.
 6. A report never changes once it's made, whatever happens to the contracts.
 7. Only people with a token see anything, and a risk officer changes nothing.
+
+## Other rules
+- Everyone with a token sees every network. Networks and accounts can't be renamed or deleted, but
+  a token can be withdrawn. ADMIN_TOKEN always works, as account 1.
+- All amounts are in one currency, with up to two decimal places, and up to 1,000,000,000,000. A
+  share has up to six places. More places are refused, and not rounded.
+- Claims and payments are rounded down to the cent, and the cedent keeps the remainder.
+- A limit is the most that the contract itself pays in a scenario, after its share is applied. There
+  are no reinstatements, and each run starts with every limit unused.
+- A limit is used up by what's claimed, so a failed company's contract can be exhausted without
+  paying in full. What it leaves unpaid can't be claimed under another contract.
+- A failed company pays nothing unless the scenario gives its `pays`. It still claims on its own
+  contracts, for its own loss and for what it actually paid.
+- `returned` is never more than `recovered`. One loss can return to each company in a circle, so the
+  companies' figures aren't totaled.
+- A network holds up to 200 companies and 2,000 contracts. A company can't reinsure itself.
+- A name has 1 to 100 characters. No two networks share one, and nor do two companies, contracts or
+  scenarios in a network.
+- A company can't be deleted while a contract or a scenario names it.
+- A scenario can't be edited. Deleting it keeps its reports.
+- A run uses the contracts as they stood when it began.

@@ -1,4 +1,92 @@
 # Where the Loss Lands
 
 An HTTP service on Postgres that passes a hypothetical loss through a network of reinsurance
-contracts. SPEC.md has the brief, and NOTES.md has the rules.
+contracts, including circular ones and companies that fail to pay. Modelers enter companies,
+contracts and scenarios. Risk officers read each run's report: the final burdens, the exhausted
+contracts, and the losses that came back to their sender. NOTES.md has the modeling decisions.
+
+## Running it
+
+Postgres 14 or later has to be installed.
+
+    export ADMIN_TOKEN=$(openssl rand -hex 16)
+    stet run        # builds it, and serves http://127.0.0.1:8080 on a development database
+
+A release reads ADMIN_TOKEN, DATABASE_URL, HOST, PORT, and HOSTS for the names that it answers to.
+
+## An example
+
+Alpina buys a layer from Boreal, which passes half to Corsair, which passes half back to Alpina. A
+storm costs Alpina 100, and Corsair fails, paying 40% of each claim. With the same ADMIN_TOKEN, on
+an empty database:
+
+    api() { curl -s "127.0.0.1:8080$1" -H "Authorization: Bearer $ADMIN_TOKEN" "${@:2}"; echo; }
+    api /networks --json '{"name": "2027"}'
+    api /networks/1/companies --json '{"name": "Alpina"}'
+    api /networks/1/companies --json '{"name": "Boreal"}'
+    api /networks/1/companies --json '{"name": "Corsair"}'
+    api /networks/1/contracts --json '{"name": "Layer", "cedent_id": 1, "reinsurer_id": 2, "threshold": 20, "limit": 80}'
+    api /networks/1/contracts --json '{"name": "Retro", "cedent_id": 2, "reinsurer_id": 3, "share": 0.5, "limit": 500}'
+    api /networks/1/contracts --json '{"name": "Back", "cedent_id": 3, "reinsurer_id": 1, "share": 0.5, "limit": 500}'
+    api /networks/1/scenarios --json '{"name": "Storm", "losses": [{"company_id": 1, "amount": 100}], "failures": [{"company_id": 3, "pays": 0.4}]}'
+    api /networks/1/scenarios/1/runs -X POST
+    api /runs/1
+
+Boreal keeps 64, of which Corsair owed it 24. Alpina keeps 28, of which 8 came back to it, and
+Corsair keeps 8. The layer is exhausted. To give a risk officer a token:
+
+    api /accounts --json '{"name": "Rolf", "role": "risk_officer"}'
+    api /accounts/2/token -X POST
+
+## Routes
+
+A `risk_officer` may read, a `modeler` may also write, and only an `admin` may use /accounts. A list
+takes `limit` and `after`, which is the last page's `next`. To retry a write safely, send an
+`Idempotency-Key` header. /healthz needs no token.
+
+| Path | Methods | Body |
+|-|-|-|
+| /accounts | GET, POST | `name`, `role` |
+| /accounts/:id/token | POST, DELETE | |
+| /networks | GET, POST | `name` |
+| /networks/:network/companies | GET, POST, and PUT or DELETE with /:id | `name` |
+| /networks/:network/contracts | GET, POST, and PUT or DELETE with /:id | `name`, `cedent_id`, `reinsurer_id`, `limit`, and `share`, `threshold` or both |
+| /networks/:network/scenarios | GET, POST, and GET or DELETE with /:id | `name`, `losses`, and any `failures` |
+| /networks/:network/scenarios/:id/runs | POST | |
+| /networks/:network/runs | GET | |
+| /runs/:id | GET the report, heaviest burden first | |
+| /runs/:id/contracts | GET every contract's line | |
+
+The cedent claims `share` (1 if left out) of its loss above `threshold` (0 if left out), up to
+`limit`. Its loss is its own plus what it has paid to others.
+
+| In a company's line | Is |
+|-|-|
+| `loss`, `assumed` | Its own loss, and what it paid to others |
+| `recovered`, `unsettled` | What others paid it, and what they were still due to pay when the run stopped |
+| `retained` | Its final burden, which is the first two less the second two |
+| `unpaid` | The part of `retained` that failed reinsurers owed it |
+| `returned` | The part of `assumed` that it had passed on itself, counted each time around |
+| `pays` | The part of each claim that it pays, which is 1 unless it failed |
+
+In a contract's line, `claimed` is `paid` + `unpaid` + `unsettled`.
+
+## What's proved, and what's tested
+
+Proved of the calculation (`settle`, in src/outcome.stet), for any network and any number of rounds,
+whenever it returns:
+- What the companies keep and what is unsettled add up to the original loss, to the cent.
+- No contract pays beyond its limit, and each claim is the one that its terms give.
+- A failed company pays just its stated part of each claim. The rest stays with the claimant.
+- No company's burden is below zero, or below what failed reinsurers owed it.
+
+The database also checks each report as it's saved, for its totals, its limits and that what's unpaid
+is retained. It refuses to change or delete a report's rows.
+
+Only tested:
+- That the rounds go on until the loss settles or they run out, the amounts that `returned`, and that
+  the order of entry changes nothing. Generated networks are compared with a plain model.
+- Reading a network from the database, saving and showing its report, and that sound contracts are
+  accepted.
+- Tokens and roles on every route, modelers who work at once, retries and crashes.
+- The largest network, in test/largest.py. Its worst spiral takes about six seconds to run.
