@@ -77,7 +77,8 @@ Proved of the calculation (`settle`, in src/outcome.stet), for any network and a
 whenever it returns:
 - What the companies keep and what is unsettled add up to the original loss, to the cent.
 - No contract pays beyond its limit, and each claim is the one that its terms give.
-- A failed company pays just its stated part of each claim. The rest stays with the claimant.
+- A failed company pays just its stated part of each claim, counting what is unsettled. The rest
+  stays with the claimant.
 - No company's burden is below zero, or below what failed reinsurers owed it.
 
 The database also checks each report as it's saved, for its totals, its limits and that what's unpaid
@@ -89,4 +90,4 @@ Only tested:
 - Reading a network from the database, saving and showing its report, and that sound contracts are
   accepted.
 - Tokens and roles on every route, modelers who work at once, retries and crashes.
-- The largest network, in test/largest.py. Its worst spiral takes about six seconds to run.
+- The largest network, in test/largest.py. Its worst spiral takes about twelve seconds to run.
