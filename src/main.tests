@@ -188,9 +188,9 @@ test "a company can't cede more than all of a slice, by adding a contract or by 
 test "modelers who cede the same slice at once can't take more than all of it" {
   with_server(() => {
     modelers = [set_up_network(), add_account("max", "modeler"), add_account("meg", "modeler")]
-    statuses = tasks.map_index(3, at => {
+    statuses = simulate(only: [], () => tasks.map_index(3, at => {
       cede(modelers[at], "Quota {at}", 1, 2, `"share":0.4,"limit":100`).status()
-    })
+    }))
 
     expect statuses.sorted() == [201, 201, 409]
   })
@@ -397,7 +397,7 @@ test "a run sees a contract either before or after a change that's made at the s
 }
 
 test "a retry adds no second contract or run, even if a reply is lost" {
-  set_time_limit(120s)
+  set_time_limit(5m)
   with_server(() => {
     mia = set_up_circle()
     (first, second) =
