@@ -5,6 +5,8 @@ import ./cover { Cover }
 import ./market { Company, Contract, Losses, Market, cents_at, total_claim }
 import ./money { Money, whole }
 
+part proofs/outcome
+
 // What became of the claim under one contract.
 pub data Recovery is Json, Row {
   claimed: Money,  // the next three together
@@ -57,6 +59,21 @@ pub fn settle(market: Market, max_rounds: Size) -> Outcome {
   claim every company, burden in result.burdens {
     burden.loss == market.companies[company].loss
       and burden.assumed.units == paid_out(market.contracts, result.recoveries, company)
+  }
+
+  // What a company has recovered, and is still due, is the total of the contracts that it bought.
+  claim every company, burden in result.burdens {
+    burden.recovered.units == recovered_by(market.contracts, result.recoveries, company)
+  }
+
+  claim every company, burden in result.burdens {
+    burden.unsettled.units == due_to(market.contracts, result.recoveries, company)
+  }
+
+  // All that came to a company was recovered, is still due to it, or stays with it.
+  claim every burden in result.burdens {
+    burden.loss.units + burden.assumed.units
+      == burden.recovered.units + burden.unsettled.units + burden.retained.units
   }
 
   // A company keeps what it had no cover for, and all that failed reinsurers couldn't pay it.
@@ -163,6 +180,24 @@ spec fn paid_out(contracts: [Contract], recoveries: [Recovery], company: Int) ->
   })
 }
 
+spec fn recovered_by(contracts: [Contract], recoveries: [Recovery], company: Int) -> Int {
+  count = min(contracts.size, recoveries.size)
+  range_list(0, count).sum(at => {
+    if 0 <= at < count and contracts[at].cedent == company { recoveries[at].paid.units } else { 0 }
+  })
+}
+
+spec fn due_to(contracts: [Contract], recoveries: [Recovery], company: Int) -> Int {
+  count = min(contracts.size, recoveries.size)
+  range_list(0, count).sum(at => {
+    if 0 <= at < count and contracts[at].cedent == company {
+      recoveries[at].unsettled.units
+    } else {
+      0
+    }
+  })
+}
+
 spec fn keeps_what_is_unpaid(
   contracts: [Contract],
   recoveries: [Recovery],
@@ -181,107 +216,4 @@ spec fn keeps_what_is_unpaid(
 
   burden.unpaid.units == unpaid
     and burden.retained.units == gross - total_claim(contracts, company, gross) + unpaid
-}
-
-// ## Proofs
-
-spec fn is_recovery(
-  market: Market,
-  losses: Losses,
-  contract: Contract,
-  recovery: Recovery,
-) -> Bool {
-  recovery.claimed.units == contract.cover.cents_claimed(cents_at(losses.gross, contract.cedent))
-    and recovery.paid.units == market.cents_paid(contract, losses.claimed_for)
-    and recovery.paid.units + recovery.unsettled.units == market.cents_paid(contract, losses.gross)
-    and recovery.unpaid.units == recovery.claimed.units - market.cents_paid(contract, losses.gross)
-    and recovery.paid >= 0
-    and recovery.unsettled >= 0
-    and recovery.unpaid >= 0
-    and recovery.is_exhausted == (recovery.claimed == contract.cover.limit)
-}
-
-spec fn paid_to(market: Market, company: Int, losses: [Money]) -> Int {
-  market.contracts.sum(contract => if contract.cedent == company {
-    market.cents_paid(contract, losses)
-  } else {
-    0
-  })
-}
-
-spec fn is_burden(market: Market, losses: Losses, company: Int, burden: Burden) -> Bool {
-  gross = cents_at(losses.gross, company)
-  payable = paid_to(market, company, losses.gross)
-  burden.loss.units + burden.assumed.units == gross
-    and burden.assumed.units == market.paid_by(company, losses.claimed_for)
-    and burden.recovered.units == paid_to(market, company, losses.claimed_for)
-    and burden.recovered.units + burden.unsettled.units == payable
-    and burden.retained.units == gross - payable
-    and burden.unpaid.units == total_claim(market.contracts, company, gross) - payable
-    and burden.unpaid >= 0
-}
-
-// Every payment leaves one company and reaches another, so they cancel out.
-proof fn nothing_is_lost(market: Market, losses: Losses, burdens: [Burden]) {
-  require market.is_consistent(losses), burdens.size == market.companies.size
-  require every company, burden in burdens { is_burden(market, losses, company, burden) }
-  claim burdens.sum(burden => burden.retained.units + burden.unsettled.units)
-    == market.companies.sum(company => company.loss.units)
-
-  companies = range_list(0, market.companies.size)
-  prove every contract in market.contracts {
-    companies.sum(company => if contract.cedent == company {
-      market.cents_paid(contract, losses.claimed_for)
-    } else {
-      0
-    }) == market.cents_paid(contract, losses.claimed_for)
-  } by {
-    counted_once(
-      market.companies.size,
-      contract.cedent,
-      market.cents_paid(contract, losses.claimed_for),
-    )
-  }
-
-  prove every contract in market.contracts {
-    companies.sum(company => if contract.reinsurer == company {
-      market.cents_paid(contract, losses.claimed_for)
-    } else {
-      0
-    }) == market.cents_paid(contract, losses.claimed_for)
-  } by {
-    counted_once(
-      market.companies.size,
-      contract.reinsurer,
-      market.cents_paid(contract, losses.claimed_for),
-    )
-  }
-
-  sum_by_rows_or_columns(
-    companies,
-    market.contracts,
-    (company, contract) => if contract.cedent == company {
-      market.cents_paid(contract, losses.claimed_for)
-    } else {
-      0
-    },
-    company => paid_to(market, company, losses.claimed_for),
-    contract => market.cents_paid(contract, losses.claimed_for),
-  )
-  sum_by_rows_or_columns(
-    companies,
-    market.contracts,
-    (company, contract) => if contract.reinsurer == company {
-      market.cents_paid(contract, losses.claimed_for)
-    } else {
-      0
-    },
-    company => market.paid_by(company, losses.claimed_for),
-    contract => market.cents_paid(contract, losses.claimed_for),
-  )
-}
-
-proof fn counted_once(count: Int, chosen: Int, cents: Int) {
-  require 0 <= chosen < count
-  claim range_list(0, count).sum(at => if chosen == at { cents } else { 0 }) == cents
 }
