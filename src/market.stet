@@ -7,6 +7,8 @@
 import ./cover { Cover }
 import ./money { Amount, Fraction, Money, whole }
 
+part proofs/market
+
 // `pays` is the part of each claim that the company pays, which is 1 unless it has failed.
 pub data Company { loss: Amount, pays: Fraction = 1 }
 
@@ -94,16 +96,24 @@ pub data Losses { claimed_for: List<Money>, gross: List<Money> }
 // nothing paid, so a circle of contracts can't make a loss out of nothing.
 pub fn Market.pass_on(self, max_rounds: Size) -> Losses {
   claim @is_consistent(result)
+  claim @is_after(max_rounds - 1, result.claimed_for) and @is_after(max_rounds, result.gross)
 
   var claimed_for = List.filled(@companies.size, Money.units(0))
   var gross = @losses_after(claimed_for)
-  for _ in 0..max_rounds {
+  proof next_round(self, -1, claimed_for, gross)
+  for round in 0..max_rounds {
     invariant @leads_to(claimed_for, gross) and is_at_most(claimed_for, gross)
+    invariant @is_after(round - 1, claimed_for) and @is_after(round, gross)
 
-    if gross == claimed_for { break }
+    if gross == claimed_for {
+      proof stays_at_rest(self, round, max_rounds, gross)
+      break
+    }
+
     proof payments_only_grow(self, claimed_for, gross)
     claimed_for = gross
     gross = @losses_after(claimed_for)
+    proof next_round(self, round, claimed_for, gross)
   }
 
   Losses { claimed_for, gross }
@@ -111,13 +121,51 @@ pub fn Market.pass_on(self, max_rounds: Size) -> Losses {
 
 // ## What the rounds keep true
 
+// What the reinsurer pays under this contract, once the cedent has lost this much.
+pub spec fn Contract.cents_payable(self, companies: [Company], cents: Int) -> Int {
+  claim 0 <= result <= @cover.limit.units
+
+  reinsurer = companies.get(@reinsurer) else return 0
+  @cover.cents_claimed(cents) * reinsurer.pays.units / whole
+}
+
+// All that a company has lost after this many rounds, in cents. The scenario strikes in round 0.
+pub spec fn lost_after(
+  companies: [Company],
+  contracts: [Contract],
+  rounds: Int,
+  company: Int,
+) -> Int {
+  decreases max(rounds + 1, 0)
+
+  if rounds < 0 or company < 0 or company >= companies.size { return 0 }
+  companies[company].loss.units + contracts.sum(contract => if contract.reinsurer == company {
+    contract.cents_payable(companies, lost_after(companies, contracts, rounds - 1, contract.cedent))
+  } else {
+    0
+  })
+}
+
+pub spec fn Market.is_after(self, rounds: Int, losses: [Money]) -> Bool {
+  losses.size == @companies.size and every company, loss in losses {
+    loss.units == lost_after(@companies, @contracts, rounds, company)
+  }
+}
+
+// Whether nobody paid anything in this round.
+pub spec fn Market.rests_in(self, round: Int) -> Bool {
+  every company in 0..@companies.size {
+    lost_after(@companies, @contracts, round, company)
+      == lost_after(@companies, @contracts, round - 1, company)
+  }
+}
+
 pub spec fn cents_at(losses: [Money], company: Int) -> Int {
   if 0 <= company < losses.size { losses[company].units } else { 0 }
 }
 
 pub spec fn Market.cents_paid(self, contract: Contract, losses: [Money]) -> Int {
-  reinsurer = @companies.get(contract.reinsurer) else return 0
-  contract.cover.cents_claimed(cents_at(losses, contract.cedent)) * reinsurer.pays.units / whole
+  contract.cents_payable(@companies, cents_at(losses, contract.cedent))
 }
 
 pub spec fn Market.paid_by(self, company: Int, losses: [Money]) -> Int {
@@ -142,9 +190,9 @@ pub spec fn Market.is_consistent(self, losses: Losses) -> Bool {
   @leads_to(losses.claimed_for, losses.gross) and is_at_most(losses.claimed_for, losses.gross)
 }
 
-proof fn payments_only_grow(market: Market, smaller: [Money], larger: [Money]) {
-  require is_at_most(smaller, larger)
-  claim every company: Int {
-    market.paid_by(company, smaller) <= market.paid_by(company, larger)
-  }
+// Whether every contract leads to a company in a higher tier. Such tiers exist unless there's a
+// circle.
+pub spec fn Market.flows_upward(self, tiers: [Size]) -> Bool {
+  tiers.size == @companies.size
+    and every contract in @contracts { tiers[contract.cedent] < tiers[contract.reinsurer] }
 }

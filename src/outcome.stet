@@ -2,7 +2,7 @@
 import json { Json }
 import sql { Row }
 import ./cover { Cover }
-import ./market { Company, Contract, Losses, Market, cents_at, total_claim }
+import ./market { Company, Contract, Losses, Market, cents_at, lost_after, total_claim }
 import ./money { Money, whole }
 
 part proofs/outcome
@@ -84,6 +84,38 @@ pub fn settle(market: Market, max_rounds: Size) -> Outcome {
   // Nobody profits from a loss, or makes up for a failed reinsurer elsewhere.
   claim every burden in result.burdens { burden.retained >= burden.unpaid >= 0 }
 
+  // The run goes as far as all of its rounds take it, and no further.
+  claim every company, burden in result.burdens {
+    burden.loss.units + burden.assumed.units
+      == lost_after(market.companies, market.contracts, max_rounds, company)
+  }
+
+  // An amount is unsettled only if the rounds ran out, with a payment in every one of them.
+  claim every round in 0..max_rounds + 1 {
+    if market.rests_in(round) { result.is_settled() }
+  } by {
+    market.rests_from_then_on(round, max_rounds)
+  }
+
+  // Without a circle nothing is unsettled, as long as the rounds outnumber the longest chain.
+  claim every tiers: List<Size> {
+    if market.flows_upward(tiers) and tiers.all(tier => tier < max_rounds) { result.is_settled() }
+  } by {
+    market.chains_come_to_rest(tiers, max_rounds)
+  }
+
+  // A circle pays no more than the loss forces it to. Of all the ways to honor every contract, none
+  // costs any company less.
+  claim every other: List<Money> {
+    if market.leads_to(other, other) {
+      every company, burden in result.burdens {
+        burden.loss.units + burden.assumed.units <= other[company].units
+      }
+    }
+  } by {
+    market.rounds_lose_least(other, max_rounds)
+  }
+
   losses = market.pass_on(max_rounds)
   recoveries = market.contracts.map(contract => recovery_of(market, losses, contract))
   burdens = List.filled_by(market.companies.size, company => {
@@ -91,7 +123,9 @@ pub fn settle(market: Market, max_rounds: Size) -> Outcome {
   })
 
   proof nothing_is_lost(market, losses, burdens)
-  Outcome { burdens, recoveries }
+  outcome = Outcome { burdens, recoveries }
+  proof settled_at_rest(market, max_rounds, losses, outcome)
+  outcome
 }
 
 fn recovery_of(market: Market, losses: Losses, contract: Contract) -> Recovery {
@@ -154,6 +188,11 @@ fn returned_to(
 }
 
 // ## Terms for the claims
+
+spec fn Outcome.is_settled(self) -> Bool {
+  @burdens.all(burden => burden.unsettled == 0)
+    and @recoveries.all(recovery => recovery.unsettled == 0)
+}
 
 spec fn follows_terms(
   recovery: Recovery,

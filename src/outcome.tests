@@ -34,6 +34,12 @@ test "what is still going around when the rounds run out is unsettled" {
   expect outcome.recoveries.map(recovery => recovery.paid) == [21, 14]
 }
 
+test "a loss that comes to rest in the last round is settled" {
+  chain = market_of([7, 0, 0], [quota(0, 1, 1, limit: 10), quota(1, 2, 1, limit: 10)])
+  expect settle(chain, 1).burdens.map(burden => burden.unsettled) == [0, 7, 0]
+  expect settle(chain, 2).retained() == [0, 0, 7]
+}
+
 test "what a failed company can't pay stays with the claimant, and goes to no other layer" {
   tower = [layer(0, 1, 50, above: 100), layer(0, 2, 100, above: 150)]
   outcome = settle(market_of([180, 0, 0], tower, failures: [(1, 0.4)]), 99)

@@ -101,3 +101,16 @@ proof fn counted_once(count: Int, chosen: Int, cents: Int) {
   require 0 <= chosen < count
   claim range_list(0, count).sum(at => if chosen == at { cents } else { 0 }) == cents
 }
+
+proof fn settled_at_rest(market: Market, rounds: Int, losses: Losses, outcome: Outcome) {
+  require market.is_after(rounds - 1, losses.claimed_for), market.is_after(rounds, losses.gross)
+  require every company, burden in outcome.burdens { is_burden(market, losses, company, burden) }
+  require outcome.recoveries.size == market.contracts.size
+  require every at, recovery in outcome.recoveries {
+    is_recovery(market, losses, market.contracts[at], recovery)
+  }
+
+  claim if market.rests_in(rounds) { outcome.is_settled() }
+
+  if market.rests_in(rounds) { prove losses.claimed_for == losses.gross }
+}
