@@ -65,6 +65,8 @@ fn covers_of(contracts: [Contract], company: Int) -> List<Cover> {
 
 // The same market, if one company had bought no cover.
 pub fn Market.without_cover_for(self, company: Size) -> Market {
+  claim result.companies == @companies and result.contracts == ceded_by_others(@contracts, company)
+
   contracts = @contracts.filter(contract => contract.cedent != company)
   Market { companies: @companies, contracts }
 }
@@ -195,4 +197,22 @@ pub spec fn Market.is_consistent(self, losses: Losses) -> Bool {
 pub spec fn Market.flows_upward(self, tiers: [Size]) -> Bool {
   tiers.size == @companies.size
     and every contract in @contracts { tiers[contract.cedent] < tiers[contract.reinsurer] }
+}
+
+pub spec fn ceded_by_others(contracts: [Contract], company: Int) -> [Contract] {
+  contracts.filter(contract => contract.cedent != company)
+}
+
+// How much less a company would have lost after this many rounds, had it passed nothing on.
+pub spec fn Market.cents_spared(self, rounds: Int, company: Int) -> Int {
+  lost_after(@companies, @contracts, rounds, company)
+    - lost_after(@companies, ceded_by_others(@contracts, company), rounds, company)
+}
+
+// Whether `reached` has everyone to whom the sender's contracts lead, however indirectly, and
+// doesn't have the sender. There's such a list unless the sender is on a circle.
+pub spec fn Market.leads_away(self, sender: Int, reached: [Int]) -> Bool {
+  not reached.has(sender) and every contract in @contracts {
+    if contract.cedent == sender or reached.has(contract.cedent) { reached.has(contract.reinsurer) }
+  }
 }

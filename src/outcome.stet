@@ -116,6 +116,25 @@ pub fn settle(market: Market, max_rounds: Size) -> Outcome {
     market.rounds_lose_least(other, max_rounds)
   }
 
+  // What returned to a company is what it would have been spared, up to what it recovered.
+  claim every company, burden in result.burdens {
+    burden.returned.units == min(market.cents_spared(max_rounds, company), burden.recovered.units)
+  }
+
+  // No more returns to a company than it paid to others, or than it passed on.
+  claim every burden in result.burdens {
+    0 <= burden.returned <= burden.assumed and burden.returned <= burden.recovered
+  }
+
+  // Nothing returns to a company that isn't on a circle.
+  claim every company, burden in result.burdens {
+    every reached: List<Int> {
+      if market.leads_away(company, reached) { burden.returned == 0 }
+    }
+  } by {
+    market.ceding_only_reaches(company, reached, max_rounds)
+  }
+
   losses = market.pass_on(max_rounds)
   recoveries = market.contracts.map(contract => recovery_of(market, losses, contract))
   burdens = List.filled_by(market.companies.size, company => {
@@ -145,8 +164,11 @@ fn recovery_of(market: Market, losses: Losses, contract: Contract) -> Recovery {
 }
 
 fn burden_of(market: Market, losses: Losses, company: Size, max_rounds: Size) -> Burden {
-  proved require market.is_consistent(losses)
+  proved require market.is_consistent(losses) and market.is_after(max_rounds, losses.gross)
   claim is_burden(market, losses, company, result)
+  claim result.returned.units
+    == min(market.cents_spared(max_rounds, company), result.recovered.units)
+  claim 0 <= result.returned <= result.assumed
 
   var recovered: Money = 0, unsettled: Money = 0, unpaid: Money = 0
   for contract in market.contracts {
@@ -179,6 +201,13 @@ fn returned_to(
   recovered: Money,
   max_rounds: Size,
 ) -> Money {
+  proved require company < market.companies.size and recovered >= 0
+  proved require gross.units == lost_after(market.companies, market.contracts, max_rounds, company)
+  claim result.units == min(market.cents_spared(max_rounds, company), recovered.units)
+  claim 0 <= result.units <= gross.units - market.companies[company].loss.units
+
+  proof market.ceding_only_adds(company, max_rounds)
+
   // Finding out takes a whole run, so skip a company that only cedes or only assumes.
   if recovered == 0 or gross == market.companies[company].loss { return 0 }
   spared = gross - market.without_cover_for(company).pass_on(max_rounds).gross[company]

@@ -54,3 +54,27 @@ pub proof fn Market.rounds_lose_least(self, other: [Money], rounds: Int) {
 
   if rounds >= 0 { @rounds_lose_least(other, rounds - 1) }
 }
+
+// Nobody loses more because one company passes nothing on.
+pub proof fn Market.ceding_only_adds(self, sender: Int, rounds: Int) {
+  require rounds >= -1
+  claim every company in 0..@companies.size {
+    lost_after(@companies, ceded_by_others(@contracts, sender), rounds, company)
+      <= lost_after(@companies, @contracts, rounds, company)
+  }
+
+  if rounds >= 0 { @ceding_only_adds(sender, rounds - 1) }
+}
+
+// A company's contracts make no difference to those whom they don't lead to.
+pub proof fn Market.ceding_only_reaches(self, sender: Int, reached: [Int], rounds: Int) {
+  require rounds >= -1, @leads_away(sender, reached)
+  claim every company in 0..@companies.size {
+    if not reached.has(company) {
+      lost_after(@companies, ceded_by_others(@contracts, sender), rounds, company)
+        == lost_after(@companies, @contracts, rounds, company)
+    }
+  }
+
+  if rounds >= 0 { @ceding_only_reaches(sender, reached, rounds - 1) }
+}
