@@ -11,6 +11,7 @@ import ./access { Contracts, Modeler, Reader }
 import ./companies
 import ./cover { Cover, Limit, Share }
 import ./inputs { Name, Paging }
+import ./market { max_contracts }
 import ./money { Amount }
 import ./networks
 
@@ -20,8 +21,6 @@ pub fn add_routes(edit router: http.Router<Text>) {
   router.change("PUT /networks/:network/contracts/:id", replace_contract)
   router.change("DELETE /networks/:network/contracts/:id", delete_contract)
 }
-
-const max_contracts = 2000
 
 pub data Contract is Json {
   id: Id<Contracts>,

@@ -14,6 +14,7 @@ pub Cover is Row { limit as "max_payment" }
 
 // What a company can claim in all, once it has lost this much in all.
 pub fn Cover.claim_for(self, loss: Money) -> Money {
+  claim never panics
   claim result.units == @cents_claimed(loss.units)
   claim 0 <= result <= @limit
   claim if loss <= @threshold { result == 0 }

@@ -15,7 +15,11 @@ pub data Company { loss: Amount, pays: Fraction = 1 }
 // The cedent passes losses to the reinsurer. Each is a position in the market's companies.
 pub data Contract { cedent: Size, reinsurer: Size, cover: Cover }
 
+// With each limit an Amount, this keeps every total far from overflowing.
+pub const max_contracts = 2000
+
 pub type Market { pub readonly companies: List<Company>, pub readonly contracts: List<Contract> }
+  claim @contracts.size <= max_contracts
   claim every contract in @contracts {
     contract.cedent < @companies.size and contract.reinsurer < @companies.size
   }
@@ -36,8 +40,26 @@ pub spec fn total_claim(contracts: [Contract], company: Int, cents: Int) -> Int 
   })
 }
 
-// Returns none if a contract names no company, or a company's covers overlap.
+pub spec fn covers_held(contracts: [Contract], company: Int) -> [Cover] {
+  contracts.filter(contract => contract.cedent == company).map(contract => contract.cover)
+}
+
+// Returns none if there are too many contracts, one names no company, or a company's covers
+// overlap.
 pub fn Market.of(take companies: List<Company>, take contracts: List<Contract>) -> Market? {
+  claim never panics
+  claim (result is not none)
+    == (contracts.size <= max_contracts
+      and contracts.all(
+        contract => contract.cedent < companies.size and contract.reinsurer < companies.size
+      )
+      and every company in 0..companies.size {
+        cover.fit_at_thresholds(covers_held(contracts, company))
+      })
+
+  claim if result is some(made) { made.companies == companies and made.contracts == contracts }
+
+  if contracts.size > max_contracts { return none }
   if contracts.any(contract => max(contract.cedent, contract.reinsurer) >= companies.size) {
     return none
   }
@@ -56,6 +78,7 @@ pub fn Market.of(take companies: List<Company>, take contracts: List<Contract>) 
 }
 
 fn covers_of(contracts: [Contract], company: Int) -> List<Cover> {
+  claim result == covers_held(contracts, company)
   claim every cents: Int {
     result.sum(terms => terms.cents_claimed(cents)) == total_claim(contracts, company, cents)
   }
@@ -65,6 +88,7 @@ fn covers_of(contracts: [Contract], company: Int) -> List<Cover> {
 
 // The same market, if one company had bought no cover.
 pub fn Market.without_cover_for(self, company: Size) -> Market {
+  claim never panics
   claim result.companies == @companies and result.contracts == ceded_by_others(@contracts, company)
 
   contracts = @contracts.filter(contract => contract.cedent != company)
@@ -75,6 +99,8 @@ pub fn Market.without_cover_for(self, company: Size) -> Market {
 
 // What has been paid under a contract, once its cedent has claimed for its entry in `losses`.
 pub fn Market.payment(self, contract: Contract, losses: [Money]) -> Money {
+  proved require contract.cedent < losses.size and contract.reinsurer < @companies.size
+  claim never panics
   claim result.units == @cents_paid(contract, losses)
 
   claimed = contract.cover.claim_for(losses[contract.cedent])
@@ -83,10 +109,17 @@ pub fn Market.payment(self, contract: Contract, losses: [Money]) -> Money {
 
 // Each company's own loss plus what it has paid to others, once all have claimed for `losses`.
 fn Market.losses_after(self, losses: [Money]) -> List<Money> {
+  proved require losses.size == @companies.size
+  claim never panics
   claim @leads_to(losses, result)
 
   var totals: List<Money> = @companies.map(company => company.loss)
-  for contract in @contracts { totals[contract.reinsurer] += @payment(contract, losses) }
+  for at, contract in @contracts {
+    invariant every total in totals { 0 <= total.units <= (at + 1) * money.max_cents }
+
+    totals[contract.reinsurer] += @payment(contract, losses)
+  }
+
   totals
 }
 
@@ -97,6 +130,7 @@ pub data Losses { claimed_for: List<Money>, gross: List<Money> }
 // Runs rounds until one changes nothing, or there have been `max_rounds` of them. It starts from
 // nothing paid, so a circle of contracts can't make a loss out of nothing.
 pub fn Market.pass_on(self, max_rounds: Size) -> Losses {
+  claim never panics
   claim @is_consistent(result)
   claim @is_after(max_rounds - 1, result.claimed_for) and @is_after(max_rounds, result.gross)
 

@@ -25,3 +25,10 @@ test "a market has no contract with a stranger, and no overlap" {
   expect Market.of(companies, [most, most]) is none
   expect Market.of(companies, [most, quota(1, 0, 0.6, limit: 10)]) is not none
 }
+
+test "a market holds up to 2,000 contracts" {
+  companies: List<Company> = [Company { loss: 1 }, Company { loss: 0 }]
+  sliver = quota(0, 1, 0.000001, limit: 10)
+  expect Market.of(companies, List.filled(2000, sliver)) is not none
+  expect Market.of(companies, List.filled(2001, sliver)) is none
+}

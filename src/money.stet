@@ -5,6 +5,9 @@ pub type Money = Decimal(2)
 // One loss, threshold or limit.
 pub type Amount = Money where 0 <= it <= 1_000_000_000_000
 
+// The largest Amount, for proofs that a total fits.
+pub const max_cents = 100_000_000_000_000
+
 // A part of a whole, so 0.25 is a quarter.
 pub type Fraction = Decimal(6) where 0 <= it <= 1
 
@@ -14,6 +17,7 @@ pub const whole = 1_000_000
 // Rounds down, so the parts of an amount never add up to more than the amount.
 pub fn part_of(amount: Money, fraction: Fraction) -> Money {
   require amount >= 0
+  claim never panics
   claim result.units == amount.units * fraction.units / whole
   claim 0 <= result <= amount
 

@@ -31,6 +31,10 @@ pub data Burden is Json, Row {
 pub data Outcome { burdens: List<Burden>, recoveries: List<Recovery> }
 
 pub fn settle(market: Market, max_rounds: Size) -> Outcome {
+  // Every market has an outcome.
+  claim never panics
+  claim terminates
+
   claim result.burdens.size == market.companies.size
   claim result.recoveries.size == market.contracts.size
 
@@ -141,6 +145,7 @@ pub fn settle(market: Market, max_rounds: Size) -> Outcome {
     burden_of(market, losses, company, max_rounds)
   })
 
+  proof lines_add_up(market, losses, recoveries)
   proof nothing_is_lost(market, losses, burdens)
   outcome = Outcome { burdens, recoveries }
   proof settled_at_rest(market, max_rounds, losses, outcome)
@@ -149,6 +154,8 @@ pub fn settle(market: Market, max_rounds: Size) -> Outcome {
 
 fn recovery_of(market: Market, losses: Losses, contract: Contract) -> Recovery {
   proved require market.is_consistent(losses)
+  proved require max(contract.cedent, contract.reinsurer) < market.companies.size
+  claim never panics
   claim is_recovery(market, losses, contract, result)
 
   claimed = contract.cover.claim_for(losses.gross[contract.cedent])
@@ -165,13 +172,18 @@ fn recovery_of(market: Market, losses: Losses, contract: Contract) -> Recovery {
 
 fn burden_of(market: Market, losses: Losses, company: Size, max_rounds: Size) -> Burden {
   proved require market.is_consistent(losses) and market.is_after(max_rounds, losses.gross)
+  proved require company < market.companies.size
+  claim never panics
   claim is_burden(market, losses, company, result)
   claim result.returned.units
     == min(market.cents_spared(max_rounds, company), result.recovered.units)
   claim 0 <= result.returned <= result.assumed
 
   var recovered: Money = 0, unsettled: Money = 0, unpaid: Money = 0
-  for contract in market.contracts {
+  for at, contract in market.contracts {
+    invariant recovered >= 0 and unsettled >= 0 and unpaid >= 0
+    invariant recovered.units + unsettled.units + unpaid.units <= at * money.max_cents
+
     if contract.cedent != company { continue }
     recovery = recovery_of(market, losses, contract)
     recovered += recovery.paid
@@ -203,6 +215,7 @@ fn returned_to(
 ) -> Money {
   proved require company < market.companies.size and recovered >= 0
   proved require gross.units == lost_after(market.companies, market.contracts, max_rounds, company)
+  claim never panics
   claim result.units == min(market.cents_spared(max_rounds, company), recovered.units)
   claim 0 <= result.units <= gross.units - market.companies[company].loss.units
 
@@ -266,6 +279,17 @@ spec fn due_to(contracts: [Contract], recoveries: [Recovery], company: Int) -> I
   })
 }
 
+spec fn unpaid_to(contracts: [Contract], recoveries: [Recovery], company: Int) -> Int {
+  count = min(contracts.size, recoveries.size)
+  range_list(0, count).sum(at => {
+    if 0 <= at < count and contracts[at].cedent == company {
+      recoveries[at].unpaid.units
+    } else {
+      0
+    }
+  })
+}
+
 spec fn keeps_what_is_unpaid(
   contracts: [Contract],
   recoveries: [Recovery],
@@ -273,15 +297,7 @@ spec fn keeps_what_is_unpaid(
   burden: Burden,
 ) -> Bool {
   gross = burden.loss.units + burden.assumed.units
-  count = min(contracts.size, recoveries.size)
-  unpaid = range_list(0, count).sum(at => {
-    if 0 <= at < count and contracts[at].cedent == company {
-      recoveries[at].unpaid.units
-    } else {
-      0
-    }
-  })
-
+  unpaid = unpaid_to(contracts, recoveries, company)
   burden.unpaid.units == unpaid
     and burden.retained.units == gross - total_claim(contracts, company, gross) + unpaid
 }

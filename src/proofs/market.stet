@@ -63,7 +63,20 @@ pub proof fn Market.ceding_only_adds(self, sender: Int, rounds: Int) {
       <= lost_after(@companies, @contracts, rounds, company)
   }
 
-  if rounds >= 0 { @ceding_only_adds(sender, rounds - 1) }
+  if rounds >= 0 {
+    @ceding_only_adds(sender, rounds - 1)
+    others = ceded_by_others(@contracts, sender)
+    prove every contract in @contracts {
+      contract.cents_payable(
+        @companies,
+        lost_after(@companies, others, rounds - 1, contract.cedent),
+      )
+        <= contract.cents_payable(
+          @companies,
+          lost_after(@companies, @contracts, rounds - 1, contract.cedent),
+        )
+    }
+  }
 }
 
 // A company's contracts make no difference to those whom they don't lead to.

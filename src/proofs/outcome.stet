@@ -114,3 +114,31 @@ proof fn settled_at_rest(market: Market, rounds: Int, losses: Losses, outcome: O
 
   if market.rests_in(rounds) { prove losses.claimed_for == losses.gross }
 }
+
+// Each column of a company's lines adds up to what the rounds give.
+proof fn lines_add_up(market: Market, losses: Losses, recoveries: [Recovery]) {
+  require recoveries.size == market.contracts.size
+  require every at, recovery in recoveries {
+    is_recovery(market, losses, market.contracts[at], recovery)
+  }
+
+  claim every company in 0..market.companies.size {
+    paid_out(market.contracts, recoveries, company) == market.paid_by(company, losses.claimed_for)
+  }
+
+  claim every company in 0..market.companies.size {
+    recovered_by(market.contracts, recoveries, company)
+      == paid_to(market, company, losses.claimed_for)
+  }
+
+  claim every company in 0..market.companies.size {
+    due_to(market.contracts, recoveries, company)
+      == paid_to(market, company, losses.gross) - paid_to(market, company, losses.claimed_for)
+  }
+
+  claim every company in 0..market.companies.size {
+    unpaid_to(market.contracts, recoveries, company)
+      == total_claim(market.contracts, company, cents_at(losses.gross, company))
+        - paid_to(market, company, losses.gross)
+  }
+}
