@@ -1,0 +1,165 @@
+// Turns a network's saved rows into a market, and that market's outcome into a report's lines.
+import format { Flat }
+import ./companies
+import ./contracts
+import ./cover { Cover }
+import ./market { Market }
+import ./money { whole }
+import ./outcome
+import ./reports { CompanyLine, ContractLine, Draft }
+import ./scenarios { Failure, Loss, Scenario }
+
+part proofs/snapshot
+
+// What is still moving after this many rounds is reported as unsettled.
+const max_rounds = 2000
+
+// A scenario and its network, as they were at one moment.
+pub data Snapshot {
+  network: Int,
+  scenario: Scenario,
+  companies: List<companies.Company>,
+  contracts: List<contracts.Contract>,
+}
+
+fn Snapshot.position_of(self, id: Int) -> Size {
+  claim result < @companies.size and @companies[result].id.value == id
+
+  @companies.find_where(company => company.id.value == id)
+    else panic("foreign keys only name the network's own companies")
+}
+
+// The market's companies and contracts are in the snapshot's order.
+fn Snapshot.market(self) -> Market {
+  claim if @is_sound() {
+    @has_companies_of(result.companies) and @has_contracts_of(result.contracts)
+  }
+
+  var members = List.filled(@companies.size, market.Company { loss: 0 })
+  for done, loss in @scenario.losses {
+    invariant members.size == @companies.size and members.all(member => member.pays == 1)
+    invariant if @is_sound() {
+      every at, company in @companies {
+        members[at].loss.units == loss_of(@scenario.losses[..done], company.id.value)
+      }
+    }
+
+    members[@position_of(loss.company_id)].loss = loss.amount
+  }
+
+  for done, failure in @scenario.failures {
+    invariant members.size == @companies.size
+    invariant if @is_sound() {
+      every at, company in @companies {
+        members[at].loss.units == loss_of(@scenario.losses, company.id.value)
+          and members[at].pays.units == part_paid_by(@scenario.failures[..done], company.id.value)
+      }
+    }
+
+    members[@position_of(failure.company_id)].pays = failure.pays
+  }
+
+  links = @contracts.map(contract => market.Contract {
+    cedent: @position_of(contract.cedent_id),
+    reinsurer: @position_of(contract.reinsurer_id),
+    cover: contract.cover(),
+  })
+
+  proof covers_carry_over(self, links)
+  Market.of(members, links) else panic("a contract that overlaps is refused when it's entered")
+}
+
+pub fn Snapshot.draft(self) -> Draft {
+  network = @market()
+  settled = outcome.settle(network, max_rounds)
+  Draft {
+    network: @network,
+    scenario: @scenario,
+    companies: List.filled_by(@companies.size, at => CompanyLine {
+      company_id: @companies[at].id.value,
+      name: @companies[at].name,
+      pays: network.companies[at].pays,
+      burden: Flat(settled.burdens[at]),
+    }),
+    contracts: List.filled_by(@contracts.size, at => ContractLine {
+      contract_id: @contracts[at].id.value,
+      name: @contracts[at].name,
+      cedent: @companies[network.contracts[at].cedent].name,
+      reinsurer: @companies[network.contracts[at].reinsurer].name,
+      cover: Flat(network.contracts[at].cover),
+      recovery: Flat(settled.recoveries[at]),
+    }),
+  }
+}
+
+// Every network that the database can hold gets a report. Nothing calls this. It stands apart
+// because a claim that `draft` never panics can't have a condition.
+pub fn Snapshot.sound_draft(self) -> Draft {
+  proved require @is_sound()
+  claim never panics
+  claim terminates
+
+  @draft()
+}
+
+// ## Terms for the claims
+
+// What the database's keys and rules make true of every snapshot.
+spec fn Snapshot.is_sound(self) -> Bool {
+  @contracts.size <= 2000
+    and (every j, later in @companies {
+      every i in 0..j { @companies[i].id.value != later.id.value }
+    })
+    and (every j, later in @scenario.losses {
+      every i in 0..j { @scenario.losses[i].company_id != later.company_id }
+    })
+    and (every j, later in @scenario.failures {
+      every i in 0..j { @scenario.failures[i].company_id != later.company_id }
+    })
+    and @scenario.losses.all(loss => @has_company(loss.company_id))
+    and @scenario.failures.all(failure => @has_company(failure.company_id))
+    and @contracts.all(
+      contract => @has_company(contract.cedent_id) and @has_company(contract.reinsurer_id)
+    )
+    and @companies.all(company => cover.fit_at_thresholds(@covers_of(company.id.value)))
+}
+
+spec fn Snapshot.has_company(self, id: Int) -> Bool {
+  @companies.any(company => company.id.value == id)
+}
+
+spec fn Snapshot.covers_of(self, id: Int) -> [Cover] {
+  @contracts.filter(contract => contract.cedent_id == id).map(contract => terms_of(contract))
+}
+
+spec fn terms_of(contract: contracts.Contract) -> Cover {
+  Cover { share: contract.share, threshold: contract.threshold, limit: contract.limit }
+}
+
+// A company's own loss, in cents.
+spec fn loss_of(losses: [Loss], id: Int) -> Int {
+  losses.sum(loss => if loss.company_id == id { loss.amount.units } else { 0 })
+}
+
+// The part of each claim that a company pays, in millionths.
+spec fn part_paid_by(failures: [Failure], id: Int) -> Int {
+  failure = failures.first_where(each => each.company_id == id) else return whole
+  failure.pays.units
+}
+
+spec fn Snapshot.has_companies_of(self, members: [market.Company]) -> Bool {
+  members.size == @companies.size and every at, company in @companies {
+    members[at].loss.units == loss_of(@scenario.losses, company.id.value)
+      and members[at].pays.units == part_paid_by(@scenario.failures, company.id.value)
+  }
+}
+
+spec fn Snapshot.has_contracts_of(self, links: [market.Contract]) -> Bool {
+  links.size == @contracts.size and every at, link in links {
+    link.cedent < @companies.size
+      and link.reinsurer < @companies.size
+      and @companies[link.cedent].id.value == @contracts[at].cedent_id
+      and @companies[link.reinsurer].id.value == @contracts[at].reinsurer_id
+      and link.cover == terms_of(@contracts[at])
+  }
+}
