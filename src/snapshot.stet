@@ -70,8 +70,55 @@ fn Snapshot.market(self) -> Market {
 }
 
 pub fn Snapshot.draft(self) -> Draft {
+  claim result.network == @network and result.scenario == @scenario
+  claim result.companies.size == @companies.size and result.contracts.size == @contracts.size
+
+  // The figures are those of the saved network after 2,000 rounds, so all of `settle`'s claims
+  // hold.
+  claim every at, line in result.companies {
+    line.burden.value == outcome.settle(@market(), 2000).burdens[at]
+  }
+
+  claim every at, line in result.contracts {
+    line.recovery.value == outcome.settle(@market(), 2000).recoveries[at]
+  }
+
+  // Each company's line has its name, and the loss and failure that the scenario gives its id.
+  claim if @is_sound() {
+    every at, line in result.companies { @is_line_of_company(line, @companies[at]) }
+  }
+
+  // Each contract's line has its name, its terms and the names of its two companies.
+  claim if @is_sound() {
+    every at, line in result.contracts { @is_line_of_contract(line, @contracts[at]) }
+  }
+
+  // The report accounts for every cent of the scenario's losses.
+  claim if @is_sound() {
+    result.companies.sum(
+      line => line.burden.value.retained.units + line.burden.value.unsettled.units
+    ) == @scenario.losses.sum(loss => loss.amount.units)
+  }
+
+  // No contract pays beyond the limit that was saved for it.
+  claim if @is_sound() {
+    every at, line in result.contracts {
+      line.recovery.value.paid.units + line.recovery.value.unsettled.units
+        <= @contracts[at].limit.units
+    }
+  }
+
+  // Only a reinsurer that the scenario names as failed leaves anything unpaid.
+  claim if @is_sound() {
+    every at, line in result.contracts {
+      line.recovery.value.unpaid == 0
+        or @scenario.failures.any(failure => failure.company_id == @contracts[at].reinsurer_id)
+    }
+  }
+
   network = @market()
   settled = outcome.settle(network, max_rounds)
+  proof no_loss_is_left_out(self, network.companies)
   Draft {
     network: @network,
     scenario: @scenario,
@@ -162,4 +209,27 @@ spec fn Snapshot.has_contracts_of(self, links: [market.Contract]) -> Bool {
       and @companies[link.reinsurer].id.value == @contracts[at].reinsurer_id
       and link.cover == terms_of(@contracts[at])
   }
+}
+
+spec fn Snapshot.is_line_of_company(self, line: CompanyLine, company: companies.Company) -> Bool {
+  line.company_id == company.id.value
+    and line.name == company.name
+    and line.pays.units == part_paid_by(@scenario.failures, company.id.value)
+    and line.burden.value.loss.units == loss_of(@scenario.losses, company.id.value)
+}
+
+spec fn Snapshot.is_line_of_contract(
+  self,
+  line: ContractLine,
+  contract: contracts.Contract,
+) -> Bool {
+  line.contract_id == contract.id.value
+    and line.name == contract.name
+    and line.cover.value == terms_of(contract)
+    and @is_named(contract.cedent_id, line.cedent)
+    and @is_named(contract.reinsurer_id, line.reinsurer)
+}
+
+spec fn Snapshot.is_named(self, id: Int, name: Str) -> Bool {
+  @companies.any(company => company.id.value == id and company.name == name)
 }
