@@ -1,7 +1,9 @@
-// Short ways to write a market in a test.
+// Short ways to write a market in a test, and to read its outcome.
 import ./cover { Cover, Limit, Share }
 import ./market { Company, Contract, Market }
+import ./model { Report }
 import ./money { Amount, Fraction }
+import ./outcome { Outcome }
 
 pub fn quota(cedent: Size, reinsurer: Size, share: Share, limit: Limit) -> Contract {
   Contract { cedent, reinsurer, cover: Cover { share, threshold: 0, limit } }
@@ -19,4 +21,25 @@ pub fn market_of(
   var companies = losses.map(loss => Company { loss })
   for (company, pays) in failures { companies[company].pays = pays }
   Market.of(companies, contracts) else panic("the test's contracts are valid")
+}
+
+// An outcome in the model's form.
+pub fn figures(settled: Outcome) -> Report {
+  Report {
+    companies: settled.burdens.map(line => {
+      [
+        line.loss,
+        line.assumed,
+        line.recovered,
+        line.unsettled,
+        line.retained,
+        line.unpaid,
+        line.returned,
+      ].map(amount => amount.units)
+    }),
+    contracts: settled.recoveries.map(line => {
+      [line.claimed, line.paid, line.unpaid, line.unsettled].map(amount => amount.units)
+    }),
+    exhausted: settled.recoveries.map(line => line.is_exhausted),
+  }
 }

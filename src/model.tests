@@ -1,30 +1,29 @@
-// A slow, plain version of the rules in whole cents, which calls nothing of the real one. It keeps
-// books, and moves each payment from one company's to another's.
+// A slow, plain version of the rules, which calls nothing of the real one. It keeps books, and
+// moves each payment from one company's to another's. Amounts are in cents, and parts in
+// millionths.
+import random
 
-pub type Seat = Int where 0 <= it <= 3
-pub type Quarters = Int where 0 <= it <= 4
-pub type Cents = Int where 0 <= it <= 60
+pub data Deal { cedent: Int, reinsurer: Int, share: Int, threshold: Int, limit: Int }
+pub data World { losses: List<Int>, pays: List<Int>, deals: List<Deal> }
 
-pub data Deal { cedent: Seat, reinsurer: Seat, share: Quarters, threshold: Cents, limit: Cents }
-pub data World { losses: [Cents; 4], pays: [Quarters; 4], deals: List<Deal> }
+fn part(cents: Int, millionths: Int) -> Int { Int(i128(cents) * millionths / 1_000_000) }
 
-pub data Books {
-  held: [Int; 4],   // the loss that's with each company now
-  gross: [Int; 4],  // all that has ever come to it
+data Books {
+  held: List<Int>,   // the loss that's with each company now
+  gross: List<Int>,  // all that has ever come to it
   claimed: List<Int>,
   paid: List<Int>,
 }
 
-pub fn books_after(world: World, rounds: Int) -> Books {
-  losses: [Int; 4] = [world.losses[0], world.losses[1], world.losses[2], world.losses[3]]
+fn books_after(world: World, rounds: Int) -> Books {
   zeros = List.filled(world.deals.size, 0)
-  var books = Books { held: losses, gross: losses, claimed: zeros, paid: zeros }
+  var books = Books { held: world.losses, gross: world.losses, claimed: zeros, paid: zeros }
   for _ in 0..rounds {
     at_start = books.gross
     for at, deal in world.deals {
-      covered = max(at_start[deal.cedent] - deal.threshold, 0) * deal.share / 4
+      covered = part(max(at_start[deal.cedent] - deal.threshold, 0), deal.share)
       books.claimed[at] = min(covered, deal.limit)
-      payment = books.claimed[at] * world.pays[deal.reinsurer] / 4 - books.paid[at]
+      payment = part(books.claimed[at], world.pays[deal.reinsurer]) - books.paid[at]
       books.paid[at] += payment
       books.held[deal.cedent] -= payment
       books.held[deal.reinsurer] += payment
@@ -33,4 +32,100 @@ pub fn books_after(world: World, rounds: Int) -> Books {
   }
 
   books
+}
+
+// ## Reports
+
+pub const company_columns: List<Text> = [
+  "loss", "assumed", "recovered", "unsettled", "retained", "unpaid", "returned",
+]
+
+pub const contract_columns: List<Text> = ["claimed", "paid", "unpaid", "unsettled"]
+
+// Each line has a figure for each of the columns above.
+pub data Report { companies: List<List<Int>>, contracts: List<List<Int>>, exhausted: List<Bool> }
+
+pub fn report(world: World, rounds: Int) -> Report {
+  (books, next) = (books_after(world, rounds), books_after(world, rounds + 1))
+  var lines = Report { companies: [], contracts: [], exhausted: [] }
+  var due = List.filled(world.losses.size, 0), owed = List.filled(world.losses.size, 0)
+  for at, deal in world.deals {
+    (unpaid, unsettled) = (next.claimed[at] - next.paid[at], next.paid[at] - books.paid[at])
+    lines.contracts.push([next.claimed[at], books.paid[at], unpaid, unsettled])
+    lines.exhausted.push(next.claimed[at] == deal.limit)
+    due[deal.cedent] += unsettled
+    owed[deal.cedent] += unpaid
+  }
+
+  for at, loss in world.losses {
+    (gross, held) = (books.gross[at], books.held[at])
+    uncovered = World { ..world, deals: world.deals.filter(deal => deal.cedent != at) }
+    returned = min(gross - books_after(uncovered, rounds).gross[at], gross - held)
+    lines.companies.push([
+      loss,
+      gross - loss,
+      gross - held,
+      due[at],
+      held - due[at],
+      owed[at],
+      returned,
+    ])
+  }
+
+  lines
+}
+
+// ## Overlaps
+
+// Whether the deal takes its share of the next cent, once its cedent has lost this much.
+fn Deal.is_open(self, loss: Int) -> Bool {
+  loss >= @threshold and part(loss - @threshold, @share) < @limit
+}
+
+pub fn overlap(deals: [Deal]) -> Bool {
+  deals.any(deal => {
+    open = deals.filter(other => other.cedent == deal.cedent and other.is_open(deal.threshold))
+    open.sum(other => other.share) > 1_000_000
+  })
+}
+
+// Leaves out the deals that the service should refuse, if they're entered in order.
+pub fn World.accepted(self) -> World {
+  var deals = List<Deal>()
+  for deal in @deals {
+    if not overlap(deals + [deal]) { deals.push(deal) }
+  }
+
+  World { ..self, deals }
+}
+
+// ## Generated worlds
+
+// Amounts are of one scale in a world, so that its losses reach its thresholds and limits. But some
+// limits are the largest allowed, so that a spiral can outlast the rounds. Deals may overlap.
+pub fn draw_world(seed: u64, max_companies: Size) -> World {
+  var rng = random.new(seed)
+  largest = 100_000_000_000_000
+  scale = [60, 1_000_000, 10_000_000_000, largest][rng.below(4)]
+  count = 2 + rng.below(max_companies - 1)
+
+  var world = World { losses: [], pays: [], deals: [] }
+  for _ in 0..count {
+    world.losses.push([0, scale, rng.below(scale), rng.below(scale)][rng.below(4)])
+    dividend = [0, 999_999, rng.below(1_000_000)][rng.below(3)]
+    world.pays.push(if rng.below(4) == 0 { dividend } else { 1_000_000 })
+  }
+
+  for _ in 0..3 * count {
+    cedent = rng.below(count)
+    world.deals.push(Deal {
+      cedent,
+      reinsurer: (cedent + 1 + rng.below(count - 1)) % count,
+      share: [1, 333_333, 1_000_000, 1_000_000, 1 + rng.below(1_000_000)][rng.below(5)],
+      threshold: [0, rng.below(scale + 1)][rng.below(2)],
+      limit: [largest, 1 + rng.below(scale)][rng.below(2)],
+    })
+  }
+
+  world
 }

@@ -1,8 +1,8 @@
 import random
 import ./cover { Cover }
-import ./examples { layer, market_of, quota }
+import ./examples { figures, layer, market_of, quota }
 import ./market { Company }
-import ./model { Cents, Deal, Quarters, World }
+import ./model
 import ./money { Fraction }
 
 fn Outcome.retained(self) -> List<Money> { @burdens.map(burden => burden.retained) }
@@ -97,6 +97,14 @@ test "no more returns than was passed on, even if it frees a cent of rounding" {
 // ## Generated markets
 
 type FewRounds = Int where 0 <= it <= 12
+type Seat = Int where 0 <= it <= 3
+type Quarters = Int where 0 <= it <= 4
+type Cents = Int where 0 <= it <= 60
+
+// These are small, so that ties are common and a failure shrinks well. snapshot.tests has large
+// ones.
+data Deal { cedent: Seat, reinsurer: Seat, share: Quarters, threshold: Cents, limit: Cents }
+data World { losses: [Cents; 4], pays: [Quarters; 4], deals: List<Deal> }
 
 fn quarters(count: Quarters) -> Fraction { Fraction.units(count * 250_000) }
 
@@ -128,27 +136,21 @@ fn accepted(wanted: World) -> (World, Market) {
 
 fn expect_as_in_model(wanted: World, rounds: Size) {
   (world, market) = accepted(wanted)
+  plain = model.World {
+    losses: world.losses.map(loss => Int(loss)),
+    pays: world.pays.map(count => count * 250_000),
+    deals: world.deals.map(deal => model.Deal {
+      cedent: deal.cedent,
+      reinsurer: deal.reinsurer,
+      share: deal.share * 250_000,
+      threshold: deal.threshold,
+      limit: deal.limit,
+    }),
+  }
+
   outcome = settle(market, rounds)
-  (books, next) = (model.books_after(world, rounds), model.books_after(world, rounds + 1))
-
-  for at, recovery in outcome.recoveries {
-    expect recovery.claimed.units == next.claimed[at]
-    expect recovery.paid.units == books.paid[at]
-    expect recovery.unsettled.units == next.paid[at] - books.paid[at]
-    expect recovery.unpaid.units == next.claimed[at] - next.paid[at]
-    expect recovery.is_exhausted == (next.claimed[at] == world.deals[at].limit)
-  }
-
-  for seat, burden in outcome.burdens {
-    expect (burden.retained + burden.unsettled).units == books.held[seat]
-    expect burden.assumed.units == books.gross[seat] - world.losses[seat]
-    expect burden.recovered.units == books.gross[seat] - books.held[seat]
-
-    uncovered = World { ..world, deals: world.deals.filter(deal => deal.cedent != seat) }
-    spared = books.gross[seat] - model.books_after(uncovered, rounds).gross[seat]
-    expect burden.returned.units == min(spared, burden.recovered.units)
-    expect 0 <= burden.returned <= burden.assumed
-  }
+  expect figures(outcome) == model.report(plain, rounds)
+  expect outcome.burdens.all(burden => 0 <= burden.returned <= burden.assumed)
 }
 
 test "a run that's cut short agrees with the model" (world: World, rounds: FewRounds) {
