@@ -148,5 +148,39 @@ pub Migrations is db.Schema {
     db_rules.on_delete("run_company_is_kept", "run_company", "false"),
     db_rules.on_update("run_contract_is_final", "run_contract", "false"),
     db_rules.on_delete("run_contract_is_kept", "run_contract", "false"),
+    db.step(
+      "check_contract_lines",
+      """
+        alter table run_contract
+          add constraint claim_adds_up check (claimed = paid + unpaid + unsettled),
+          add constraint no_negative_part check (least(paid, unpaid, unsettled) >= 0),
+          add constraint claim_within_limit check (claimed <= max_payment),
+          add constraint exhausted_at_limit check (is_exhausted = (claimed = max_payment))
+        """,
+    ).ignorable(),
+    db.step(
+      "check_company_lines",
+      """
+        alter table run_company
+          add constraint no_negative_amount check (least(loss, assumed, recovered, unsettled) >= 0),
+          add constraint returned_was_passed_on check (returned between 0 and least(assumed, recovered))
+        """,
+    ).ignorable(),
+    // Each company's figures, less those of the contracts' lines that name it, leave nothing.
+    db_rules.always(
+      "companies_total_their_contracts",
+      "run",
+      """
+        not exists (
+          select 1 from (
+            select name, assumed, recovered, unsettled, unpaid from run_company where run_id = run.id
+            union all select cedent, 0, -paid, -unsettled, -unpaid from run_contract where run_id = run.id
+            union all select reinsurer, -paid, 0, 0, 0 from run_contract where run_id = run.id
+          ) entry
+          group by entry.name
+          having (sum(entry.assumed), sum(entry.recovered), sum(entry.unsettled), sum(entry.unpaid))
+            <> (0, 0, 0, 0))
+        """,
+    ).ignorable(),
   ]
 }

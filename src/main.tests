@@ -335,41 +335,87 @@ test "a report outlasts changes to its network, and a restart" {
   })
 }
 
-fn is_refused(statement: sql.Statement) -> Bool {
+// ## The database's own rules
+
+// Sends these in one transaction, as a faulty route might, and returns why they were refused.
+fn refusal(statements: [sql.Statement]) -> Text? {
   with db.Pool = db.new_pool(), db.Db = test_db.of_scene() {
-    db.transaction(tx => tx.execute(statement)) catch _ { return true }
+    db.transaction(tx => for statement in statements { tx.execute(statement) }) catch e {
+      return "{e.detail()}"
+    }
   }
 
-  false
+  none
 }
 
-// Tries to add a line to the first run.
-fn refuses_company(loss: Int, retained: Int, unpaid: Int) -> Bool {
-  is_refused(
-    "insert into run_company values (1, 9, 'X', 1, {loss}, 0, 0, 0, {retained}, {unpaid}, 0)"
-  )
+fn expect_breaks(rule: Str, statements: [sql.Statement]) {
+  reason = refusal(statements) else "it was accepted"
+  expect reason.contains(rule)
 }
 
-fn refuses_contract(limit: Int, paid: Int) -> Bool {
-  is_refused(
-    "insert into run_contract values (1, 9, 'X', 'A', 'B', 1, 0, {limit}, {paid}, {paid}, 0, 0, true)"
-  )
+// Saves a copy of the first report, after an edit to its `heading`, `burdens` or `claims`.
+fn copy_of_report(change: sql.Statement) -> List<sql.Statement> {
+  [
+    "create temp table heading on commit drop as select * from run",
+    "create temp table burdens on commit drop as select * from run_company",
+    "create temp table claims on commit drop as select * from run_contract",
+    "update heading set id = 2, created_at = now()",
+    "update burdens set run_id = 2",
+    "update claims set run_id = 2",
+    change,
+    "insert into run select * from heading",
+    "insert into run_company select * from burdens",
+    "insert into run_contract select * from claims",
+  ]
 }
 
-test "the database refuses to change a report, or to hold one that breaks a rule" {
+test "the database refuses a report that breaks a rule" {
   with_server(() => {
     _ = run(set_up_circle())
-    expect is_refused("update run set scenario_name = 'Calm'")
-    expect is_refused("update run_company set name = 'Other'")
-    expect is_refused("update run_contract set is_exhausted = false")
-    expect is_refused("delete from run_company where retained = 8")
-    expect is_refused("delete from run_contract")
+    faults: List<(Str, sql.Statement)> = [
+      ("run_adds_up", "update heading set loss = 100.01"),
+      ("run_totals_its_companies", "update burdens set loss = loss + 5, retained = retained + 5"),
+      ("run_totals_its_companies", "update heading set loss = 101, unsettled = 1"),
+      ("company_adds_up", "update burdens set loss = loss + 0.01"),
+      ("unpaid_is_retained", "update burdens set unpaid = retained + 0.01"),
+      ("no_negative_amount", "update burdens set loss = loss - 1, assumed = assumed + 1"),
+      ("returned_was_passed_on", "update burdens set returned = -0.01"),
+      ("returned_was_passed_on", "update burdens set returned = assumed"),
+      ("returned_was_passed_on", "update burdens set returned = recovered"),
+      ("claim_adds_up", "update claims set claimed = 40.01 where name = 'Retro'"),
+      ("no_negative_part", "update claims set paid = 41, unpaid = -1 where name = 'Retro'"),
+      ("within_limit", "update claims set claimed = 81, paid = 81 where name = 'Layer'"),
+      ("claim_within_limit", "update claims set max_payment = 39 where name = 'Retro'"),
+      ("exhausted_at_limit", "update claims set is_exhausted = false"),
+      ("exhausted_at_limit", "update claims set is_exhausted = true"),
+      ("total_their_contracts", "delete from claims where name = 'Back'"),
+      ("total_their_contracts", "update claims set cedent = 'Boreal' where name = 'Back'"),
+      ("total_their_contracts", "update claims set reinsurer = 'Boreal' where name = 'Back'"),
+      ("total_their_contracts", "update claims set claimed = 9, unsettled = 1 where name = 'Back'"),
+      ("total_their_contracts", "update burdens set unpaid = 0"),
+    ]
 
-    expect refuses_company(loss: 5, retained: 5, unpaid: 0)  // It no longer totals.
-    expect refuses_company(loss: 5, retained: 0, unpaid: 0)
-    expect refuses_company(loss: 0, retained: 0, unpaid: 5)
-    expect not refuses_company(loss: 0, retained: 0, unpaid: 0)
-    expect refuses_contract(limit: 10, paid: 11) and not refuses_contract(limit: 10, paid: 10)
+    for (rule, fault) in faults { expect_breaks(rule, copy_of_report(fault)) }
+    expect refusal(copy_of_report("update heading set scenario_name = 'Copy'")) is none
+  })
+}
+
+test "the database refuses to change a report" {
+  with_server(() => {
+    mia = set_up_circle()
+    _ = mia.post("/networks/1/companies", named("Bystander"))
+    _ = cede(mia, "Unused", 4, 1, `"share":1,"limit":5`)
+    _ = run(mia)
+    expect_breaks("run_is_final", ["update run set scenario_name = 'Calm'"])
+    expect_breaks("run_company_is_final", ["update run_company set pays = 0"])
+    expect_breaks("run_contract_is_final", ["update run_contract set name = 'Other'"])
+    expect refusal(["delete from run_company where retained = 8"]) is not none
+    expect refusal(["delete from run_contract"]) is not none
+
+    // The bystander's lines are all zeros, so no total would miss them.
+    expect_breaks("run_company_is_kept", ["delete from run_company where company_id = 4"])
+    expect_breaks("run_contract_is_kept", ["delete from run_contract where contract_id = 4"])
+    expect refusal(["truncate run cascade"]) is not none
   })
 }
 
