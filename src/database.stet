@@ -182,5 +182,17 @@ pub Migrations is db.Schema {
             <> (0, 0, 0, 0))
         """,
     ).ignorable(),
+    // A line can only be added along with its run. `now()` is when the transaction began, to the
+    // microsecond, so no later transaction has the run's `created_at`.
+    db_rules.on_insert(
+      "run_company_comes_with_run",
+      "run_company",
+      "exists (select 1 from run where id = new.run_id and created_at = now())",
+    ).ignorable(),
+    db_rules.on_insert(
+      "run_contract_comes_with_run",
+      "run_contract",
+      "exists (select 1 from run where id = new.run_id and created_at = now())",
+    ).ignorable(),
   ]
 }

@@ -419,6 +419,20 @@ test "the database refuses to change a report" {
   })
 }
 
+test "the database refuses new lines for a finished report, even if they change no total" {
+  with_server(() => {
+    _ = run(set_up_circle())
+    company: sql.Statement = "insert into run_company values (1, 9, 'X', 1, 0, 0, 0, 0, 0, 0, 0)"
+    unused: sql.Statement = "insert into run_contract values (1, 9, 'X', 'Alpina', 'Boreal', 1, 500, 10, 0, 0, 0, 0, false)"
+    expect_breaks("run_company_comes_with_run", [company])
+    expect_breaks("run_contract_comes_with_run", [unused])
+
+    // Nor can they ride along with another report.
+    expect_breaks("run_company_comes_with_run", copy_of_report(company))
+    expect_breaks("run_contract_comes_with_run", copy_of_report(unused))
+  })
+}
+
 // ## Races, retries and roles
 
 test "a run sees a contract either before or after a change that's made at the same time" {
