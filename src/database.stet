@@ -194,5 +194,25 @@ pub Migrations is db.Schema {
       "run_contract",
       "exists (select 1 from run where id = new.run_id and created_at = now())",
     ).ignorable(),
+    // The rule of `cover.find_overlap`. A contract's share starts at its threshold, and stops at
+    // the first whole cent of loss that exhausts it. The `div` rounds up exactly, which `/`
+    // wouldn't.
+    db_rules.always(
+      "company_cedes_at_most_all",
+      "company",
+      """
+        not exists (
+          select 1 from (
+            select sum(edge.change) over (order by edge.loss) as ceded from (
+              select threshold as loss, share as change from contract
+              where network_id = company.network_id and cedent_id = company.id
+              union all
+              select threshold + 0.01 * div(100 * max_payment + share - 0.000001, share), -share
+              from contract where network_id = company.network_id and cedent_id = company.id
+            ) edge
+          ) slice
+          where slice.ceded > 1)
+        """,
+    ).ignorable(),
   ]
 }

@@ -1,12 +1,15 @@
 // These tests run the real server beside an empty database, on a simulated network and clock.
 import json
 import keys { FakeKeys }
+import random
 import sql
 import tasks
 import server/access_test { Customer }
 import server/db { Schema }
 import server/scenarios as scenes { Reply, TestClient, anonymous, as_user, kill, start }
 import server/test_db
+import ./cover { Cover }
+import ./money { Fraction, Money }
 
 with scenes
 
@@ -430,6 +433,66 @@ test "the database refuses new lines for a finished report, even if they change 
     // Nor can they ride along with another report.
     expect_breaks("run_company_comes_with_run", copy_of_report(company))
     expect_breaks("run_contract_comes_with_run", copy_of_report(unused))
+  })
+}
+
+fn insert_contract(name: Str, share: Fraction, threshold: Money, limit: Money) -> sql.Statement {
+  """
+    insert into contract (network_id, name, cedent_id, reinsurer_id, share, threshold, max_payment)
+    values (1, {name}, 1, 2, {share}, {threshold}, {limit})
+    """
+}
+
+test "the database refuses an overlap that a route didn't check for" {
+  with_server(() => {
+    mia = set_up_circle()
+    rule = "company_cedes_at_most_all"
+    expect_breaks(rule, [insert_contract("Sliver", 0.000001, 99.99, 5)])
+    expect_breaks(rule, ["update contract set cedent_id = 1 where name = 'Retro'"])
+
+    // This one runs out between 133.33 and 133.34.
+    expect refusal([insert_contract("Second", 0.3, 100, 10)]) is none
+    expect_breaks(rule, [insert_contract("Third", 1, 133.33, 5)])
+    expect refusal([insert_contract("Third", 1, 133.34, 5)]) is none
+    expect_breaks(rule, ["update contract set max_payment = 80.01 where name = 'Layer'"])
+    expect_breaks(rule, ["update contract set threshold = 20.01 where name = 'Layer'"])
+    expect_breaks(rule, ["update contract set share = 0.29 where name = 'Second'"])
+    expect run(mia).status() == 201
+  })
+}
+
+test "the database lets in no overlap from unchecked writes that are made at once" {
+  with_server(() => {
+    _ = set_up_network()
+    refusals = simulate(only: [], () => tasks.map_index(3, at => {
+      refusal([insert_contract("Quota {at}", 0.4, 0, 100)])
+    }))
+
+    expect refusals.count(reason => reason is none) == 2
+    expect admin().get("/networks/1/contracts").int_at("items.size") == 2
+  })
+}
+
+test "the database and the routes agree, to the cent, on where a contract runs out" (seed: u64) {
+  with_server(() => {
+    _ = set_up_network()
+    var rng = random.new(seed)
+    for digits in 1..=13 {
+      // Work back from where it runs out, so that a threshold can be that high.
+      share = 1 + rng.below(1_000_000)
+      limit = 1 + Int(i128(rng.below(10.pow(digits))) * share / 1_000_000)
+      end = Int(i128(limit) * 1_000_000 / share)
+      lower = Cover { share: Fraction.units(share), threshold: 0, limit: Money.units(limit) }
+      for cents in end - 1..=end + 1 {
+        upper = Cover { share: 1, threshold: Money.units(cents), limit: 1 }
+        reason = refusal([
+          "delete from contract",
+          insert_contract("Lower", lower.share, lower.threshold, lower.limit),
+          insert_contract("Upper", upper.share, upper.threshold, upper.limit),
+        ])
+        expect (reason is none) == (cover.find_overlap([lower, upper]) is none)
+      }
+    }
   })
 }
 
