@@ -214,5 +214,24 @@ pub Migrations is db.Schema {
           where slice.ceded > 1)
         """,
     ).ignorable(),
+    // A run is only proved to finish within these limits.
+    db_rules.always(
+      "network_has_room_for_companies",
+      "network",
+      "(select count(*) from company where network_id = network.id) <= 200",
+    ).ignorable(),
+    db_rules.always(
+      "network_has_room_for_contracts",
+      "network",
+      "(select count(*) from contract where network_id = network.id) <= 2000",
+    ).ignorable(),
+    db.step(
+      "limit_contract_amounts",
+      "alter table contract add constraint terms_are_amounts check (greatest(threshold, max_payment) <= 1e12)",
+    ).ignorable(),
+    db.step(
+      "limit_loss_amounts",
+      "alter table scenario_loss add constraint loss_is_amount check (amount <= 1e12)",
+    ).ignorable(),
   ]
 }

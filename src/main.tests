@@ -496,6 +496,29 @@ test "the database and the routes agree, to the cent, on where a contract runs o
   })
 }
 
+fn insert_companies(count: Int) -> sql.Statement {
+  "insert into company (network_id, name) select 1, n::text from generate_series(1, {count}) n"
+}
+
+fn insert_layers(count: Int) -> sql.Statement {
+  """
+    insert into contract (network_id, name, cedent_id, reinsurer_id, share, threshold, max_payment)
+    select 1, n::text, 1, 2, 1, 100 + n, 1 from generate_series(1, {count}) n
+    """
+}
+
+test "the database keeps a network within the limits that a run relies on" {
+  with_server(() => {
+    _ = set_up_circle()
+    expect_breaks("terms_are_amounts", ["update contract set threshold = 1000000000000.01"])
+    expect_breaks("terms_are_amounts", ["update contract set max_payment = 1000000000000.01"])
+    expect_breaks("loss_is_amount", ["update scenario_loss set amount = 1000000000000.01"])
+    expect_breaks("network_has_room_for_companies", [insert_companies(198)])
+    expect_breaks("network_has_room_for_contracts", [insert_layers(1998)])
+    expect refusal([insert_companies(197), insert_layers(1997)]) is none
+  })
+}
+
 // ## Races, retries and roles
 
 test "a run sees a contract either before or after a change that's made at the same time" {
