@@ -34,7 +34,10 @@ spec fn Cover.exact_claim(self, cents: Int) -> Int {
 fn Cover.share_above(self, loss: Amount) -> Fraction {
   claim result.units == @slope(loss.units)
 
-  if @threshold <= loss and @claim_for(loss) < @limit { @share } else { 0 }
+  // This runs for each pair of a company's covers, so it avoids the division in `claim_for`.
+  if loss < @threshold { return 0 }
+  covered = i128(loss.units - @threshold.units) * @share.units
+  if covered < i128(@limit.units) * whole { @share } else { 0 }
 }
 
 // Returns a loss above which one company's covers take more than 100% between them, if there is

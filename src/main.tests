@@ -519,6 +519,20 @@ test "the database keeps a network within the limits that a run relies on" {
   })
 }
 
+test "one company can buy all of a network's contracts" {
+  with_server(() => {
+    mia = set_up_network()
+    expect refusal([insert_layers(1999)]) is none
+    expect cede(mia, "Top", 1, 3, `"threshold":2099.99,"limit":500`).text_at("code") == "overlap"
+    expect cede(mia, "Top", 1, 3, `"threshold":2100,"limit":500`).status() == 201
+    _ = mia.post("/networks/1/scenarios", storm.replace("100", "3000"))
+    report = mia.get("/runs/{run(mia).int_at("id")}")
+    expect report.json_at("companies.0.retained") == "1999.00"
+    expect report.json_at("companies.1.retained") == "801.00"
+    expect report.int_at("exhausted_contracts.size") == 2000
+  })
+}
+
 // ## Races, retries and roles
 
 test "a run sees a contract either before or after a change that's made at the same time" {
