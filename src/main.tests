@@ -6,9 +6,11 @@ import sql
 import tasks
 import server/access_test { Customer }
 import server/db { Schema }
+import server/request_search
 import server/scenarios as scenes { Reply, TestClient, anonymous, as_user, kill, start }
 import server/test_db
 import ./cover { Cover }
+import ./model
 import ./money { Fraction, Money }
 
 with scenes
@@ -338,6 +340,79 @@ test "a report outlasts changes to its network, and a restart" {
   })
 }
 
+// ## Generated networks
+
+// Enters a world as network 2, whose companies follow network 1's three.
+fn enter_world(mia: TestClient, world: model.World) {
+  _ = mia.post("/networks", named("Generated"))
+  var losses = List<Text>(), failures = List<Text>()
+  for at, cents in world.losses {
+    expect mia.post("/networks/2/companies", named("Company {at}")).int_at("id") == at + 4
+    losses.push("\{\"company_id\":{at + 4},\"amount\":{Money.units(cents)}\}")
+    pays = Fraction.units(world.pays[at])
+    if pays < 1 { failures.push("\{\"company_id\":{at + 4},\"pays\":{pays}\}") }
+  }
+
+  scenario =
+    "\{\"name\":\"Any\",\"losses\":[{losses.join(",")}],\"failures\":[{failures.join(",")}]\}"
+  expect mia.post("/networks/2/scenarios", scenario).int_at("id") == 2
+
+  var held = List<model.Deal>()
+  for at, deal in world.deals {
+    terms = "\"share\":{Fraction.units(deal.share)},\"threshold\":{Money.units(deal.threshold)},"
+      + "\"limit\":{Money.units(deal.limit)}"
+    body = contract("Contract {at}", deal.cedent + 4, deal.reinsurer + 4, terms)
+    reply = mia.post("/networks/2/contracts", body)
+    if model.overlap(held + [deal]) {
+      expect reply.text_at("code") == "overlap"
+    } else {
+      expect reply.status() == 201
+      held.push(deal)
+    }
+  }
+}
+
+fn expect_figures(reply: Reply, path: Str, columns: [Text], cents: [Int]) {
+  for at, column in columns {
+    expect reply.json_at("{path}.{column}") == "{Money.units(cents[at])}"
+  }
+}
+
+test "a network that's entered, run and read back agrees with the model" (seed: u64) {
+  set_time_limit(120s)
+  with_server(() => {
+    // Nothing of this other network and its report may get mixed in.
+    mia = set_up_circle()
+    _ = run(mia)
+
+    wanted = model.draw_world(seed, 6)
+    enter_world(mia, wanted)
+    expect mia.post("/networks/2/scenarios/2/runs", "").int_at("id") == 2
+    (report, lines) = (mia.get("/runs/2"), mia.get("/runs/2/contracts"))
+
+    world = wanted.accepted()
+    expected = model.report(world, 2000)
+    expect report.json_at("loss") == "{Money.units(world.losses.sum())}"
+    expect report.int_at("companies.size") == world.losses.size
+    for rank in 0..world.losses.size {
+      at = report.int_at("companies.{rank}.company_id") - 4
+      expect report.text_at("companies.{rank}.name") == "Company {at}"
+      expect_figures(report, "companies.{rank}", model.company_columns, expected.companies[at])
+    }
+
+    var exhausted = List<Text>()
+    expect lines.int_at("items.size") == world.deals.size
+    for at, deal in world.deals {
+      expect lines.text_at("items.{at}.cedent") == "Company {deal.cedent}"
+      expect lines.text_at("items.{at}.reinsurer") == "Company {deal.reinsurer}"
+      expect_figures(lines, "items.{at}", model.contract_columns, expected.contracts[at])
+      if expected.exhausted[at] { exhausted.push(lines.json_at("items.{at}")) }
+    }
+
+    expect report.json_at("exhausted_contracts") == "[{exhausted.join(",")}]"
+  })
+}
+
 // ## The database's own rules
 
 // Sends these in one transaction, as a faulty route might, and returns why they were refused.
@@ -621,4 +696,9 @@ fn set_up_team(name: Str) -> Customer {
 test "each route needs a token, and refuses a risk officer's writes" {
   set_time_limit(5m)
   access_test.run(with_server, set_up_team, [:shared("/*")])
+}
+
+test "no request breaks one of the database's rules, or gets a 500" (seed: request_search.Seed) {
+  set_time_limit(5m)
+  request_search.run(with_server, seed, set_up_team)
 }
