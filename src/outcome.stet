@@ -2,10 +2,12 @@
 import json { Json }
 import sql { Row }
 import ./cover { Cover }
-import ./market { Company, Contract, Losses, Market, cents_at, lost_after, total_claim }
+import ./market {
+  Company, Contract, Losses, Market, ceded_by_others, cents_at, lost_after, total_claim,
+}
 import ./money { Money, whole }
 
-part proofs/outcome
+part proofs/order, proofs/outcome
 
 // What became of the claim under one contract.
 pub data Recovery is Json, Row {
@@ -94,6 +96,10 @@ pub fn settle(market: Market, max_rounds: Size) -> Outcome {
       == lost_after(market.companies, market.contracts, max_rounds, company)
   }
 
+  claim every at, contract in market.contracts {
+    result.recoveries[at].paid.units == payable_after(market, max_rounds - 1, contract)
+  }
+
   // An amount is unsettled only if the rounds ran out, with a payment in every one of them.
   claim every round in 0..max_rounds + 1 {
     if market.rests_in(round) { result.is_settled() }
@@ -150,6 +156,40 @@ pub fn settle(market: Market, max_rounds: Size) -> Outcome {
   outcome = Outcome { burdens, recoveries }
   proof settled_at_rest(market, max_rounds, losses, outcome)
   outcome
+}
+
+// The order in which companies and contracts were entered changes no figure. `places` says where
+// each of the first market's companies is in the second.
+pub proof fn order_changes_nothing(
+  first: Market,
+  second: Market,
+  places: [Size],
+  max_rounds: Size,
+) {
+  require is_reordering(first.companies, second.companies, places)
+  require is_permutation(first.contracts.map(contract => moved(contract, places)), second.contracts)
+  claim every company, place in places {
+    settle(first, max_rounds).burdens[company] == settle(second, max_rounds).burdens[place]
+  } by {
+    same_totals(first, second, places, max_rounds - 1, company)
+    same_totals(first, second, places, max_rounds, company)
+    same_spared(first, second, places, max_rounds, company)
+    totals_by_contract(first, max_rounds, company)
+    totals_by_contract(second, max_rounds, place)
+  }
+
+  claim every at, contract in first.contracts {
+    every other_at, other in second.contracts {
+      if other == moved(contract, places) {
+        settle(first, max_rounds).recoveries[at] == settle(second, max_rounds).recoveries[other_at]
+      }
+    }
+  } by {
+    same_totals(first, second, places, max_rounds - 1, contract.cedent)
+    same_totals(first, second, places, max_rounds, contract.cedent)
+    lines_by_rounds(first, max_rounds)
+    lines_by_rounds(second, max_rounds)
+  }
 }
 
 fn recovery_of(market: Market, losses: Losses, contract: Contract) -> Recovery {
@@ -300,4 +340,26 @@ spec fn keeps_what_is_unpaid(
   unpaid = unpaid_to(contracts, recoveries, company)
   burden.unpaid.units == unpaid
     and burden.retained.units == gross - total_claim(contracts, company, gross) + unpaid
+}
+
+spec fn payable_after(market: Market, rounds: Int, contract: Contract) -> Int {
+  lost = lost_after(market.companies, market.contracts, rounds, contract.cedent)
+  contract.cents_payable(market.companies, lost)
+}
+
+spec fn is_reordering(first: [Company], second: [Company], places: [Size]) -> Bool {
+  first.size == places.size
+    and second.size == places.size
+    and (every at, place in places { place < second.size and second[place] == first[at] })
+    and every j, later in places {
+      every i in 0..j { places[i] != later }
+    }
+}
+
+spec fn moved(contract: Contract, places: [Size]) -> Contract {
+  Contract {
+    cedent: places.get(contract.cedent) else 0,
+    reinsurer: places.get(contract.reinsurer) else 0,
+    cover: contract.cover,
+  }
 }

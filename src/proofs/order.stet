@@ -1,0 +1,180 @@
+// Why the order of entry changes nothing: every figure is a sum over the contracts.
+part of outcome
+
+spec fn receivable_after(market: Market, rounds: Int, company: Int) -> Int {
+  market.contracts.sum(contract => if contract.cedent == company {
+    payable_after(market, rounds, contract)
+  } else {
+    0
+  })
+}
+
+spec fn claimed_after(market: Market, rounds: Int, contract: Contract) -> Int {
+  contract.cover.cents_claimed(
+    lost_after(market.companies, market.contracts, rounds, contract.cedent)
+  )
+}
+
+spec fn claims_after(market: Market, rounds: Int, company: Int) -> Int {
+  market.contracts.sum(contract => if contract.cedent == company {
+    claimed_after(market, rounds, contract)
+  } else {
+    0
+  })
+}
+
+spec fn are_lines_after(market: Market, rounds: Int, recoveries: [Recovery]) -> Bool {
+  recoveries.size == market.contracts.size and every at, contract in market.contracts {
+    recoveries[at].claimed.units == claimed_after(market, rounds, contract)
+      and recoveries[at].paid.units == payable_after(market, rounds - 1, contract)
+      and recoveries[at].unsettled.units
+        == payable_after(market, rounds, contract) - payable_after(market, rounds - 1, contract)
+      and recoveries[at].unpaid.units
+        == claimed_after(market, rounds, contract) - payable_after(market, rounds, contract)
+      and recoveries[at].is_exhausted == (recoveries[at].claimed == contract.cover.limit)
+  }
+}
+
+proof fn lines_by_rounds(market: Market, rounds: Size) {
+  claim are_lines_after(market, rounds, settle(market, rounds).recoveries)
+}
+
+proof fn totals_of_lines(market: Market, rounds: Int, recoveries: [Recovery], company: Int) {
+  require are_lines_after(market, rounds, recoveries)
+  claim recovered_by(market.contracts, recoveries, company)
+    == receivable_after(market, rounds - 1, company)
+  claim due_to(market.contracts, recoveries, company)
+    == receivable_after(market, rounds, company) - receivable_after(market, rounds - 1, company)
+  claim unpaid_to(market.contracts, recoveries, company)
+    == claims_after(market, rounds, company) - receivable_after(market, rounds, company)
+}
+
+spec fn is_burden_after(market: Market, rounds: Int, company: Int, burden: Burden) -> Bool {
+  gross = lost_after(market.companies, market.contracts, rounds, company)
+  receivable = receivable_after(market, rounds, company)
+  burden.loss.units + burden.assumed.units == gross
+    and burden.recovered.units == receivable_after(market, rounds - 1, company)
+    and burden.unsettled.units == receivable - burden.recovered.units
+    and burden.retained.units == gross - receivable
+    and burden.unpaid.units == claims_after(market, rounds, company) - receivable
+    and burden.returned.units == min(market.cents_spared(rounds, company), burden.recovered.units)
+}
+
+proof fn totals_by_contract(market: Market, rounds: Size, company: Int) {
+  require 0 <= company < market.companies.size
+  claim is_burden_after(market, rounds, company, settle(market, rounds).burdens[company])
+
+  lines_by_rounds(market, rounds)
+  totals_of_lines(market, rounds, settle(market, rounds).recoveries, company)
+}
+
+proof fn same_sum(
+  contracts: [Contract],
+  others: [Contract],
+  places: [Size],
+  term: fn(Contract) -> Int,
+  other_term: fn(Contract) -> Int,
+) {
+  require is_permutation(contracts.map(contract => moved(contract, places)), others)
+  require every contract in contracts { term(contract) == other_term(moved(contract, places)) }
+  claim contracts.sum(term) == others.sum(other_term)
+
+  permutation_sum(contracts.map(contract => moved(contract, places)), others, other_term)
+}
+
+proof fn same_losses(
+  companies: [Company],
+  contracts: [Contract],
+  other_companies: [Company],
+  other_contracts: [Contract],
+  places: [Size],
+  rounds: Int,
+) {
+  require rounds >= -1, is_reordering(companies, other_companies, places)
+  require is_permutation(contracts.map(contract => moved(contract, places)), other_contracts)
+  require every contract in contracts {
+    contract.cedent < places.size and contract.reinsurer < places.size
+  }
+
+  claim every company, place in places {
+    lost_after(companies, contracts, rounds, company)
+      == lost_after(other_companies, other_contracts, rounds, place)
+  }
+
+  if rounds >= 0 {
+    same_losses(companies, contracts, other_companies, other_contracts, places, rounds - 1)
+    prove every company, place in places {
+      lost_after(companies, contracts, rounds, company)
+        == lost_after(other_companies, other_contracts, rounds, place)
+    } by {
+      same_sum(
+        contracts,
+        other_contracts,
+        places,
+        contract => if contract.reinsurer == company {
+          contract.cents_payable(
+            companies,
+            lost_after(companies, contracts, rounds - 1, contract.cedent),
+          )
+        } else {
+          0
+        },
+        contract => if contract.reinsurer == place {
+          contract.cents_payable(
+            other_companies,
+            lost_after(other_companies, other_contracts, rounds - 1, contract.cedent),
+          )
+        } else {
+          0
+        },
+      )
+    }
+  }
+}
+
+proof fn same_totals(first: Market, second: Market, places: [Size], rounds: Int, company: Int) {
+  require rounds >= -1,
+    0 <= company < places.size,
+    is_reordering(first.companies, second.companies, places)
+  require is_permutation(first.contracts.map(contract => moved(contract, places)), second.contracts)
+  claim lost_after(first.companies, first.contracts, rounds, company)
+    == lost_after(second.companies, second.contracts, rounds, places[company])
+  claim receivable_after(first, rounds, company)
+    == receivable_after(second, rounds, places[company])
+  claim claims_after(first, rounds, company) == claims_after(second, rounds, places[company])
+
+  same_losses(first.companies, first.contracts, second.companies, second.contracts, places, rounds)
+  place = places[company]
+  same_sum(
+    first.contracts,
+    second.contracts,
+    places,
+    contract => if contract.cedent == company { payable_after(first, rounds, contract) } else { 0 },
+    contract => if contract.cedent == place { payable_after(second, rounds, contract) } else { 0 },
+  )
+  same_sum(
+    first.contracts,
+    second.contracts,
+    places,
+    contract => if contract.cedent == company { claimed_after(first, rounds, contract) } else { 0 },
+    contract => if contract.cedent == place { claimed_after(second, rounds, contract) } else { 0 },
+  )
+}
+
+proof fn same_spared(first: Market, second: Market, places: [Size], rounds: Int, company: Int) {
+  require rounds >= -1,
+    0 <= company < places.size,
+    is_reordering(first.companies, second.companies, places)
+  require is_permutation(first.contracts.map(contract => moved(contract, places)), second.contracts)
+  claim first.cents_spared(rounds, company) == second.cents_spared(rounds, places[company])
+
+  same_losses(first.companies, first.contracts, second.companies, second.contracts, places, rounds)
+  same_losses(
+    first.companies,
+    ceded_by_others(first.contracts, company),
+    second.companies,
+    ceded_by_others(second.contracts, places[company]),
+    places,
+    rounds,
+  )
+}
