@@ -10,6 +10,9 @@ import ./access { Admin, Role }
 import ./inputs { Name, Paging }
 
 pub fn add_routes(edit router: http.Router<Text>) {
+  // Each of these asks for an admin.
+  claim before http.Router.adds(_, route, _) { route.entry is :staff }
+
   router.change("POST /accounts", add_account)
   router.read("GET /accounts", list_accounts)
 

@@ -20,6 +20,11 @@ import ./runs
 import ./scenarios
 
 fn add_routes(edit router: http.Router<Text>) {
+  // Every route but the health check asks for a token.
+  claim before http.Router.adds(_, route, _) {
+    route.entry is :credential | :staff or route.text.ends_with("/healthz")
+  }
+
   accounts.add_routes(edit router)
   networks.add_routes(edit router)
   companies.add_routes(edit router)

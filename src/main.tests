@@ -9,6 +9,7 @@ import server/db { Schema }
 import server/request_search
 import server/scenarios as scenes { Reply, TestClient, anonymous, as_user, kill, start }
 import server/test_db
+import server/two_worlds
 import ./cover { Cover }
 import ./model
 import ./money { Fraction, Money }
@@ -701,4 +702,23 @@ test "each route needs a token, and refuses a risk officer's writes" {
 test "no request breaks one of the database's rules, or gets a 500" (seed: request_search.Seed) {
   set_time_limit(5m)
   request_search.run(with_server, seed, set_up_team)
+}
+
+test "without a working token, nobody can tell that a scenario was run" {
+  set_time_limit(5m)
+  two_worlds.run(with_server, worlds => {
+    (mia, leaver) = (set_up_circle(), add_account("max", "modeler"))
+    expect admin().delete("/accounts/3/token").status() == 204
+    _ = worlds.secretly(owner: mia, outsiders: [leaver, anonymous()], () => run(mia))
+  })
+}
+
+test "only an admin can tell who has an account" {
+  set_time_limit(5m)
+  two_worlds.run(with_server, worlds => {
+    (mia, rolf) = (set_up_circle(), add_account("rolf", "risk_officer"))
+    _ = worlds.secretly(owner: admin(), outsiders: [mia, rolf], () => {
+      admin().post("/accounts", `{"name":"Auditor","role":"risk_officer"}`)
+    })
+  })
 }
