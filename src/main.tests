@@ -609,6 +609,23 @@ test "one company can buy all of a network's contracts" {
   })
 }
 
+test "a report that was saved before these rules is kept, and closed" {
+  saved: Sql = """
+    insert into network (name) values ('2026');
+    insert into company (network_id, name) values (1, 'A'), (1, 'B');
+    insert into contract values (1, 1, 'Quota', 1, 2, 0.5, 0, 50);
+    with heading as (insert into run values (1, 1, 1, 'Storm', 1, now(), 100, 100, 0))
+    insert into run_company values
+      (1, 1, 'A', 1, 100, 0, 20, 0, 80, 30, 0), (1, 2, 'B', 0.4, 0, 20, 0, 0, 20, 0, 0);
+    insert into run_contract values (1, 1, 'Quota', 'A', 'B', 0.5, 0, 50, 50, 20, 30, 0, true)
+    """
+  test_db.run(main, database.Migrations.steps[..15], inserts: [saved], () => {
+    expect admin().get("/runs/1").json_at("companies.0.unpaid") == "30.00"
+    late: sql.Statement = "insert into run_company values (1, 9, 'X', 1, 0, 0, 0, 0, 0, 0, 0)"
+    expect_breaks("run_company_comes_with_run", [late])
+  })
+}
+
 // ## Races, retries and roles
 
 test "a run sees a contract either before or after a change that's made at the same time" {
