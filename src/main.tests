@@ -718,7 +718,7 @@ test "each route needs a token, and refuses a risk officer's writes" {
 
 test "no request breaks one of the database's rules, or gets a 500" (seed: request_search.Seed) {
   set_time_limit(5m)
-  request_search.run(with_server, seed, set_up_team)
+  request_search.run(with_server, seed, set_up_team, requests: 150)
 }
 
 test "without a working token, nobody can tell that a scenario was run" {
