@@ -186,9 +186,6 @@ pub proof fn order_changes_nothing(
     }
   } by {
     same_totals(first, second, places, max_rounds - 1, contract.cedent)
-    same_totals(first, second, places, max_rounds, contract.cedent)
-    lines_by_rounds(first, max_rounds)
-    lines_by_rounds(second, max_rounds)
   }
 }
 

@@ -35,10 +35,6 @@ spec fn are_lines_after(market: Market, rounds: Int, recoveries: [Recovery]) -> 
   }
 }
 
-proof fn lines_by_rounds(market: Market, rounds: Size) {
-  claim are_lines_after(market, rounds, settle(market, rounds).recoveries)
-}
-
 proof fn totals_of_lines(market: Market, rounds: Int, recoveries: [Recovery], company: Int) {
   require are_lines_after(market, rounds, recoveries)
   claim recovered_by(market.contracts, recoveries, company)
@@ -64,7 +60,6 @@ proof fn totals_by_contract(market: Market, rounds: Size, company: Int) {
   require 0 <= company < market.companies.size
   claim is_burden_after(market, rounds, company, settle(market, rounds).burdens[company])
 
-  lines_by_rounds(market, rounds)
   totals_of_lines(market, rounds, settle(market, rounds).recoveries, company)
 }
 

@@ -39,16 +39,6 @@ proof fn no_loss_is_left_out(snapshot: Snapshot, members: [market.Company]) {
   }
 
   if snapshot.is_sound() and snapshot.has_companies_of(members) {
-    prove every loss in snapshot.scenario.losses {
-      snapshot.companies.sum(company => if loss.company_id == company.id.value {
-        loss.amount.units
-      } else {
-        0
-      }) == loss.amount.units
-    } by {
-      counted_once(snapshot.companies, loss)
-    }
-
     sum_by_rows_or_columns(
       snapshot.companies,
       snapshot.scenario.losses,
@@ -56,22 +46,5 @@ proof fn no_loss_is_left_out(snapshot: Snapshot, members: [market.Company]) {
       company => loss_of(snapshot.scenario.losses, company.id.value),
       loss => loss.amount.units,
     )
-    prove members.sum(member => member.loss.units)
-      == snapshot.companies.sum(company => loss_of(snapshot.scenario.losses, company.id.value))
   }
-}
-
-proof fn counted_once(saved: [companies.Company], loss: Loss) {
-  require every j, later in saved {
-    every i in 0..j { saved[i].id.value != later.id.value }
-  }
-
-  claim saved.sum(company => if loss.company_id == company.id.value {
-    loss.amount.units
-  } else {
-    0
-  })
-    == if saved.any(company => company.id.value == loss.company_id) { loss.amount.units } else { 0 }
-
-  if saved.size > 0 { counted_once(saved[..saved.size - 1], loss) }
 }
