@@ -20,6 +20,11 @@
 5. The order in which companies and contracts were entered never changes a result.
 6. A report never changes once it's made, whatever happens to the contracts.
 7. Only people with a token see anything, and a risk officer changes nothing.
+8. No company cedes more than 100% of any slice of its loss.
+9. An amount is unsettled only if the rounds ran out, and a circle pays no more than the loss forces
+   it to.
+10. A company's figures in a report are the totals of its contracts' lines.
+11. Every network that can be entered can be run.
 
 ## Other rules
 - Everyone with a token sees every network. Networks and accounts can't be renamed or deleted, but
@@ -33,8 +38,8 @@
   paying in full. What it leaves unpaid can't be claimed under another contract.
 - A failed company pays nothing unless the scenario gives its `pays`. It still claims on its own
   contracts, for its own loss and for what it actually paid.
-- `returned` is never more than `recovered`. One loss can return to each company in a circle, so the
-  companies' figures aren't totaled.
+- `returned` is never more than `assumed` or `recovered`. One loss can return to each company in a
+  circle, so the companies' figures aren't totaled.
 - A network holds up to 200 companies and 2,000 contracts. A company can't reinsure itself.
 - A name has 1 to 100 characters. No two networks share one, and nor do two companies, contracts or
   scenarios in a network.

@@ -73,21 +73,58 @@ In a contract's line, `claimed` is `paid` + `unpaid` + `unsettled`.
 
 ## What's proved, and what's tested
 
-Proved of the calculation (`settle`, in src/outcome.stet), for any network and any number of rounds,
-whenever it returns:
+### Proved
+
+Of the calculation (`settle`, in src/outcome.stet), for any number of rounds and any network of up to
+2,000 contracts in which no company cedes more than 100% of a slice:
+- It always ends with an answer, and never panics or overflows. Time and memory aren't covered.
 - What the companies keep and what is unsettled add up to the original loss, to the cent.
 - No contract pays beyond its limit, and each claim is the one that its terms give.
 - A failed company pays just its stated part of each claim, counting what is unsettled. The rest
   stays with the claimant.
 - No company's burden is below zero, or below what failed reinsurers owed it.
+- A company's `assumed`, `recovered`, `unsettled` and `unpaid` are the totals of its contracts' lines.
+- The payments are those of all the rounds. An amount is unsettled only if money moved in every one
+  of them, so never in a network with no circle and no chain as long as the rounds.
+- A circle pays no more than the loss forces it to: no way of honoring every contract has any company
+  pay less.
+- `returned` is what a company would have been spared had it ceded nothing, up to `recovered`. It lies
+  between zero and `assumed`, and is zero for a company that isn't on a circle.
+- The order of the companies and the contracts changes no figure.
 
-The database also checks each report as it's saved, for its totals, its limits and that what's unpaid
-is retained. It refuses to change or delete a report's rows.
+Of the step from saved rows to a report's lines (src/snapshot.stet):
+- It always gives a report, with a line for each company and contract. Each has its own name, terms,
+  loss and failure, and the calculation's figures after 2,000 rounds.
+- The lines account for every cent of the scenario's losses, keep to the saved limits, and show an
+  amount as unpaid only if the scenario names its reinsurer as failed.
 
-Only tested:
-- That the rounds go on until the loss settles or they run out, the amounts that `returned`, and that
-  the order of entry changes nothing. Generated networks are compared with a plain model.
-- Reading a network from the database, saving and showing its report, and that sound contracts are
-  accepted.
-- Tokens and roles on every route, modelers who work at once, retries and crashes.
+Those two assume that the rows are sound: no company is in a list twice, every id names one of the
+network's companies, and there are up to 2,000 contracts with no overlap. The database checks that,
+and no proof does. The proofs start after the rows are read, and stop before the report is totaled
+and saved.
+
+Of the routes: each but /healthz asks for a token. That a token is matched to the right account and
+role is only tested.
+
+### Checked by the database, whichever route writes
+
+- No company cedes more than 100% of a slice, and a network keeps to its limits on companies,
+  contracts and amounts.
+- A report's totals add up to its loss and match its companies' lines, which match its contracts'.
+- A contract's `claimed` is `paid` + `unpaid` + `unsettled`, is within its limit, and reaches it just
+  when the line says that it's exhausted.
+- No figure in a line is negative, what's unpaid is retained, and `returned` is within `assumed` and
+  `recovered`.
+- A report's rows can't be changed or deleted. A line can only be added by a transaction that began in
+  the microsecond of its run's `created_at`, which in practice is the one that saves the run.
+
+### Only tested
+
+- Reading a network from the database, saving and showing its report, and that the routes accept
+  sound contracts. Generated networks are compared with a plain model: up to 6 companies through the
+  server and 12 from saved rows, with any share and amounts up to the largest.
+- That the database's rules refuse what they should, and agree with the routes on what an overlap is.
+- Tokens and roles on every route. Someone without a working token can't tell that a scenario was
+  run, and only an admin can tell that an account was added.
+- Modelers who work at once, retries, crashes, and that generated requests never get a 500.
 - The largest network, in test/largest.py. Its worst spiral takes about twelve seconds to run.

@@ -214,7 +214,7 @@ pub Migrations is db.Schema {
           where slice.ceded > 1)
         """,
     ).ignorable(),
-    // A run is only proved to finish within these limits.
+    // These limits bound a run's time, and keep its totals from overflowing.
     db_rules.always(
       "network_has_room_for_companies",
       "network",
