@@ -113,8 +113,8 @@ role is only tested.
 - A report's totals add up to its loss and match its companies' lines, which match its contracts'.
 - A contract's `claimed` is `paid` + `unpaid` + `unsettled`, is within its limit, and reaches it just
   when the line says that it's exhausted.
-- No figure in a line is negative, what's unpaid is retained, and `returned` is within `assumed` and
-  `recovered`.
+- No loss or payment in a line is negative, what's unpaid is retained, and `returned` is within
+  `assumed` and `recovered`.
 - A report's rows can't be changed or deleted. A line can only be added by a transaction that began in
   the microsecond of its run's `created_at`, which in practice is the one that saves the run.
 
