@@ -7,7 +7,7 @@ import tasks
 import server/access_test { Customer }
 import server/db { Schema }
 import server/request_search
-import server/scenarios as scenes { Reply, TestClient, anonymous, as_user, kill, start }
+import server/scenarios as scenes { Reply, TestClient, anonymous, as_user, kill, start, wait }
 import server/test_db
 import server/two_worlds
 import ./cover { Cover }
@@ -57,6 +57,22 @@ test "only an admin hands out tokens, and a token can be replaced or withdrawn" 
     expect renewed.get("/networks").status() == 401
     expect admin().get("/accounts").json_at("items.1")
       == `{"id":2,"name":"mia","role":"modeler","has_token":false}`
+  })
+}
+
+test "an admin who is losing their token can't hold a request open to get another" {
+  with_server(() => {
+    eve = add_account("eve", "admin")
+    (held, _) = tasks.all(
+      () => eve.with_slow_body(2s).post("/accounts/2/token", "\{    \}"),
+      () => {
+        wait(1s)
+        expect admin().delete("/accounts/2/token").status() == 204
+      },
+    )
+
+    expect held.status() == 401
+    expect admin().get("/accounts").json_at("items.1.has_token") == "false"
   })
 }
 

@@ -13,11 +13,11 @@ TOKEN = "a-token-for-this-script"
 COMPANIES, CONTRACTS, LARGEST = 200, 2000, 10**12
 
 
-def call(path, body=None, status=200):
+def call(path, body=None, status=200, token=TOKEN):
     request = urllib.request.Request(
         os.environ["URL"] + path,
         data=None if body is None else json.dumps(body).encode(),
-        headers={"authorization": f"Bearer {TOKEN}", "content-type": "application/json"},
+        headers={"authorization": f"Bearer {token}", "content-type": "application/json"},
     )
     try:
         reply = urllib.request.urlopen(request, timeout=300)
@@ -87,6 +87,20 @@ def run(name, ids, amount, failures):
     return report
 
 
+def lose_token_during_run():
+    """Only here does a run last long enough for this. It runs the first scenario again."""
+    account = call("/accounts", {"name": "Leaver", "role": "modeler"}, 201)["id"]
+    token = call(f"/accounts/{account}/token", {}, 201)["token"]
+    before = call("/networks/1/runs")
+    with ThreadPoolExecutor(1) as modeler:
+        running = modeler.submit(call, "/networks/1/scenarios/1/runs", {}, 401, token)
+        time.sleep(1)
+        call(f"/accounts/{account}/token", {}, 201)
+        assert not running.done(), "the run ended before its token did"
+    running.result()
+    assert call("/networks/1/runs") == before
+
+
 def main():
     wait_until_up()
     ids = fill_network()
@@ -96,6 +110,7 @@ def main():
     endless = run("Endless spiral", ids, 10**8, [])
     assert endless["unsettled"] == endless["loss"]
     assert all(line["returned"] > 0 for line in endless["companies"])
+    lose_token_during_run()
 
     failures = [{"company_id": each, "pays": 0.999999} for each in ids]
     ruin = run("Largest losses", ids, LARGEST, failures)
