@@ -732,6 +732,31 @@ test "each route needs a token, and refuses a risk officer's writes" {
   access_test.run(with_server, set_up_team, [:shared("/*")])
 }
 
+// This too finds each route by itself. Every id in a path is 1.
+test "no route serves a request whose token ends while it's arriving" {
+  set_time_limit(120s)
+  with_server(() => {
+    _ = run(set_up_circle())
+    eve = add_account("eve", "admin").with_slow_body(2s)
+    routes = scenes.served_routes().filter(((_, pattern)) => pattern != "/healthz")
+    expect routes.size >= 22
+
+    // One withdraws her token, and the other replaces it.
+    ending = each("DELETE", "POST")
+    (statuses, _) = tasks.all(
+      () => tasks.map(routes, ((method, pattern)) => {
+        eve.call(method, pattern.replace(":network", "1").replace(":id", "1"), "\{    \}").status()
+      }),
+      () => {
+        wait(1s)
+        expect admin().call(ending, "/accounts/3/token", "").status() < 300
+      },
+    )
+
+    expect statuses == List.filled(routes.size, 401)
+  })
+}
+
 test "no request breaks one of the database's rules, or gets a 500" (seed: request_search.Seed) {
   set_time_limit(5m)
   request_search.run(with_server, seed, set_up_team, requests: 150)
