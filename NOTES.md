@@ -29,6 +29,9 @@
 ## Other rules
 - Everyone with a token sees every network. Networks and accounts can't be renamed or deleted, but
   a token can be withdrawn. ADMIN_TOKEN always works, as account 1.
+- Withdrawing or replacing a token also stops its requests that are still arriving, and its runs that
+  are still being worked out. They get 401 and save nothing. Only a transaction that had already
+  begun may finish.
 - All amounts are in one currency, with up to two decimal places, and up to 1,000,000,000,000. A
   share has up to six places. More places are refused, and not rounded.
 - Claims and payments are rounded down to the cent, and the cedent keeps the remainder.

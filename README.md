@@ -124,7 +124,8 @@ role is only tested.
   sound contracts. Generated networks are compared with a plain model: up to 6 companies through the
   server and 12 from saved rows, with any share and amounts up to the largest.
 - That the database's rules refuse what they should, and agree with the routes on what an overlap is.
-- Tokens and roles on every route. Someone without a working token can't tell that a scenario was
-  run, and only an admin can tell that an account was added.
+- Tokens and roles on every route, including a token that ends during a request. Someone without a
+  working token can't tell that a scenario was run, and only an admin can tell that an account was
+  added.
 - Modelers who work at once, retries, crashes, and that generated requests never get a 500.
 - The largest network, in test/largest.py. Its worst spiral takes about twelve seconds to run.

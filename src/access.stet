@@ -2,10 +2,12 @@
 // data, so roles only decide who may write. A statement has to take each table from a function
 // here, and those that allow a write ask for a caller who may make it.
 
+import error
 import json { Json }
 import keys
 import sql { Row }
 import server/auth
+import server/db { Tx }
 import server/http { SignedIn, Staff }
 import server/row_ids
 import server/tables
@@ -18,40 +20,80 @@ pub type Role = risk_officer | modeler | admin
 pub Role is Json
 pub Role is Row
 
-// Anyone who has a token.
-pub type Reader = SignedIn<Text>
-
-const modeler_rank = 1
-expect modeler_rank == Int(Role.modeler)
-
-// A modeler or an admin.
-pub type Modeler = verbs.HasRole<Text, modeler_rank>
-
-pub type Admin = Staff<Text>
+// Who sent a request, and with which token. ADMIN_TOKEN isn't stored, so it has no hash.
+pub type Bearer { account: Int, token_hash: [u8; 32]? }
 
 // A migration adds this account.
-const admin_id: Str = "1"
+const admin_id = 1
 
 data TokenOwner is Row { id: Int, role: Role }
 
 // The first admin's token is a setting. Every other is stored, as its hash.
-pub fn sign_in(request: http.SignInRequest, admin_token: keys.Key) -> auth.SignIn<Text> {
+pub fn sign_in(request: http.SignInRequest, admin_token: keys.Key) -> auth.SignIn<Bearer> {
   proof = auth.verify_key("ADMIN_TOKEN", request.bearer(), admin_token) catch e {
     return auth.key_unavailable(e)
   }
 
   if proof is not none {
-    return auth.by_proof_lookup(proof, _ => :found(copy admin_id, Int(Role.admin)))
+    admin = Bearer { account: admin_id, token_hash: none }
+    return auth.by_proof_lookup_with_id(proof, _ => :found(admin, Int(Role.admin)), account_name)
   }
 
-  auth.by_hash(request.bearer(), hash => {
-    owner = Accounts.whole().find_by_token<TokenOwner>("token_hash", hash) else return :unknown
-    :found("{owner.id}", Int(owner.role))
-  })
+  auth.by_hash_with_id(request.bearer(), find_bearer, account_name)
 }
 
-pub fn account_id(modeler: Modeler) -> Int {
-  modeler.caller.id.to_int() else panic("sign_in gives each caller their account's number")
+fn find_bearer(take hash: [u8; 32]) -> auth.LookupResult<Bearer> {
+  owner = Accounts.whole().find_by_token<TokenOwner>("token_hash", hash) else return :unknown
+  :found(Bearer { account: owner.id, token_hash: hash }, Int(owner.role))
+}
+
+// Idempotency keys go by this, so they outlast a change of token.
+fn account_name(bearer: Bearer) -> Text { "{bearer.account}" }
+
+// A token can end between the sign-in and the transaction, while a body arrives or a run is worked
+// out. So each caller below checks it again there. A role never changes.
+fn Bearer.check_token(self, edit tx: Tx) {
+  hash = @token_hash else return
+  if tx.one<Int>("select id from {Accounts.rows()} where token_hash = {hash}") is none {
+    fail error.new(401, "This token has been withdrawn or replaced.", code: "token_ended")
+  }
+}
+
+// Anyone who has a token.
+pub check Reader {}
+
+pub Reader is verbs.Caller<Bearer> {
+  checks = ["token"]
+  may_write = false
+
+  fn admit(take by: SignedIn<Bearer>, _given: (), edit tx: Tx) -> Reader {
+    by.id.check_token(edit tx)
+    Reader {}
+  }
+}
+
+// A modeler or an admin.
+pub check Modeler { pub readonly account: Int, pub readonly caller: Reader }
+
+pub Modeler is verbs.Caller<Bearer> {
+  checks = ["token", "modeler"]
+  role = Int(Role.modeler)
+
+  fn admit(take by: SignedIn<Bearer>, _given: (), edit tx: Tx) -> Modeler {
+    by.id.check_token(edit tx)
+    Modeler { account: by.id.account, caller: Reader {} }
+  }
+}
+
+pub check Admin {}
+
+pub Admin is verbs.Caller<Bearer> {
+  checks = ["token", "admin"]
+
+  fn admit(take by: Staff<Bearer>, _given: (), edit tx: Tx) -> Admin {
+    by.id.check_token(edit tx)
+    Admin {}
+  }
 }
 
 // ## Tables

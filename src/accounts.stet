@@ -6,15 +6,15 @@ import server/db { Page, Tx }
 import server/http { Created }
 import server/row
 import server/verbs { Verbs }
-import ./access { Admin, Role }
+import ./access { Admin, Bearer, Role }
 import ./inputs { Name, Paging }
 
-pub fn add_routes(edit router: http.Router<Text>) {
+pub fn add_routes(edit router: http.Router<Bearer>) {
   // Each of these asks for an admin.
   claim before http.Router.adds(_, route, _) { route.entry is :staff }
 
   router.change("POST /accounts", add_account)
-  router.read("GET /accounts", list_accounts)
+  router.query("GET /accounts", list_accounts)
 
   // A token is never stored, so a retry can't be sent the same one. It gets a new one.
   router.change("POST /accounts/:id/token", replace_token, key: :ignored)
@@ -36,10 +36,10 @@ fn add_account(admin: Admin, edit tx: Tx, new: NewAccount) -> Created<Added> {
 
 data Account is Json, Row { id: Int, name: Text, role: Role, has_token: Bool }
 
-fn list_accounts(admin: Admin, paging: Paging) -> Page<Account> {
+fn list_accounts(admin: Admin, edit tx: Tx, paging: Paging) -> Page<Account> {
   rows: sql.Rows<Account> =
     "select id, name, role, token_hash is not null as has_token from {access.accounts(admin)}"
-  db.page<Account>(rows, "id", paging.page())
+  tx.page<Account>(rows, "id", paging.page())
 }
 
 // The account's last token stops working.

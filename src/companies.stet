@@ -7,11 +7,11 @@ import server/http { Created }
 import server/row
 import server/row_ids { Id }
 import server/verbs { Verbs }
-import ./access { Companies, Modeler, Reader }
+import ./access { Bearer, Companies, Modeler, Reader }
 import ./inputs { Name, Paging }
 import ./networks
 
-pub fn add_routes(edit router: http.Router<Text>) {
+pub fn add_routes(edit router: http.Router<Bearer>) {
   router.change("POST /networks/:network/companies", add_company)
   router.query("GET /networks/:network/companies", list_companies)
   router.change("PUT /networks/:network/companies/:id", rename_company)

@@ -7,7 +7,7 @@ import server/http { Created }
 import server/row
 import server/row_ids { Id }
 import server/verbs { Verbs }
-import ./access { Contracts, Modeler, Reader }
+import ./access { Bearer, Contracts, Modeler, Reader }
 import ./companies
 import ./cover { Cover, Limit, Share }
 import ./inputs { Name, Paging }
@@ -15,7 +15,7 @@ import ./market { max_contracts }
 import ./money { Amount }
 import ./networks
 
-pub fn add_routes(edit router: http.Router<Text>) {
+pub fn add_routes(edit router: http.Router<Bearer>) {
   router.change("POST /networks/:network/contracts", add_contract)
   router.query("GET /networks/:network/contracts", list_contracts)
   router.change("PUT /networks/:network/contracts/:id", replace_contract)

@@ -9,7 +9,7 @@ import system
 import server/config
 import server/db { Db }
 import server/http
-import ./access { Role }
+import ./access { Bearer, Role }
 import ./accounts
 import ./companies
 import ./contracts
@@ -19,7 +19,7 @@ import ./reports
 import ./runs
 import ./scenarios
 
-fn add_routes(edit router: http.Router<Text>) {
+fn add_routes(edit router: http.Router<Bearer>) {
   // Every route but the health check asks for a token.
   claim before http.Router.adds(_, route, _) {
     route.entry is :credential | :staff or route.text.ends_with("/healthz")

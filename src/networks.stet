@@ -6,12 +6,12 @@ import server/db { Page, Tx }
 import server/http { Created }
 import server/row_ids { Id }
 import server/verbs { Verbs }
-import ./access { Modeler, Networks, Reader }
+import ./access { Bearer, Modeler, Networks, Reader }
 import ./inputs { Name, Paging }
 
-pub fn add_routes(edit router: http.Router<Text>) {
+pub fn add_routes(edit router: http.Router<Bearer>) {
   router.change("POST /networks", add_network)
-  router.read("GET /networks", list_networks)
+  router.query("GET /networks", list_networks)
 }
 
 data Network is Json, Row { id: Id<Networks>, name: Text }
@@ -25,8 +25,8 @@ fn add_network(modeler: Modeler, edit tx: Tx, new: NewNetwork) -> Created<Networ
   Created(added else fail error.conflict("A network has that name.", code: "name_taken"))
 }
 
-fn list_networks(reader: Reader, paging: Paging) -> Page<Network> {
-  db.page<Network>(access.networks(reader), "id", paging.page())
+fn list_networks(reader: Reader, edit tx: Tx, paging: Paging) -> Page<Network> {
+  tx.page<Network>(access.networks(reader), "id", paging.page())
 }
 
 // Fails with 404 if there's no such network.

@@ -9,7 +9,7 @@ import server/http
 import server/row
 import server/row_ids { Id }
 import server/verbs { Verbs }
-import ./access { Modeler, Reader, Runs }
+import ./access { Bearer, Modeler, Reader, Runs }
 import ./cover { Cover }
 import ./inputs { Paging }
 import ./money { Fraction, Money }
@@ -17,7 +17,7 @@ import ./networks
 import ./outcome { Burden, Recovery }
 import ./scenarios { Scenario }
 
-pub fn add_routes(edit router: http.Router<Text>) {
+pub fn add_routes(edit router: http.Router<Bearer>) {
   router.query("GET /networks/:network/runs", list_runs)
   router.query("GET /runs/:id", show_report)
   router.query("GET /runs/:id/contracts", list_contract_lines)
@@ -70,7 +70,7 @@ pub fn save(modeler: Modeler, edit tx: Tx, draft: Draft) -> Run {
   run = row.required(tx.execute_one<Run>("""
     insert into {access.runs_to_add(modeler)}
       (network_id, scenario_id, scenario_name, created_by, loss, retained, unsettled)
-    values ({draft.network}, {draft.scenario.id}, {draft.scenario.name}, {access.account_id(modeler)},
+    values ({draft.network}, {draft.scenario.id}, {draft.scenario.name}, {modeler.account},
       {loss}, {retained}, {unsettled})
     returning *
     """))

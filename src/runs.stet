@@ -2,7 +2,7 @@
 import server/db { Tx }
 import server/http { Created }
 import server/verbs { Verbs }
-import ./access { Modeler, Reader }
+import ./access { Bearer, Modeler, Reader }
 import ./companies
 import ./contracts
 import ./reports { Draft, Run }
@@ -10,7 +10,7 @@ import ./scenarios
 import ./snapshot { Snapshot }
 
 // A run can take seconds, so it's worked out between two transactions and not inside one.
-pub fn add_routes(edit router: http.Router<Text>) {
+pub fn add_routes(edit router: http.Router<Bearer>) {
   router.with(http.Options { time_limit: 5m }, group => {
     group.change_after("POST /networks/:network/scenarios/:id/runs", work_out, save)
   })

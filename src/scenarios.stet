@@ -6,13 +6,13 @@ import server/db { Page, Tx }
 import server/http { Created }
 import server/row_ids { Id }
 import server/verbs { Verbs }
-import ./access { Modeler, Reader, Scenarios }
+import ./access { Bearer, Modeler, Reader, Scenarios }
 import ./companies
 import ./inputs { Name, Paging }
 import ./money { Amount, Fraction }
 import ./networks
 
-pub fn add_routes(edit router: http.Router<Text>) {
+pub fn add_routes(edit router: http.Router<Bearer>) {
   router.change("POST /networks/:network/scenarios", add_scenario)
   router.query("GET /networks/:network/scenarios", list_scenarios)
   router.query("GET /networks/:network/scenarios/:id", find)
