@@ -22,7 +22,7 @@ import ./scenarios
 fn add_routes(edit router: http.Router<Bearer>) {
   // Every route but the health check asks for a token.
   claim before http.Router.adds(_, route, _) {
-    route.entry is :credential | :staff or route.text.ends_with("/healthz")
+    route.entry is :credential | :staff or route.text == "GET /healthz"
   }
 
   accounts.add_routes(edit router)
