@@ -124,6 +124,14 @@ test "a company has a name of its own in its network, and can be renamed or dele
   })
 }
 
+test "a company can't be entered again with its umlaut as a separate character" {
+  with_server(() => {
+    mia = set_up_network()
+    expect mia.post("/networks/1/companies", named("Z\u{fc}rich")).status() == 201
+    expect mia.post("/networks/1/companies", named("Zu\u{308}rich")).status() == 409
+  })
+}
+
 test "a company is only found through its own network" {
   with_server(() => {
     mia = set_up_network()
