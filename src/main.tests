@@ -276,6 +276,54 @@ test "a scenario needs a loss, and names each company of its network at most onc
   })
 }
 
+// ## Names
+
+// Each row has ways to encode one letter, which Unicode defines as the same text.
+const encodings: List<List<Text>> = [
+  ["u"],
+  ["\u{fc}", "u\u{308}"],
+  ["\u{e9}", "e\u{301}"],
+  ["\u{e8}", "e\u{300}"],
+  ["\u{c5}", "A\u{30a}", "\u{212b}"],
+  ["\u{1ec7}", "e\u{323}\u{302}", "e\u{302}\u{323}", "\u{ea}\u{323}"],
+  ["\u{d55c}", "\u{1112}\u{1161}\u{11ab}"],
+]
+
+fn encode(letters: [Int], edit rng: random.Rng) -> Text {
+  var name = ""
+  for letter in letters {
+    name.add(encodings[letter][rng.below(encodings[letter].size)])
+  }
+
+  name
+}
+
+test "a name is taken just when the same text has been entered, however it's encoded" (seed: u64) {
+  with_server(() => {
+    mia = set_up_circle()
+    var rng = random.new(seed)
+    letters = List.filled_by([1, 2, 6, 100][rng.below(4)], _ => rng.below(encodings.size))
+    var other_letters = copy letters
+    other_letters[0] = (letters[0] + 1 + rng.below(encodings.size - 1)) % encodings.size
+
+    // Each has a path, a body in which NAME stands for the name, and perhaps a row to rename.
+    kinds: List<(Str, Text, Int?)> = [
+      ("/networks", named("NAME"), none),
+      ("/networks/1/companies", named("NAME"), 2),
+      ("/networks/1/contracts", contract("NAME", 2, 3, `"share":0.1,"limit":5`), 2),
+      ("/networks/1/scenarios", storm.replace("Storm", "NAME"), none),
+    ]
+
+    for (path, body, row) in kinds {
+      expect mia.post(path, body.replace("NAME", encode(letters, edit rng))).status() == 201
+      expect mia.post(path, body.replace("NAME", encode(other_letters, edit rng))).status() == 201
+      again = body.replace("NAME", encode(letters, edit rng))
+      expect mia.post(path, again).contains("name_taken")
+      if row is some(id) { expect mia.put("{path}/{id}", again).contains("name_taken") }
+    }
+  })
+}
+
 // ## Runs
 
 // Alpina's layer goes to Boreal, which passes half to Corsair, which passes half back to Alpina.
