@@ -45,7 +45,8 @@
   circle, so the companies' figures aren't totaled.
 - A network holds up to 200 companies and 2,000 contracts. A company can't reinsure itself.
 - A name has 1 to 100 characters. No two networks share one, and nor do two companies, contracts or
-  scenarios in a network.
+  scenarios in a network. An accented letter is the same however it's encoded, and is saved and
+  counted in Unicode's composed form (NFC).
 - A company can't be deleted while a contract or a scenario names it.
 - A scenario can't be edited. Deleting it keeps its reports.
 - A run uses the contracts as they stood when it began.

@@ -7,7 +7,7 @@ contracts, and the losses that came back to their sender. NOTES.md has the model
 
 ## Running it
 
-Postgres 14 or later has to be installed.
+Postgres 14 or later has to be installed, and a release's database has to be in UTF-8.
 
     export ADMIN_TOKEN=$(openssl rand -hex 16)
     stet run        # builds it, and serves http://127.0.0.1:8080 on a development database
@@ -123,6 +123,7 @@ role is only tested.
 - Reading a network from the database, saving and showing its report, and that the routes accept
   sound contracts. Generated networks are compared with a plain model: up to 6 companies through the
   server and 12 from saved rows, with any share and amounts up to the largest.
+- That a name is taken however its accents are encoded.
 - That the database's rules refuse what they should, and agree with the routes on what an overlap is.
 - Tokens and roles on every route, including a token that ends during a request. Someone without a
   working token can't tell that a scenario was run, and only an admin can tell that an account was

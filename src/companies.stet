@@ -39,7 +39,7 @@ pub fn check_known(edit tx: Tx, reader: Reader, network: Int, ids: [Int]) {
 fn add_company(modeler: Modeler, edit tx: Tx, network: Int, new: NewCompany) -> Created<Company> {
   networks.check_exists(edit tx, modeler.caller, network)
   existing = all_in(edit tx, modeler.caller, network)
-  if existing.any(company => company.name == new.name) { fail name_taken() }
+  if existing.any(company => company.name == Str(new.name)) { fail name_taken() }
   if existing.size >= max_companies {
     fail error.conflict("A network holds up to {max_companies} companies.", code: "network_full")
   }
@@ -72,7 +72,7 @@ fn rename_company(
     fail name_taken()
   }
 
-  renamed = Company { ..company, name: new.name }
+  renamed = Company { ..company, name: Text(new.name) }
   tx.save(rows, company, renamed)
   renamed
 }

@@ -84,7 +84,7 @@ fn replace_contract(
   terms = checked_cover(edit tx, modeler.caller, network, new, replaces: id)
   after = Contract {
     id: before.id,
-    name: new.name,
+    name: Text(new.name),
     cedent_id: new.cedent_id,
     reinsurer_id: new.reinsurer_id,
     share: terms.share,

@@ -233,5 +233,24 @@ pub Migrations is db.Schema {
       "limit_loss_amounts",
       "alter table scenario_loss add constraint loss_is_amount check (amount <= 1e12)",
     ).ignorable(),
+    // Gives stored names the form that a `Name` has. Any that would then clash are left to a
+    // modeler to rename, and reports stay as they were made.
+    db.step(
+      "normalize_names",
+      """
+        update network set name = normalize(name) where name is not normalized and not exists (
+          select 1 from network other
+          where other.id <> network.id and normalize(other.name) = normalize(network.name));
+        update company set name = normalize(name) where name is not normalized and not exists (
+          select 1 from company other where other.network_id = company.network_id
+            and other.id <> company.id and normalize(other.name) = normalize(company.name));
+        update contract set name = normalize(name) where name is not normalized and not exists (
+          select 1 from contract other where other.network_id = contract.network_id
+            and other.id <> contract.id and normalize(other.name) = normalize(contract.name));
+        update scenario set name = normalize(name) where name is not normalized and not exists (
+          select 1 from scenario other where other.network_id = scenario.network_id
+            and other.id <> scenario.id and normalize(other.name) = normalize(scenario.name))
+        """,
+    ).ignorable(),
   ]
 }

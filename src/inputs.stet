@@ -2,10 +2,22 @@
 import unicode
 import server/owned
 
-// The name of anything that people enter, such as a company or a contract.
-pub type Name = Text
-  where 1 <= it.char_count() <= 100 and unicode.trim(it) == it,
-    "must have 1 to 100 characters, with no space at either end"
+// The name of anything that people enter, such as a company or a contract. An accented letter can
+// be sent in several ways, and a Name has just one of them, so names can be compared by their
+// bytes.
+pub type Name = distinct Text
+  where 1 <= Str(it).char_count() <= 100
+    and unicode.trim(Str(it)) == Str(it)
+    and unicode.nfc(Str(it)) == Str(it)
+
+pub Name is Shown {
+  fn text(self) -> Text { Text(self) }
+}
+
+pub Name is FromText {
+  misfit = "must have 1 to 100 characters, with no space at either end"
+  fn read(text: Str) -> Name? { Name.of(unicode.nfc(text)) }
+}
 
 // A list's `after` and `limit`, from the query string.
 pub type Paging = owned.Wanted<200>

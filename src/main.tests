@@ -324,6 +324,29 @@ test "a name is taken just when the same text has been entered, however it's enc
   })
 }
 
+test "an older database's names stay taken, and any that it has twice can be renamed" {
+  saved: Sql = `
+    insert into network (name) values (U&'u\0308'), (U&'e\0301'), (U&'\00e9');
+    insert into company (network_id, name) select 1, name from network order by id;
+    insert into scenario (network_id, name) select 1, name from network order by id;
+    insert into contract select id, 1, name, 1, 2, 0.1, 0, 5 from network
+    `
+  test_db.run(main, database.Migrations.steps[..15], inserts: [saved], () => {
+    for name in ["u\u{308}", "e\u{301}"] {
+      for reply in [
+        admin().post("/networks", named(name)),
+        admin().post("/networks/1/companies", named(name)),
+        admin().post("/networks/1/scenarios", storm.replace("Storm", name)),
+        cede(admin(), name, 2, 3, `"share":0.1,"limit":5`),
+      ] {
+        expect reply.contains("name_taken")
+      }
+    }
+
+    expect admin().put("/networks/1/companies/2", named("Twin")).status() == 200
+  })
+}
+
 // ## Runs
 
 // Alpina's layer goes to Boreal, which passes half to Corsair, which passes half back to Alpina.
