@@ -8,9 +8,21 @@
   the company's whole loss. So contracts that together cover more than 100% of any slice are
   refused. A layer on top of a 30% share is entered with a share of 70%.
 - **What has "returned to its sender"?** Money has no label, so it's what a company pays to others,
-  less what it would have paid had it passed nothing on.
+  less what it would have paid had it passed nothing on. So nothing returns through a contract that
+  other losses would have exhausted anyway. The alternative is to split each payment in proportion to
+  where its losses came from.
 - **What is "unsettled"?** What is still due under a contract when a spiral is stopped, after 2,000
-  rounds.
+  rounds. A small loss that circles whole between large limits is reported that way, though more
+  rounds would exhaust a contract and show who keeps it.
+- **Which run is the newest?** The one that was saved last, and `created_at` is when it was saved. So
+  a slow run can be listed above a later, quicker one that saw newer contracts. The alternative is to
+  record when each run read its network, and list them by that.
+- **Are names that only look alike the same name?** No. "Alpina", "alpina" and "Alpina" with a
+  zero-width space are three companies, and a name may hold line breaks or invisible characters. The
+  alternative is to ignore case, and refuse such characters.
+- **Should runs be rationed?** They aren't. The largest takes many seconds of a core, a report can
+  take a megabyte and is kept for good, and a run that can't finish in five minutes gets a 503. The
+  alternative is a quota for each account.
 
 ## What must always hold
 1. What the companies keep and what is unsettled add up to the original loss, to the cent.

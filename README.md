@@ -116,7 +116,8 @@ role is only tested.
 - No loss or payment in a line is negative, what's unpaid is retained, and `returned` is within
   `assumed` and `recovered`.
 - A report's rows can't be changed or deleted. A line can only be added by a transaction that began in
-  the microsecond of its run's `created_at`, which in practice is the one that saves the run.
+  the microsecond of its run's `created_at`. From a route, that's only the one that saves the run. In
+  SQL that's sent by hand, all the transactions of one message begin in the same microsecond.
 
 ### Only tested
 
@@ -129,4 +130,4 @@ role is only tested.
   working token can't tell that a scenario was run, and only an admin can tell that an account was
   added.
 - Modelers who work at once, retries, crashes, and that generated requests never get a 500.
-- The largest network, in test/largest.py. Its worst spiral takes about twelve seconds to run.
+- The largest network, in test/largest.py. Its worst spiral takes 10 to 20 seconds on an idle machine.
