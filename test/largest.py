@@ -60,17 +60,20 @@ def fill_network():
     return ids
 
 
-def run(name, ids, amount, failures):
+def run(name, ids, amount, failures, meanwhile=lambda path: None):
     losses = [{"company_id": each, "amount": amount} for each in ids]
     scenario = call("/networks/1/scenarios", {"name": name, "losses": losses, "failures": failures}, 201)
     started = time.monotonic()
-    with ThreadPoolExecutor(1) as modeler:
-        running = modeler.submit(call, f"/networks/1/scenarios/{scenario['id']}/runs", {}, 201)
+    path = f"/networks/1/scenarios/{scenario['id']}/runs"
+    with ThreadPoolExecutor(2) as modelers:
+        running = modelers.submit(call, path, {}, 201)
+        other = modelers.submit(meanwhile, path)
         while not running.done():
             asked = time.monotonic()
             call("/networks")
             assert time.monotonic() - asked < 5, "a run holds up other callers"
             time.sleep(0.2)
+    other.result()
     run_id = running.result()["id"]
     print(f"{name}: {time.monotonic() - started:.1f} s")
 
@@ -87,18 +90,17 @@ def run(name, ids, amount, failures):
     return report
 
 
-def lose_token_during_run():
-    """Only here does a run last long enough for this. It runs the first scenario again."""
+def lose_token_during_run(path):
+    """Only here does a run last long enough for this."""
     account = call("/accounts", {"name": "Leaver", "role": "modeler"}, 201)["id"]
     token = call(f"/accounts/{account}/token", {}, 201)["token"]
-    before = call("/networks/1/runs")
     with ThreadPoolExecutor(1) as modeler:
-        running = modeler.submit(call, "/networks/1/scenarios/1/runs", {}, 401, token)
+        running = modeler.submit(call, path, {}, 401, token)
         time.sleep(1)
         call(f"/accounts/{account}/token", {}, 201)
         assert not running.done(), "the run ended before its token did"
     running.result()
-    assert call("/networks/1/runs") == before
+    assert all(each["created_by"] != account for each in call("/networks/1/runs")["items"])
 
 
 def main():
@@ -107,10 +109,9 @@ def main():
     extra = {"name": "Extra", "cedent_id": ids[0], "reinsurer_id": ids[1], "share": 0.1, "limit": 1}
     assert call("/networks/1/contracts", extra, 409)["code"] == "network_full"
 
-    endless = run("Endless spiral", ids, 10**8, [])
+    endless = run("Endless spiral", ids, 10**8, [], meanwhile=lose_token_during_run)
     assert endless["unsettled"] == endless["loss"]
     assert all(line["returned"] > 0 for line in endless["companies"])
-    lose_token_during_run()
 
     failures = [{"company_id": each, "pays": 0.999999} for each in ids]
     ruin = run("Largest losses", ids, LARGEST, failures)
