@@ -66,7 +66,7 @@ The cedent claims `share` (1 if left out) of its loss above `threshold` (0 if le
 | `recovered`, `unsettled` | What others paid it, and what they were still due to pay when the run stopped |
 | `retained` | Its final burden, which is the first two less the second two |
 | `unpaid` | The part of `retained` that failed reinsurers owed it |
-| `returned` | The part of `assumed` that it had passed on itself, counted each time around |
+| `returned` | How much less it would have paid to others had it passed nothing on, up to `recovered`. It can be zero on a circle, as when other losses would have exhausted the contract that leads back to it anyway |
 | `pays` | The part of each claim that it pays, which is 1 unless it failed |
 
 In a contract's line, `claimed` is `paid` + `unpaid` + `unsettled`.

@@ -400,6 +400,23 @@ test "a spiral that outlasts the rounds is reported as unsettled" {
   })
 }
 
+test "nothing returns on a circle through a contract that another loss exhausts anyway" {
+  with_server(() => {
+    mia = set_up_network()
+    _ = cede(mia, "There", 1, 2, `"share":0.5,"limit":1000`)
+    _ = cede(mia, "Back", 2, 1, `"share":0.5,"limit":40`)
+    both = `{"name":"Both","losses":[{"company_id":1,"amount":100},{"company_id":2,"amount":100}]}`
+    _ = mia.post("/networks/1/scenarios", both)
+    report = mia.get("/runs/{run(mia).int_at("id")}")
+
+    columns: List<Text> = ["assumed", "retained", "returned"]
+    expect report.text_at("companies.0.name") == "Boreal"
+    expect_figures(report, "companies.0", columns, [70_00, 130_00, 20_00])
+    expect report.text_at("companies.1.name") == "Alpina"
+    expect_figures(report, "companies.1", columns, [40_00, 70_00, 0])
+  })
+}
+
 test "a network lists its runs, and a run lists every contract" {
   with_server(() => {
     mia = set_up_circle()
