@@ -8,14 +8,25 @@ import server/owned
 pub type Name = distinct Text
   where 1 <= Str(it).char_count() <= 100
     and unicode.trim(Str(it)) == Str(it)
+    and not Str(it).contains("  ")
+    and Str(it).chars.all(c => is_allowed(c))
     and unicode.nfc(Str(it)) == Str(it)
+
+// The others would let two names differ in a way that nobody can see.
+fn is_allowed(c: Char) -> Bool {
+  if c.is_space() { return c == ' ' }
+  unicode.category(c) != :control and not unicode.is_default_ignorable(c)
+}
 
 pub Name is Shown {
   fn text(self) -> Text { Text(self) }
 }
 
 pub Name is FromText {
-  misfit = "must have 1 to 100 characters, with no space at either end"
+  misfit = "must have 1 to 100 characters, with no space at either end, no two spaces in a row, "
+    + "no other white space (such as a no-break space, tab or line break), no control character, "
+    + "and no invisible character (such as a soft hyphen or zero-width space)"
+
   fn read(text: Str) -> Name? { Name.of(unicode.nfc(text)) }
 }
 

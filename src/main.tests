@@ -324,6 +324,50 @@ test "a name is taken just when the same text has been entered, however it's enc
   })
 }
 
+test "a name with odd spacing or an invisible character is refused, with the reason" {
+  with_server(() => {
+    _ = set_up_circle()
+    terms = contract("NAME", 2, 3, `"share":0.1,"limit":5`)
+    writes: List<(Str, Str, Text)> = [
+      ("POST", "/accounts", `{"name":"NAME","role":"modeler"}`),
+      ("POST", "/networks", named("NAME")),
+      ("POST", "/networks/1/companies", named("NAME")),
+      ("PUT", "/networks/1/companies/2", named("NAME")),
+      ("POST", "/networks/1/contracts", terms),
+      ("PUT", "/networks/1/contracts/2", terms),
+      ("POST", "/networks/1/scenarios", storm.replace("Storm", "NAME")),
+    ]
+
+    before = saved_names()
+    for (name, reason) in [
+      ("Alpina\u{a0}Re", "no-break space"),
+      ("Alpina\nRe", "line break"),
+      ("Alpina\tRe", "tab"),
+      ("Alpina  Re", "two spaces"),
+      ("Alpina\u{7f}", "control character"),
+      ("Alpina\u{200b}", "zero-width space"),
+      ("Al\u{ad}pina", "soft hyphen"),
+      ("\u{feff}Alpina", "invisible character"),
+      ("\u{200b}", "zero-width space"),
+    ] {
+      for (method, path, body) in writes {
+        reply = admin().call(method, path, body.replace(`"NAME"`, json.quote(name)))
+        expect reply.status() == 400 and reply.text_at("field") == "name"
+        expect reply.text_at("error").contains(reason)
+      }
+    }
+
+    expect saved_names() == before
+  })
+}
+
+fn saved_names() -> List<List<Text?>> {
+  test_db.rows("""
+    select name from account union all select name from network union all select name from company
+    union all select name from contract union all select name from scenario order by name
+    """)
+}
+
 test "an older database's names stay taken, and any that it has twice can be renamed" {
   saved: Sql = `
     insert into network (name) values (U&'u\0308'), (U&'e\0301'), (U&'\00e9');
