@@ -39,7 +39,7 @@ pub fn check_known(edit tx: Tx, reader: Reader, network: Int, ids: [Int]) {
 fn add_company(modeler: Modeler, edit tx: Tx, network: Int, new: NewCompany) -> Created<Company> {
   networks.check_exists(edit tx, modeler.caller, network)
   existing = all_in(edit tx, modeler.caller, network)
-  if existing.any(company => company.name == Str(new.name)) { fail name_taken() }
+  if new.name.is_among(existing.map(company => company.name)) { fail name_taken() }
   if existing.size >= max_companies {
     fail error.conflict("A network holds up to {max_companies} companies.", code: "network_full")
   }
@@ -68,7 +68,7 @@ fn rename_company(
 ) -> Company {
   rows = access.companies_to_edit(modeler, network)
   company = error.found(tx.find<Company>(rows, id))
-  if tx.one<Int>("select id from {rows} where name = {new.name} and id <> {id}") is not none {
+  if new.name.is_among(tx.all<Text>("select name from {rows} where id <> {id}")) {
     fail name_taken()
   }
 

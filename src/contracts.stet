@@ -64,12 +64,19 @@ fn add_contract(
   }
 
   terms = checked_cover(edit tx, modeler.caller, network, new, replaces: none)
-  Created(row.required(tx.execute_one<Contract>("""
+
+  // Without `on conflict`, the loser of a race for the very same name could get another error.
+  added = tx.execute_one<Contract>("""
     insert into {rows} (network_id, name, cedent_id, reinsurer_id, share, threshold, max_payment)
     values ({network}, {new.name}, {new.cedent_id}, {new.reinsurer_id},
       {terms.share}, {terms.threshold}, {terms.limit})
-    returning *
-    """)))
+    on conflict (network_id, name) do nothing returning *
+    """)
+  Created(added else fail name_taken())
+}
+
+fn name_taken() -> error.Error {
+  error.conflict("A contract in this network has that name.", code: "name_taken")
 }
 
 fn replace_contract(
@@ -114,9 +121,7 @@ fn checked_cover(
 
   companies.check_known(edit tx, reader, network, [new.cedent_id, new.reinsurer_id])
   others = access.contracts(reader, network).where("id is distinct from {replaces}")
-  if tx.one<Int>("select id from {others} where name = {new.name}") is not none {
-    fail error.conflict("A contract in this network has that name.", code: "name_taken")
-  }
+  if new.name.is_among(tx.all<Text>("select name from {others}")) { fail name_taken() }
 
   terms = Cover { share: new.share else 1, threshold: new.threshold else 0, limit: new.limit }
   held = tx.all<Contract>("select * from {others} where cedent_id = {new.cedent_id}")

@@ -3,8 +3,7 @@ import unicode
 import server/owned
 
 // The name of anything that people enter, such as a company or a contract. An accented letter can
-// be sent in several ways, and a Name has just one of them, so names can be compared by their
-// bytes.
+// be sent in several ways, and a Name has just one of them.
 pub type Name = distinct Text
   where 1 <= Str(it).char_count() <= 100
     and unicode.trim(Str(it)) == Str(it)
@@ -28,6 +27,13 @@ pub Name is FromText {
     + "and no invisible character (such as a soft hyphen or zero-width space)"
 
   fn read(text: Str) -> Name? { Name.of(unicode.nfc(text)) }
+}
+
+// Names are the same if they differ only in case, or in how their accents are encoded. Saved names
+// are plain text, since they may be older than a Name's rules.
+pub fn Name.is_among(self, saved: [Text]) -> Bool {
+  key = unicode.name_key(Str(self))
+  saved.any(name => unicode.name_key(name) == key)
 }
 
 // A list's `after` and `limit`, from the query string.

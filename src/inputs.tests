@@ -18,3 +18,19 @@ test "a name may hold any character but those that the rule lists" {
     expect (Name.read("a{c}b") is none) == is_refused(code)
   }
 }
+
+fn is_same(typed: Str, saved: Str) -> Bool {
+  name = Name.read(typed) else panic("the test's names are allowed")
+  name.is_among([saved])
+}
+
+test "names are compared by Unicode's full case folding" {
+  expect is_same("STRA\u{1e9e}E", "strasse")
+  expect is_same("Paci\u{fb01}c", "PACIFIC")
+  expect is_same("οδος", "ΟΔΟΣ")
+
+  // The iota below folds to a letter, so the accents have to be put in order first.
+  expect is_same("\u{1fb4}", "\u{391}\u{345}\u{301}")
+  expect not is_same("\u{131}", "I")
+  expect not is_same("\u{410}lpina", "Alpina")
+}

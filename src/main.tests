@@ -324,6 +324,80 @@ test "a name is taken just when the same text has been entered, however it's enc
   })
 }
 
+// Each has a path, and a body in which NAME stands for the name.
+fn unique_kinds() -> List<(Text, Text)> {
+  [
+    ("/networks/1/companies", named("NAME")),
+    ("/networks/1/contracts", contract("NAME", 2, 3, `"share":0.1,"limit":5`)),
+  ]
+}
+
+fn is_taken(reply: Reply) -> Bool {
+  reply.status() == 409 and reply.text_at("code") == "name_taken"
+}
+
+test "a name is taken in any case, but accents and punctuation count" {
+  with_server(() => {
+    mia = set_up_network()
+    for (path, body) in unique_kinds() {
+      for name in ["Zürich Re", "Zurich Re", "Zürich-Re", "Gießen"] {
+        added = mia.post(path, body.replace("NAME", name))
+        expect added.status() == 201 and added.text_at("name") == name
+      }
+
+      for name in ["zürich re", "ZU\u{308}RICH RE", "GIESSEN"] {
+        expect is_taken(mia.post(path, body.replace("NAME", name)))
+      }
+    }
+
+    other = mia.post("/networks", named("2028")).int_at("id")
+    expect mia.post("/networks/{other}/companies", named("zürich re")).status() == 201
+  })
+}
+
+test "an edit may change the case of its own name, but not take another's" {
+  with_server(() => {
+    mia = set_up_circle()
+    expect mia.put("/networks/1/companies/1", named("ALPINA")).status() == 200
+    expect mia.get("/networks/1/companies").text_at("items.0.name") == "ALPINA"
+    expect is_taken(mia.put("/networks/1/companies/2", named("alpina")))
+
+    terms = `"share":0.1,"limit":5`
+    expect mia.put("/networks/1/contracts/1", contract("LAYER", 1, 2, terms)).status() == 200
+    expect mia.get("/networks/1/contracts").text_at("items.0.name") == "LAYER"
+    expect is_taken(mia.put("/networks/1/contracts/2", contract("layer", 2, 3, terms)))
+  })
+}
+
+test "of modelers who enter one name at once in different cases, just one gets it" {
+  set_time_limit(120s)
+  with_server(() => {
+    modelers = [set_up_network(), add_account("max", "modeler"), add_account("meg", "modeler")]
+    (path, body) = each(unique_kinds())
+    replies = simulate(only: [], () => tasks.map_index(3, at => {
+      modelers[at].post(path, body.replace("NAME", ["Gießen", "GIESSEN", "Gießen"][at]))
+    }))
+
+    expect replies.count(reply => reply.status() == 201) == 1
+    expect replies.count(reply => is_taken(reply)) == 2
+  })
+}
+
+test "of modelers who rename to one name at once, or enter it, just one gets it" {
+  set_time_limit(120s)
+  with_server(() => {
+    modelers = [set_up_circle(), add_account("max", "modeler"), add_account("meg", "modeler")]
+    (path, body) = each(unique_kinds()[..2])
+    replies = simulate(only: [], () => tasks.map_index(3, at => {
+      sent = body.replace("NAME", ["Gießen", "GIESSEN", "giessen"][at])
+      if at == 0 { modelers[at].post(path, sent) } else { modelers[at].put("{path}/{at}", sent) }
+    }))
+
+    expect replies.count(reply => reply.status() < 300) == 1
+    expect replies.count(reply => is_taken(reply)) == 2
+  })
+}
+
 test "a name with odd spacing or an invisible character is refused, with the reason" {
   with_server(() => {
     _ = set_up_circle()
@@ -388,6 +462,36 @@ test "an older database's names stay taken, and any that it has twice can be ren
     }
 
     expect admin().put("/networks/1/companies/2", named("Twin")).status() == 200
+  })
+}
+
+test "an older database's look-alike names are listed, run and taken, until they're edited" {
+  saved: Sql = `
+    insert into network (name) values ('2026');
+    insert into company (network_id, name) values (1, 'Alpina'), (1, 'alpina'), (1, U&'Boreal\200b');
+    insert into contract (network_id, name, cedent_id, reinsurer_id, share, threshold, max_payment)
+      select 1, name, 1, 2, 0.1, 500, 5 from company order by id;
+    insert into scenario (network_id, name) values (1, U&'Old\00a0storm');
+    insert into scenario_loss values (1, 1, 1, 30), (1, 1, 2, 20), (1, 1, 3, 10)
+    `
+  test_db.run(main, database.Migrations.steps[..26], inserts: [saved], () => {
+    names = ["Alpina", "alpina", "Boreal\u{200b}"]
+    report = admin().get("/runs/{run(admin()).int_at("id")}")
+    for at, name in names {
+      expect report.text_at("companies.{at}.name") == name
+      expect report.json_at("companies.{at}.retained") == ["30.00", "20.00", "10.00"][at]
+    }
+
+    for (path, body) in unique_kinds()[..2] {
+      for at, name in names { expect admin().get(path).text_at("items.{at}.name") == name }
+      expect is_taken(admin().post(path, body.replace("NAME", "ALPINA")))
+      expect is_taken(admin().put("{path}/2", body.replace("NAME", "alpina")))
+      expect admin().put("{path}/3", body.replace("NAME", "Boreal\u{200b}")).status() == 400
+
+      expect admin().put("{path}/2", body.replace("NAME", "Alpina Life")).status() == 200
+      expect admin().put("{path}/3", body.replace("NAME", "Boreal")).status() == 200
+      expect is_taken(admin().post(path, body.replace("NAME", "alpina")))
+    }
   })
 }
 
