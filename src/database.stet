@@ -252,5 +252,13 @@ pub Migrations is db.Schema {
             and other.id <> scenario.id and normalize(other.name) = normalize(scenario.name))
         """,
     ).ignorable(),
+    // There can be any number of networks and scenarios, so an index keeps their names apart.
+    // Postgres can't work out a `Name.key`, so older rows have none, and the routes compare those.
+    db.step("add_network_name_key", "alter table network add column name_key text unique")
+      .ignorable(),
+    db.step(
+      "add_scenario_name_key",
+      "alter table scenario add column name_key text, add unique (network_id, name_key)",
+    ).ignorable(),
   ]
 }

@@ -29,10 +29,13 @@ pub Name is FromText {
   fn read(text: Str) -> Name? { Name.of(unicode.nfc(text)) }
 }
 
-// Names are the same if they differ only in case, or in how their accents are encoded. Saved names
-// are plain text, since they may be older than a Name's rules.
+// Names are the same if they differ only in case, or in how their accents are encoded. Keys are
+// saved, so if a later Unicode folds more letters, add a migration that sets them to null.
+pub fn Name.key(self) -> Text { unicode.name_key(Str(self)) }
+
+// Saved names are plain text, since they may be older than a Name's rules.
 pub fn Name.is_among(self, saved: [Text]) -> Bool {
-  key = unicode.name_key(Str(self))
+  key = @key()
   saved.any(name => unicode.name_key(name) == key)
 }
 

@@ -325,11 +325,18 @@ test "a name is taken just when the same text has been entered, however it's enc
 }
 
 // Each has a path, and a body in which NAME stands for the name.
-fn unique_kinds() -> List<(Text, Text)> {
+fn editable_kinds() -> List<(Text, Text)> {
   [
     ("/networks/1/companies", named("NAME")),
     ("/networks/1/contracts", contract("NAME", 2, 3, `"share":0.1,"limit":5`)),
   ]
+}
+
+fn unique_kinds() -> List<(Text, Text)> {
+  var kinds = editable_kinds()
+  kinds.push(("/networks", named("NAME")))
+  kinds.push(("/networks/1/scenarios", storm.replace("Storm", "NAME")))
+  kinds
 }
 
 fn is_taken(reply: Reply) -> Bool {
@@ -351,7 +358,11 @@ test "a name is taken in any case, but accents and punctuation count" {
     }
 
     other = mia.post("/networks", named("2028")).int_at("id")
-    expect mia.post("/networks/{other}/companies", named("zürich re")).status() == 201
+    company = mia.post("/networks/{other}/companies", named("zürich re"))
+    expect company.status() == 201
+    loss = json.object().put("company_id", company.int_at("id")).put("amount", 1).finish()
+    scenario = "\{\"name\":\"zürich re\",\"losses\":[{loss}]\}"
+    expect mia.post("/networks/{other}/scenarios", scenario).status() == 201
   })
 }
 
@@ -387,7 +398,7 @@ test "of modelers who rename to one name at once, or enter it, just one gets it"
   set_time_limit(120s)
   with_server(() => {
     modelers = [set_up_circle(), add_account("max", "modeler"), add_account("meg", "modeler")]
-    (path, body) = each(unique_kinds()[..2])
+    (path, body) = each(editable_kinds())
     replies = simulate(only: [], () => tasks.map_index(3, at => {
       sent = body.replace("NAME", ["Gießen", "GIESSEN", "giessen"][at])
       if at == 0 { modelers[at].post(path, sent) } else { modelers[at].put("{path}/{at}", sent) }
@@ -482,7 +493,7 @@ test "an older database's look-alike names are listed, run and taken, until they
       expect report.json_at("companies.{at}.retained") == ["30.00", "20.00", "10.00"][at]
     }
 
-    for (path, body) in unique_kinds()[..2] {
+    for (path, body) in editable_kinds() {
       for at, name in names { expect admin().get(path).text_at("items.{at}.name") == name }
       expect is_taken(admin().post(path, body.replace("NAME", "ALPINA")))
       expect is_taken(admin().put("{path}/2", body.replace("NAME", "alpina")))
@@ -492,6 +503,29 @@ test "an older database's look-alike names are listed, run and taken, until they
       expect admin().put("{path}/3", body.replace("NAME", "Boreal")).status() == 200
       expect is_taken(admin().post(path, body.replace("NAME", "alpina")))
     }
+  })
+}
+
+test "an older database's twin networks and scenarios keep their name taken, while either is left" {
+  saved: Sql = `
+    insert into network (name) values ('Gießen'), ('GIESSEN');
+    insert into company (network_id, name) values (1, 'A'), (1, 'B'), (1, 'C');
+    insert into scenario (network_id, name) select 1, name from network order by id
+    `
+  test_db.run(main, database.Migrations.steps[..26], inserts: [saved], () => {
+    for path in ["/networks", "/networks/1/scenarios"] {
+      expect admin().get(path).json_at("items")
+        == `[{"id":1,"name":"Gießen"},{"id":2,"name":"GIESSEN"}]`
+    }
+
+    expect is_taken(admin().post("/networks", named("giessen")))
+    again = storm.replace("Storm", "giessen")
+    for id in each([1, 2], [2, 1]) {
+      expect is_taken(admin().post("/networks/1/scenarios", again))
+      expect admin().delete("/networks/1/scenarios/{id}").status() == 204
+    }
+
+    expect admin().post("/networks/1/scenarios", again).status() == 201
   })
 }
 

@@ -18,11 +18,19 @@ data Network is Json, Row { id: Id<Networks>, name: Text }
 data NewNetwork is Json { name: Name }
 
 fn add_network(modeler: Modeler, edit tx: Tx, new: NewNetwork) -> Created<Network> {
+  rows = access.networks_to_edit(modeler)
+  older_names = tx.all<Text>("select name from {rows} where name_key is null")
+  if new.name.is_among(older_names) { fail name_taken() }
+
   added = tx.execute_one<Network>("""
-    insert into {access.networks_to_edit(modeler)} (name) values ({new.name})
-    on conflict (name) do nothing returning *
+    insert into {rows} (name, name_key) values ({new.name}, {new.name.key()})
+    on conflict do nothing returning *
     """)
-  Created(added else fail error.conflict("A network has that name.", code: "name_taken"))
+  Created(added else fail name_taken())
+}
+
+fn name_taken() -> error.Error {
+  error.conflict("A network has that name.", code: "name_taken")
 }
 
 fn list_networks(reader: Reader, edit tx: Tx, paging: Paging) -> Page<Network> {

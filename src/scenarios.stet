@@ -50,11 +50,15 @@ fn add_scenario(
   check_companies(edit tx, modeler.caller, network, new.losses.map(loss => loss.company_id))
   check_companies(edit tx, modeler.caller, network, new.failures.map(failure => failure.company_id))
 
+  rows = access.scenarios_to_edit(modeler, network)
+  older_names = tx.all<Text>("select name from {rows} where name_key is null")
+  if new.name.is_among(older_names) { fail name_taken() }
+
   id = tx.execute_one<Int>("""
-    insert into {access.scenarios_to_edit(modeler, network)} (network_id, name)
-    values ({network}, {new.name}) on conflict (network_id, name) do nothing returning id
+    insert into {rows} (network_id, name, name_key)
+    values ({network}, {new.name}, {new.name.key()}) on conflict do nothing returning id
     """)
-    else fail error.conflict("A scenario in this network has that name.", code: "name_taken")
+    else fail name_taken()
 
   _ = tx.insert_all(
     access.losses_to_edit(modeler),
@@ -65,6 +69,10 @@ fn add_scenario(
     new.failures.map(failure => FailureRow { network_id: network, scenario_id: id, failure }),
   )
   Created(find(modeler.caller, edit tx, network, id))
+}
+
+fn name_taken() -> error.Error {
+  error.conflict("A scenario in this network has that name.", code: "name_taken")
 }
 
 fn check_companies(edit tx: Tx, reader: Reader, network: Int, ids: [Int]) {
