@@ -260,5 +260,14 @@ pub Migrations is db.Schema {
       "add_scenario_name_key",
       "alter table scenario add column name_key text, add unique (network_id, name_key)",
     ).ignorable(),
+    // A report never changes, so older runs are left with a null.
+    db.step(
+      "add_run_as_of",
+      "alter table run add column as_of timestamptz constraint read_before_saved check (as_of <= created_at)",
+    ).ignorable(),
+    db.step(
+      "index_run_by_as_of",
+      "create index concurrently if not exists run_by_as_of on run (network_id, coalesce(as_of, created_at), id)",
+    ),
   ]
 }

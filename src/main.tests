@@ -635,6 +635,118 @@ test "a report outlasts changes to its network, and a restart" {
   })
 }
 
+// ## The order of runs
+
+fn moment_at(reply: Reply, path: Str) -> Moment { json.decode<Moment>(reply.json_at(path)) }
+
+// Reads network 1's runs a page at a time, and calls `between` before each page but the first.
+fn paged_runs(limit: Int, between: fn()) -> List<Int> {
+  var ids = List<Int>(), after = ""
+  loop {
+    page = admin().get("/networks/1/runs?limit={limit}&after={after}")
+    for at in 0..page.int_at("items.size") { ids.push(page.int_at("items.{at}.id")) }
+    after = json.parse(page.body).at("next").opt_text() else return ids
+    between()
+  }
+}
+
+// A calculation takes none of a test's time. So this holds up Mia's run as it's about to be saved,
+// until `meanwhile` has saved another. Its transaction then begins again.
+fn run_slowly(mia: TestClient, meanwhile: concurrent fn() -> Reply) -> (Reply, Reply) {
+  with db.Pool = db.new_pool(), db.Db = test_db.of_scene() {
+    db.transaction(tx => {
+      tx.execute("""
+        create function hold_up() returns trigger language plpgsql as $$ begin
+          if exists (select 1 from run) then return new; end if;
+          perform pg_advisory_xact_lock(1);
+          raise serialization_failure;
+        end $$
+        """)
+      tx.execute("""
+        create trigger hold_up before insert on run
+        for each row when (new.created_by = 2) execute function hold_up()
+        """)
+    })
+
+    (_, slow, other) = tasks.all(
+      () => db.snapshot(tx => {
+        _ = tx.one<Bool>("select pg_try_advisory_xact_lock(1)")
+        _ = tasks.sleep(2s)
+      }),
+      () => {
+        wait(500ms)
+        run(mia)
+      },
+      () => {
+        wait(1s)
+        meanwhile()
+      },
+    )
+
+    (slow, other)
+  }
+}
+
+test "a slow run is listed below a quick one that was asked for while it was being worked out" {
+  with_server(() => {
+    mia = set_up_circle()
+    (slow, quick) = run_slowly(mia, () => {
+      smaller = contract("Layer", 1, 2, `"threshold":20,"limit":40`)
+      expect admin().put("/networks/1/contracts/1", smaller).status() == 200
+      run(admin())
+    })
+
+    expect slow.int_at("id") > quick.int_at("id")
+    expect moment_at(slow, "as_of") < moment_at(quick, "as_of")
+    expect moment_at(quick, "as_of") <= moment_at(quick, "created_at")
+    expect moment_at(quick, "created_at") < moment_at(slow, "created_at")
+    expect mia.get("/networks/1/runs").json_at("items") == "[{quick.body},{slow.body}]"
+    expect paged_runs(1, () => {}) == [quick.int_at("id"), slow.int_at("id")]
+
+    for (made, limit) in [(slow, "80.00"), (quick, "40.00")] {
+      report = mia.get("/runs/{made.int_at("id")}")
+      expect report.text_at("as_of") == made.text_at("as_of")
+      expect report.json_at("exhausted_contracts.0.limit") == limit
+    }
+  })
+}
+
+// Reports 2 to 4 were saved in one microsecond, 5 in the one before, and 1 in the one after.
+const older_reports: Sql = """
+  insert into network (name) values ('2026');
+  insert into company (network_id, name) values (1, 'A');
+  insert into scenario (network_id, name) values (1, 'Storm');
+  insert into scenario_loss values (1, 1, 1, 100);
+  with heading as (
+    insert into run (network_id, scenario_id, scenario_name, created_by, created_at, loss, retained, unsettled)
+    select 1, 1, 'Storm', 1, timestamptz '2026-05-01 12:00Z' + n * interval '1 microsecond', 100, 100, 0
+    from unnest(array[3, 2, 2, 2, 1]) n returning id)
+  insert into run_company select id, 1, 'A', 1, 100, 0, 0, 0, 100, 0, 0 from heading
+  """
+
+test "an older report is as of when it was saved, and a new run is listed above it" {
+  test_db.run(main, database.Migrations.steps[..15], inserts: [older_reports], () => {
+    expect admin().get("/runs/1").body
+      == `{"id":1,"network_id":1,"scenario_id":1,"scenario_name":"Storm","created_by":1,`
+        + `"created_at":"2026-05-01T12:00:00.000003Z","as_of":"2026-05-01T12:00:00.000003Z",`
+        + `"loss":100.00,"retained":100.00,"unsettled":0.00,"companies":[`
+        + `{"company_id":1,"name":"A","pays":1.000000,"loss":100.00,"assumed":0.00,`
+        + `"recovered":0.00,"unsettled":0.00,"retained":100.00,"unpaid":0.00,"returned":0.00}],`
+        + `"exhausted_contracts":[]}`
+
+    made = run(admin())
+    expect admin().get("/networks/1/runs").json_at("items.0") == made.body
+  })
+}
+
+test "pages show each run once, with ties by the higher id, while more runs are made" {
+  test_db.run(main, database.Migrations.steps[..15], inserts: [older_reports], () => {
+    _ = run(admin())
+    listed = paged_runs(each(1..=4), () => { expect run(admin()).status() == 201 })
+    expect listed == [6, 1, 4, 3, 2, 5]
+  })
+}
+
 // ## Generated networks
 
 // Enters a world as network 2, whose companies follow network 1's three.
@@ -746,6 +858,7 @@ test "the database refuses a report that breaks a rule" {
   with_server(() => {
     _ = run(set_up_circle())
     faults: List<(Str, sql.Statement)> = [
+      ("read_before_saved", "update heading set as_of = now() + interval '1 microsecond'"),
       ("run_adds_up", "update heading set loss = 100.01"),
       ("run_totals_its_companies", "update burdens set loss = loss + 5, retained = retained + 5"),
       ("run_totals_its_companies", "update heading set loss = 101, unsettled = 1"),

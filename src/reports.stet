@@ -30,9 +30,19 @@ pub data Run is Json, Row {
   scenario_name: Text,
   created_by: Int,
   created_at: Moment,
+  as_of: Moment,  // when it read its network
   loss: Money,
   retained: Money,
   unsettled: Money,
+}
+
+// Runs from before `as_of` was recorded show their `created_at` for it.
+fn all_runs(reader: Reader) -> sql.Rows<Run> {
+  """
+    select id, network_id, scenario_id, scenario_name, created_by, created_at,
+      coalesce(as_of, created_at) as as_of, loss, retained, unsettled
+    from {access.runs(reader)}
+    """
 }
 
 pub data CompanyLine is Json, Row {
@@ -53,6 +63,7 @@ pub data ContractLine is Json, Row {
 
 // A report that hasn't been saved yet.
 pub data Draft {
+  as_of: Moment,
   network: Int,
   scenario: Scenario,
   companies: List<CompanyLine>,
@@ -67,11 +78,13 @@ pub fn save(modeler: Modeler, edit tx: Tx, draft: Draft) -> Run {
   loss: Money = draft.scenario.losses.sum(each => each.amount)
   retained = draft.companies.sum(line => line.burden.value.retained)
   unsettled = draft.companies.sum(line => line.burden.value.unsettled)
+
+  // The `least` is for a clock that was set back during the run.
   run = row.required(tx.execute_one<Run>("""
     insert into {access.runs_to_add(modeler)}
-      (network_id, scenario_id, scenario_name, created_by, loss, retained, unsettled)
+      (network_id, scenario_id, scenario_name, created_by, as_of, loss, retained, unsettled)
     values ({draft.network}, {draft.scenario.id}, {draft.scenario.name}, {modeler.account},
-      {loss}, {retained}, {unsettled})
+      least({draft.as_of}, now()), {loss}, {retained}, {unsettled})
     returning *
     """))
 
@@ -95,7 +108,7 @@ data Report is Json {
 // The heaviest burden comes first.
 fn show_report(reader: Reader, edit tx: Tx, id: Int) -> Report {
   Report {
-    run: Flat(error.found(tx.find<Run>(access.runs(reader), id))),
+    run: Flat(error.found(tx.find<Run>(all_runs(reader), id))),
     companies: tx.all<CompanyLine>(
       "select * from {access.company_lines(reader, id)} order by retained desc, company_id"
     ),
@@ -105,13 +118,14 @@ fn show_report(reader: Reader, edit tx: Tx, id: Int) -> Report {
   }
 }
 
-// The newest comes first.
+// The run that read the network last comes first, whichever was saved last.
 fn list_runs(reader: Reader, edit tx: Tx, network: Int, paging: Paging) -> Page<Run> {
   networks.check_exists(edit tx, reader, network)
-  tx.page<Run>(access.runs(reader).where("network_id = {network}"), "id desc", paging.page())
+  rows = all_runs(reader).where("network_id = {network}")
+  tx.page<Run>(rows, "as_of desc, id desc", paging.page())
 }
 
 fn list_contract_lines(reader: Reader, edit tx: Tx, id: Int, paging: Paging) -> Page<ContractLine> {
-  _ = error.found(tx.find<Run>(access.runs(reader), id))
+  _ = error.found(tx.find<Run>(all_runs(reader), id))
   tx.page<ContractLine>(access.contract_lines(reader, id), "contract_id", paging.page())
 }

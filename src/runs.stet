@@ -1,6 +1,7 @@
 // Runs a scenario against its network's contracts as they stand, and saves the report.
 import server/db { Tx }
 import server/http { Created }
+import server/row
 import server/verbs { Verbs }
 import ./access { Bearer, Modeler, Reader }
 import ./companies
@@ -24,6 +25,8 @@ fn work_out(
   id: Int,
 ) -> Draft {
   snapshot = db.snapshot(tx => Snapshot {
+    // The database's clock is the one that all copies of the server share.
+    as_of: row.required(tx.one<Moment>("select now()")),
     network,
     scenario: scenarios.find(modeler.caller, edit tx, network, id),
     companies: companies.all_in(edit tx, modeler.caller, network),

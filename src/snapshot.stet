@@ -16,6 +16,7 @@ const max_rounds = 2000
 
 // A scenario and its network, as they were at one moment.
 pub data Snapshot {
+  as_of: Moment,
   network: Int,
   scenario: Scenario,
   companies: List<companies.Company>,
@@ -70,7 +71,7 @@ fn Snapshot.market(self) -> Market {
 }
 
 pub fn Snapshot.draft(self) -> Draft {
-  claim result.network == @network and result.scenario == @scenario
+  claim result.network == @network and result.scenario == @scenario and result.as_of == @as_of
   claim result.companies.size == @companies.size and result.contracts.size == @contracts.size
 
   // The figures are those of the saved network after 2,000 rounds, so all of `settle`'s claims
@@ -120,6 +121,7 @@ pub fn Snapshot.draft(self) -> Draft {
   settled = outcome.settle(network, max_rounds)
   proof no_loss_is_left_out(self, network.companies)
   Draft {
+    as_of: @as_of,
     network: @network,
     scenario: @scenario,
     companies: List.filled_by(@companies.size, at => CompanyLine {

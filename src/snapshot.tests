@@ -25,6 +25,7 @@ fn snapshot_of(world: World) -> Snapshot {
   }
 
   Snapshot {
+    as_of: Moment.epoch(),
     network: 1,
     scenario,
     companies: List.filled_by(world.losses.size, at => {
