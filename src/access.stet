@@ -174,6 +174,10 @@ pub fn scenarios_to_edit(_: Modeler, network: Int) -> sql.Writable<Scenarios, sq
   Scenarios.rows().restrict_to("network_id = {network}")
 }
 
+// These have no caller, so package.stet lets only src/name_keys use them.
+pub fn networks_at_startup() -> sql.Writable<Networks, sql.Everyone> { Networks.rows() }
+pub fn scenarios_at_startup() -> sql.Writable<Scenarios, sql.Everyone> { Scenarios.rows() }
+
 pub type Losses {}
 Losses is tables.Shared { name = "scenario_loss" }
 

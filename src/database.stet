@@ -253,13 +253,17 @@ pub Migrations is db.Schema {
         """,
     ).ignorable(),
     // There can be any number of networks and scenarios, so an index keeps their names apart.
-    // Postgres can't work out a `Name.key`, so older rows have none, and the routes compare those.
+    // Postgres can't work out a `Name.key`, so src/name_keys.stet fills in those of older rows.
     db.step("add_network_name_key", "alter table network add column name_key text unique")
       .ignorable(),
     db.step(
       "add_scenario_name_key",
       "alter table scenario add column name_key text, add unique (network_id, name_key)",
     ).ignorable(),
+    db.step(
+      "index_keyless_scenarios",
+      "create index concurrently if not exists keyless_scenario on scenario (network_id) where name_key is null",
+    ),
     // A report never changes, so older runs are left with a null.
     db.step(
       "add_run_as_of",

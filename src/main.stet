@@ -14,6 +14,7 @@ import ./accounts
 import ./companies
 import ./contracts
 import ./database
+import ./name_keys
 import ./networks
 import ./reports
 import ./runs
@@ -54,6 +55,7 @@ fn main() {
   // handler has checked is still true when it commits.
   var opened = db.open_from_settings(db.all_serializable())
   opened.migrate<database.Migrations>()
+  with Db = opened { name_keys.fill_in() }
 
   // Up to four cores serve requests. They share what's created above, and the database's
   // connections. Each has its own copy of anything that's created inside this call.

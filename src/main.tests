@@ -518,6 +518,12 @@ test "an older database's twin networks and scenarios keep their name taken, whi
         == `[{"id":1,"name":"Gießen"},{"id":2,"name":"GIESSEN"}]`
     }
 
+    // Only the second twins are left for each request to compare.
+    keyless = test_db.rows(
+      "select name from network where name_key is null union all select name from scenario where name_key is null"
+    )
+    expect keyless == [["GIESSEN"], ["GIESSEN"]]
+
     expect is_taken(admin().post("/networks", named("giessen")))
     again = storm.replace("Storm", "giessen")
     for id in each([1, 2], [2, 1]) {
@@ -526,6 +532,16 @@ test "an older database's twin networks and scenarios keep their name taken, whi
     }
 
     expect admin().post("/networks/1/scenarios", again).status() == 201
+  })
+}
+
+test "older scenarios all get keys, however many there are and whatever other networks have" {
+  saved: Sql = """
+    insert into network (name) values ('2025'), ('2026');
+    insert into scenario (network_id, name) select id, 'Storm ' || n from network, generate_series(1, 300) n
+    """
+  test_db.run(main, database.Migrations.steps[..26], inserts: [saved], () => {
+    expect test_db.rows("select count(*) from scenario where name_key = lower(name)") == [["600"]]
   })
 }
 

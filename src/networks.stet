@@ -19,8 +19,8 @@ data NewNetwork is Json { name: Name }
 
 fn add_network(modeler: Modeler, edit tx: Tx, new: NewNetwork) -> Created<Network> {
   rows = access.networks_to_edit(modeler)
-  older_names = tx.all<Text>("select name from {rows} where name_key is null")
-  if new.name.is_among(older_names) { fail name_taken() }
+  keyless_names = tx.all<Text>("select name from {rows} where name_key is null")
+  if new.name.is_among(keyless_names) { fail name_taken() }
 
   added = tx.execute_one<Network>("""
     insert into {rows} (name, name_key) values ({new.name}, {new.name.key()})

@@ -51,8 +51,8 @@ fn add_scenario(
   check_companies(edit tx, modeler.caller, network, new.failures.map(failure => failure.company_id))
 
   rows = access.scenarios_to_edit(modeler, network)
-  older_names = tx.all<Text>("select name from {rows} where name_key is null")
-  if new.name.is_among(older_names) { fail name_taken() }
+  keyless_names = tx.all<Text>("select name from {rows} where name_key is null")
+  if new.name.is_among(keyless_names) { fail name_taken() }
 
   id = tx.execute_one<Int>("""
     insert into {rows} (network_id, name, name_key)
