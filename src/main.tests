@@ -727,6 +727,19 @@ test "a slow run is listed below a quick one that was asked for while it was bei
   })
 }
 
+test "a run is saved, and isn't as of later than that, if the clock is set back meanwhile" {
+  with_server(() => {
+    mia = set_up_circle()
+    began = Clock.now()
+    (slow, _) = run_slowly(mia, () => {
+      scenes.move_clock(-1h)
+      run(admin())
+    })
+
+    expect moment_at(slow, "as_of") <= moment_at(slow, "created_at") < began
+  })
+}
+
 // Reports 2 to 4 were saved in one microsecond, 5 in the one before, and 1 in the one after.
 const older_reports: Sql = """
   insert into network (name) values ('2026');

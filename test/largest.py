@@ -7,17 +7,20 @@ import time
 import urllib.error
 import urllib.request
 from concurrent.futures import ThreadPoolExecutor
+from datetime import datetime
 from decimal import Decimal
 
 TOKEN = "a-token-for-this-script"
 COMPANIES, CONTRACTS, LARGEST = 200, 2000, 10**12
+CORRECTION = {"share": 0.1, "threshold": 0, "limit": LARGEST - 1}
 
 
-def call(path, body=None, status=200, token=TOKEN):
+def call(path, body=None, status=200, token=TOKEN, method=None):
     request = urllib.request.Request(
         os.environ["URL"] + path,
         data=None if body is None else json.dumps(body).encode(),
         headers={"authorization": f"Bearer {token}", "content-type": "application/json"},
+        method=method,
     )
     try:
         reply = urllib.request.urlopen(request, timeout=300)
@@ -60,20 +63,21 @@ def fill_network():
     return ids
 
 
-def run(name, ids, amount, failures, meanwhile=lambda path: None):
+def run(name, ids, amount, failures, meanwhile=()):
     losses = [{"company_id": each, "amount": amount} for each in ids]
     scenario = call("/networks/1/scenarios", {"name": name, "losses": losses, "failures": failures}, 201)
     started = time.monotonic()
     path = f"/networks/1/scenarios/{scenario['id']}/runs"
-    with ThreadPoolExecutor(2) as modelers:
+    with ThreadPoolExecutor(1 + len(meanwhile)) as modelers:
         running = modelers.submit(call, path, {}, 201)
-        other = modelers.submit(meanwhile, path)
+        others = [modelers.submit(other, path) for other in meanwhile]
         while not running.done():
             asked = time.monotonic()
             call("/networks")
             assert time.monotonic() - asked < 5, "a run holds up other callers"
             time.sleep(0.2)
-    other.result()
+    for other in others:
+        other.result()
     run_id = running.result()["id"]
     print(f"{name}: {time.monotonic() - started:.1f} s")
 
@@ -103,13 +107,34 @@ def lose_token_during_run(path):
     assert all(each["created_by"] != account for each in call("/networks/1/runs")["items"])
 
 
+def correct_and_overtake(_path):
+    """Lowers the first contract's limit during a slow run, and saves a quick one."""
+    time.sleep(1)
+    contract = call("/networks/1/contracts?limit=1")["items"][0]
+    call(f"/networks/1/contracts/{contract.pop('id')}", contract | CORRECTION, method="PUT")
+    losses = [{"company_id": contract["cedent_id"], "amount": 0.01}]
+    scenario = call("/networks/1/scenarios", {"name": "Quick", "losses": losses}, 201)
+    call(f"/networks/1/scenarios/{scenario['id']}/runs", {}, 201)
+
+
+def check_order_of_runs():
+    quick, slow = call("/networks/1/runs")["items"]
+    assert quick["scenario_name"] == "Quick"
+    moment = datetime.fromisoformat
+    assert moment(slow["as_of"]) < moment(quick["as_of"]) <= moment(quick["created_at"])
+    assert moment(quick["created_at"]) < moment(slow["created_at"])
+    for each, limit in [(slow, LARGEST), (quick, CORRECTION["limit"])]:
+        assert call(f"/runs/{each['id']}/contracts?limit=1")["items"][0]["limit"] == limit
+
+
 def main():
     wait_until_up()
     ids = fill_network()
     extra = {"name": "Extra", "cedent_id": ids[0], "reinsurer_id": ids[1], "share": 0.1, "limit": 1}
     assert call("/networks/1/contracts", extra, 409)["code"] == "network_full"
 
-    endless = run("Endless spiral", ids, 10**8, [], meanwhile=lose_token_during_run)
+    endless = run("Endless spiral", ids, 10**8, [], [lose_token_during_run, correct_and_overtake])
+    check_order_of_runs()
     assert endless["unsettled"] == endless["loss"]
     assert all(line["returned"] > 0 for line in endless["companies"])
 
