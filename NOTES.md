@@ -63,7 +63,8 @@ None.
 - A scenario can't be edited. Deleting it keeps its reports.
 - A run uses the contracts as they stood at its `as_of`, the moment when it read its network. That's
   never after `created_at`, when it was saved. A run that an earlier version saved shows its
-  `created_at` for both.
+  `created_at` for both. But a retry under an `Idempotency-Key` gets the first reply as it was, so
+  one that an earlier version answered has no `as_of`.
 - A network's runs are listed by `as_of`, latest first, and on a tie by the higher id. Paging shows
   each run that was saved before the first page exactly once.
 - Runs aren't rationed. A report is kept for good, and a run that can't finish in five minutes gets a

@@ -13,6 +13,8 @@ Postgres 14 or later has to be installed, and a release's database has to be in 
     stet run        # builds it, and serves http://127.0.0.1:8080 on a development database
 
 A release reads ADMIN_TOKEN, DATABASE_URL, HOST, PORT, and HOSTS for the names that it answers to.
+The first start on an older database indexes its names, which takes about 8 seconds for every 100,000
+networks or scenarios.
 
 ## An example
 
@@ -56,6 +58,15 @@ takes `limit` and `after`, which is the last page's `next`. To retry a write saf
 | /networks/:network/runs | GET | |
 | /runs/:id | GET the report, heaviest burden first | |
 | /runs/:id/contracts | GET every contract's line | |
+
+Names that differ only in case are the same name, so the second gets 409 `name_taken`. A name gets a
+400 if it has a control character, white space other than single plain spaces between words, or an
+invisible character (one that Unicode calls default ignorable). Other look-alikes, such as a Cyrillic
+А for a Latin A, aren't caught.
+
+A run's `as_of` is when it read its network, and its `created_at` is when it was saved. A network's
+runs are listed by `as_of`, latest first. Both times come from the database's clock, so the order
+relies on that not being set back.
 
 The cedent claims `share` (1 if left out) of its loss above `threshold` (0 if left out), up to
 `limit`. Its loss is its own plus what it has paid to others.
@@ -115,6 +126,7 @@ role is only tested.
   when the line says that it's exhausted.
 - No loss or payment in a line is negative, what's unpaid is retained, and `returned` is within
   `assumed` and `recovered`.
+- A run's `as_of` is never after its `created_at`.
 - A report's rows can't be changed or deleted. A line can only be added by a transaction that began in
   the microsecond of its run's `created_at`. From a route, that's only the one that saves the run. In
   SQL that's sent by hand, all the transactions of one message begin in the same microsecond.
@@ -124,7 +136,10 @@ role is only tested.
 - Reading a network from the database, saving and showing its report, and that the routes accept
   sound contracts. Generated networks are compared with a plain model: up to 6 companies through the
   server and 12 from saved rows, with any share and amounts up to the largest.
-- That a name is taken however its accents are encoded.
+- That a name is taken in any case and however its accents are encoded, even if modelers enter it at
+  once, and which characters it may have.
+- The order and paging of runs, including a slow run that a quick one overtakes.
+- That names and reports from an older database still open, and that those names count as taken.
 - That the database's rules refuse what they should, and agree with the routes on what an overlap is.
 - Tokens and roles on every route, including a token that ends during a request. Someone without a
   working token can't tell that a scenario was run, and only an admin can tell that an account was
