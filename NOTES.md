@@ -11,7 +11,7 @@ None.
 5. The order in which companies and contracts were entered never changes a result.
 6. A report never changes once it's made, whatever happens to the contracts.
 7. Only people with a token see anything, and a risk officer changes nothing.
-8. No company cedes more than 100% of any slice of its loss.
+8. No company cedes more than 100% of any slice of its loss, or of a stage's subject.
 9. An amount is unsettled only if the rounds ran out, and a circle pays no more than the loss forces
    it to.
 10. A company's figures in a report are the totals of its contracts' lines.
@@ -20,6 +20,11 @@ None.
     once.
 13. A run is never listed above one that was asked for while it was being worked out.
 14. Everything that an earlier version saved still opens, with the same figures.
+15. No part of a loss is claimed twice. A stage's claims and the next stage's subject together never
+    exceed its own subject.
+16. A larger loss never lowers any contract's claim, even by a cent.
+17. A network in which each company uses one stage gives the figures that it gave before there were
+    stages.
 
 ## Other rules
 - Everyone with a token sees every network. Networks and accounts can't be renamed or deleted, but
@@ -29,9 +34,23 @@ None.
   begun may finish.
 - All amounts are in one currency, with up to two decimal places, and up to 1,000,000,000,000. A
   share has up to six places. More places are refused, and not rounded.
-- A company's contracts apply side by side: each looks at the company's whole loss. So contracts that
-  together cover more than 100% of any slice are refused. A layer on top of a 30% share is entered
-  with a share of 70%.
+- A contract has a `stage`, a whole number from 1 to 9. It's 1 if left out, also in an edit, and any
+  other value gets a 400, even null. Stages order one cedent's contracts, lowest first, and gaps
+  don't matter.
+- A stage's contracts apply side by side, each to the stage's subject. So those that together cover
+  more than 100% of any slice of it get 409 `overlap`, which names the stage. Contracts in different
+  stages never overlap.
+- The subject of a company's lowest stage is its own loss plus what it has paid to others, so a loss
+  that comes around enters there again. The next stage's is this one's less its exact, unrounded
+  claims, rounded down to the cent.
+- What comes off a subject is what was claimed, paid or not. So a later stage sees the loss beyond an
+  exhausted limit, but never what a failed reinsurer left unpaid.
+- A company claims in all of its stages in the same round.
+- In a report, a contract's `subject` is the one on which its `claimed` was worked out. A company's
+  `stages` lists each stage in which it's a cedent, lowest first, even one that claims nothing.
+- Contracts that an earlier version saved are in stage 1. So are its reports' lines, whose subject is
+  the cedent's `loss` plus `assumed` in that report. But a retry of a write that it answered gets
+  that first reply, with no `stage`.
 - Claims and payments are rounded down to the cent, and the cedent keeps the remainder.
 - A limit is the most that the contract itself pays in a scenario, after its share is applied. There
   are no reinstatements, and each run starts with every limit unused.
