@@ -1,4 +1,4 @@
-// The terms of one contract, and the rule for holding several at once.
+// The terms of one contract, and the rules for holding several side by side in one stage.
 import json { Json }
 import sql { Row }
 import ./money { Amount, Fraction, Money, whole }
@@ -26,8 +26,16 @@ pub fn Cover.claim_for(self, loss: Money) -> Money {
 pub spec fn Cover.cents_claimed(self, cents: Int) -> Int { @exact_claim(cents) / whole }
 
 // The claim for a loss of this many cents before it's rounded, in millionths of a cent.
-spec fn Cover.exact_claim(self, cents: Int) -> Int {
+pub spec fn Cover.exact_claim(self, cents: Int) -> Int {
   min(max(cents - @threshold.units, 0) * @share.units, @limit.units * whole)
+}
+
+fn Cover.unrounded_claim(self, loss: Money) -> i128 {
+  claim never panics
+  claim result == @exact_claim(loss.units)
+
+  if loss <= @threshold { return 0 }
+  min(i128(loss.units - @threshold.units) * @share.units, i128(@limit.units) * whole)
 }
 
 // The share that this takes of the next cent, once a company has lost this much.
@@ -40,7 +48,7 @@ fn Cover.share_above(self, loss: Amount) -> Fraction {
   if covered < i128(@limit.units) * whole { @share } else { 0 }
 }
 
-// Returns a loss above which one company's covers take more than 100% between them, if there is
+// Returns a loss above which one stage's covers take more than 100% between them, if there is
 // one. Their total share only rises at a threshold, so no other loss has to be tried.
 pub fn find_overlap(covers: [Cover]) -> Amount? {
   claim (result is none) == fit_at_thresholds(covers)
@@ -52,6 +60,21 @@ pub fn find_overlap(covers: [Cover]) -> Amount? {
   }
 
   none
+}
+
+// What one stage's covers leave of its subject for the next. Their claims come off unrounded. Two
+// rounded ones could both gain a cent from one more cent of loss, which would then leave less.
+pub fn left_after(covers: [Cover], subject: Money) -> Money {
+  proved require fit_at_thresholds(covers)
+  claim never panics
+  claim result.units == cents_left(covers, subject.units)
+
+  claimed = covers.sum(cover => cover.unrounded_claim(subject))
+  Money.units(Int((i128(subject.units) * whole - claimed) / whole))
+}
+
+pub spec fn cents_left(covers: [Cover], cents: Int) -> Int {
+  (cents * whole - covers.sum(cover => cover.exact_claim(cents))) / whole
 }
 
 // ## Why covers with no overlap never claim more than the loss

@@ -31,10 +31,24 @@ test "covers may not take more than all of a slice" {
   expect find_overlap([quota(0.5, 50.01), layer(100, above: 100)]) == 100
 }
 
+test "a stage leaves its subject less its exact claims, rounded down" {
+  shares = [quota(0.3, 1000), quota(0.3, 1000)]
+  expect left_after(shares, 100.03) == 40.01
+  expect left_after(shares, 100.04) == 40.01
+  expect left_after([], 100.03) == 100.03
+  expect left_after([quota(0.000001, 1000)], 0.01) == 0
+}
+
+test "a stage leaves what's below a threshold or beyond a limit" {
+  expect left_after([layer(50, above: 100)], 80) == 80
+  expect left_after([layer(50, above: 100)], 180) == 130
+  expect left_after([quota(1, 1_000_000_000_000)], 2_001_000_000_000_000) == 2_000_000_000_000_000
+}
+
 type Tenths = Int where 1 <= it <= 10
 type FewCents = Int where 1 <= it <= 20
 
-test "covers with no overlap never claim more than the loss" (
+test "covers with no overlap never claim more than the loss, or leave less of a larger one" (
   terms: [(Tenths, FewCents, FewCents)],
 ) {
   var covers = List<Cover>()
@@ -49,6 +63,8 @@ test "covers with no overlap never claim more than the loss" (
   }
 
   for cents in 0..=250 {
-    expect covers.sum(cover => cover.claim_for(Money.units(cents))).units <= cents
+    left = left_after(covers, Money.units(cents))
+    expect covers.sum(cover => cover.claim_for(Money.units(cents))).units + left.units <= cents
+    expect 0 <= left <= left_after(covers, Money.units(cents + 1))
   }
 }
