@@ -1,16 +1,28 @@
 // Short ways to write a market in a test, and to read its outcome.
 import ./cover { Cover, Limit, Share }
-import ./market { Company, Contract, Market }
+import ./market { Company, Contract, Market, Stage }
 import ./model { Report }
 import ./money { Amount, Fraction }
 import ./outcome { Outcome }
 
-pub fn quota(cedent: Size, reinsurer: Size, share: Share, limit: Limit) -> Contract {
-  Contract { cedent, reinsurer, cover: Cover { share, threshold: 0, limit } }
+pub fn quota(
+  cedent: Size,
+  reinsurer: Size,
+  share: Share,
+  limit: Limit,
+  stage: Stage = 1,
+) -> Contract {
+  Contract { cedent, reinsurer, stage, cover: Cover { share, threshold: 0, limit } }
 }
 
-pub fn layer(cedent: Size, reinsurer: Size, limit: Limit, above: Amount) -> Contract {
-  Contract { cedent, reinsurer, cover: Cover { share: 1, threshold: above, limit } }
+pub fn layer(
+  cedent: Size,
+  reinsurer: Size,
+  limit: Limit,
+  above: Amount,
+  stage: Stage = 1,
+) -> Contract {
+  Contract { cedent, reinsurer, stage, cover: Cover { share: 1, threshold: above, limit } }
 }
 
 pub fn market_of(

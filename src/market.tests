@@ -26,6 +26,19 @@ test "a market has no contract with a stranger, and no overlap" {
   expect Market.of(companies, [most, quota(1, 0, 0.6, limit: 10)]) is not none
 }
 
+test "contracts overlap only within a stage" {
+  companies: List<Company> = [Company { loss: 1 }, Company { loss: 0 }]
+  (first, second) = (each(1..=9), each(1..=9))
+  made =
+    Market.of(companies, [quota(0, 1, 0.6, 10, stage: first), quota(0, 1, 0.6, 10, stage: second)])
+  expect (made is none) == (first == second)
+}
+
+test "a company claims in all of its stages in one round" {
+  halves = List.filled_by(9, at => quota(0, 1, 0.5, limit: 1000, stage: 9 - at))
+  expect market_of([512, 0], halves).pass_on(1).gross == [512, 511]
+}
+
 test "a market holds up to 2,000 contracts" {
   companies: List<Company> = [Company { loss: 1 }, Company { loss: 0 }]
   sliver = quota(0, 1, 0.000001, limit: 10)

@@ -3,7 +3,15 @@
 // millionths.
 import random
 
-pub data Deal { cedent: Int, reinsurer: Int, share: Int, threshold: Int, limit: Int }
+pub data Deal {
+  cedent: Int,
+  reinsurer: Int,
+  share: Int,
+  threshold: Int,
+  limit: Int,
+  stage: Int = 1,
+}
+
 pub data World { losses: List<Int>, pays: List<Int>, deals: List<Deal> }
 
 fn part(cents: Int, millionths: Int) -> Int { Int(i128(cents) * millionths / 1_000_000) }
@@ -15,13 +23,34 @@ data Books {
   paid: List<Int>,
 }
 
+// Each deal's subject, once the companies have lost this much.
+fn subjects(deals: [Deal], losses: [Int]) -> List<Int> {
+  var found = List.filled(deals.size, 0)
+  var left = losses.map(cents => i128(cents) * 1_000_000)
+  for stage in 1..=9 {
+    for at, deal in deals {
+      if deal.stage == stage { found[at] = Int(left[deal.cedent] / 1_000_000) }
+    }
+
+    for at, deal in deals {
+      if deal.stage != stage { continue }
+      covered = i128(max(found[at] - deal.threshold, 0)) * deal.share
+      left[deal.cedent] -= min(covered, i128(deal.limit) * 1_000_000)
+    }
+
+    for edit amount in left { amount -= amount % 1_000_000 }
+  }
+
+  found
+}
+
 fn books_after(world: World, rounds: Int) -> Books {
   zeros = List.filled(world.deals.size, 0)
   var books = Books { held: world.losses, gross: world.losses, claimed: zeros, paid: zeros }
   for _ in 0..rounds {
-    at_start = books.gross
+    at_start = subjects(world.deals, books.gross)
     for at, deal in world.deals {
-      covered = part(max(at_start[deal.cedent] - deal.threshold, 0), deal.share)
+      covered = part(max(at_start[at] - deal.threshold, 0), deal.share)
       books.claimed[at] = min(covered, deal.limit)
       payment = part(books.claimed[at], world.pays[deal.reinsurer]) - books.paid[at]
       books.paid[at] += payment

@@ -3,7 +3,7 @@ import json { Json }
 import sql { Row }
 import ./cover { Cover }
 import ./market {
-  Company, Contract, Losses, Market, ceded_by_others, cents_at, lost_after, total_claim,
+  Company, Contract, Losses, Market, ceded_by_others, cents_at, lost_after, subject_in, total_claim,
 }
 import ./money { Money, whole }
 
@@ -56,7 +56,7 @@ pub fn settle(market: Market, max_rounds: Size) -> Outcome {
     follows_terms(
       result.recoveries[at],
       contract.cover,
-      result.burdens[contract.cedent],
+      subject_of(market.contracts, contract, result.burdens[contract.cedent]),
       market.companies[contract.reinsurer],
     )
   }
@@ -191,13 +191,14 @@ pub proof fn order_changes_nothing(
 
 fn recovery_of(market: Market, losses: Losses, contract: Contract) -> Recovery {
   proved require market.is_consistent(losses)
-  proved require max(contract.cedent, contract.reinsurer) < market.companies.size
+  proved require market.contracts.has(contract)
   claim never panics
   claim is_recovery(market, losses, contract, result)
 
-  claimed = contract.cover.claim_for(losses.gross[contract.cedent])
-  payable = market.payment(contract, losses.gross)
-  paid = market.payment(contract, losses.claimed_for)
+  subject = market.subject(contract, losses.gross)
+  claimed = contract.cover.claim_for(subject)
+  payable = market.payment(contract, subject)
+  paid = market.payment(contract, market.subject(contract, losses.claimed_for))
   Recovery {
     claimed,
     paid,
@@ -273,13 +274,12 @@ spec fn Outcome.is_settled(self) -> Bool {
     and @recoveries.all(recovery => recovery.unsettled == 0)
 }
 
-spec fn follows_terms(
-  recovery: Recovery,
-  terms: Cover,
-  cedent: Burden,
-  reinsurer: Company,
-) -> Bool {
-  recovery.claimed.units == terms.cents_claimed(cedent.loss.units + cedent.assumed.units)
+spec fn subject_of(contracts: [Contract], contract: Contract, cedent: Burden) -> Int {
+  subject_in(contracts, contract.cedent, contract.stage, cedent.loss.units + cedent.assumed.units)
+}
+
+spec fn follows_terms(recovery: Recovery, terms: Cover, subject: Int, reinsurer: Company) -> Bool {
+  recovery.claimed.units == terms.cents_claimed(subject)
     and recovery.paid.units + recovery.unsettled.units
       == recovery.claimed.units * reinsurer.pays.units / whole
     and recovery.paid.units + recovery.unsettled.units + recovery.unpaid.units
@@ -341,7 +341,7 @@ spec fn keeps_what_is_unpaid(
 
 spec fn payable_after(market: Market, rounds: Int, contract: Contract) -> Int {
   lost = lost_after(market.companies, market.contracts, rounds, contract.cedent)
-  contract.cents_payable(market.companies, lost)
+  contract.cents_payable(market.companies, market.contracts, lost)
 }
 
 spec fn is_reordering(first: [Company], second: [Company], places: [Size]) -> Bool {
@@ -357,6 +357,7 @@ spec fn moved(contract: Contract, places: [Size]) -> Contract {
   Contract {
     cedent: places.get(contract.cedent) else 0,
     reinsurer: places.get(contract.reinsurer) else 0,
+    stage: contract.stage,
     cover: contract.cover,
   }
 }

@@ -1,7 +1,7 @@
 import random
 import ./cover { Cover }
 import ./examples { figures, layer, market_of, quota }
-import ./market { Company }
+import ./market { Company, Stage }
 import ./model
 import ./money { Fraction }
 
@@ -59,6 +59,16 @@ test "an empty market has an empty outcome" {
   expect settle(market_of([], []), 99) == Outcome { burdens: [], recoveries: [] }
 }
 
+// ## Stages
+
+test "a layer applies to what a share leaves, or the share to what the layer leaves" {
+  excess = layer(0, 2, 100, above: 50, stage: 2)
+  expect settle(market_of([120, 0, 0], [quota(0, 1, 0.3, 1000), excess]), 99).retained()
+    == [50, 36, 34]
+  expect settle(market_of([120, 0, 0], [quota(0, 1, 0.3, 1000, stage: 7), excess]), 99).retained()
+    == [35, 15, 70]
+}
+
 // ## Losses that return
 
 fn Outcome.returned(self) -> List<Money> { @burdens.map(burden => burden.returned) }
@@ -103,7 +113,15 @@ type Cents = Int where 0 <= it <= 60
 
 // These are small, so that ties are common and a failure shrinks well. snapshot.tests has large
 // ones.
-data Deal { cedent: Seat, reinsurer: Seat, share: Quarters, threshold: Cents, limit: Cents }
+data Deal {
+  cedent: Seat,
+  reinsurer: Seat,
+  stage: Stage,
+  share: Quarters,
+  threshold: Cents,
+  limit: Cents,
+}
+
 data World { losses: [Cents; 4], pays: [Quarters; 4], deals: List<Deal> }
 
 fn quarters(count: Quarters) -> Fraction { Fraction.units(count * 250_000) }
@@ -116,7 +134,7 @@ fn market_for(world: World) -> Market? {
   contracts = world.deals.map(deal => {
     (threshold, limit) = (Money.units(deal.threshold), Money.units(deal.limit))
     terms = Cover { share: quarters(deal.share), threshold, limit }
-    Contract { cedent: deal.cedent, reinsurer: deal.reinsurer, cover: terms }
+    Contract { cedent: deal.cedent, reinsurer: deal.reinsurer, stage: deal.stage, cover: terms }
   })
 
   Market.of(companies, contracts)
@@ -142,6 +160,7 @@ fn expect_as_in_model(wanted: World, rounds: Size) {
     deals: world.deals.map(deal => model.Deal {
       cedent: deal.cedent,
       reinsurer: deal.reinsurer,
+      stage: deal.stage,
       share: deal.share * 250_000,
       threshold: deal.threshold,
       limit: deal.limit,
@@ -160,9 +179,11 @@ test "a run that's cut short agrees with the model" (world: World, rounds: FewRo
 // Generated markets are often quiet, so these have many deals and low thresholds.
 test "a busy market agrees with the model" (seed: u64) {
   var rng = random.new(seed)
+  stages = each(1, 3, 9)
   deals = List.filled_by(12, _ => Deal {
     cedent: rng.below(4),
     reinsurer: rng.below(4),
+    stage: 1 + rng.below(stages),
     share: 1 + rng.below(4),
     threshold: rng.below(3) * 10,
     limit: 1 + rng.below(60),
@@ -172,6 +193,30 @@ test "a busy market agrees with the model" (seed: u64) {
   for rounds in [2, 100] {
     expect_as_in_model(World { losses, pays: [4, 4, 4, rng.below(5)], deals }, rounds)
   }
+}
+
+test "a larger loss lowers no claim" (wanted: World, seat: Seat, rounds: FewRounds) {
+  (_, market) = accepted(wanted)
+  var companies = copy market.companies
+  companies[seat].loss += 0.01
+  larger = Market.of(companies, market.contracts) else panic("the covers are the same")
+  after = settle(larger, rounds).recoveries
+  for at, before in settle(market, rounds).recoveries { expect before.claimed <= after[at].claimed }
+}
+
+test "if each company uses one stage, it doesn't matter which" (
+  wanted: World,
+  stages: [Stage; 4],
+  rounds: FewRounds,
+) {
+  (_, first) =
+    accepted(World { ..wanted, deals: wanted.deals.map(deal => Deal { ..deal, stage: 1 }) })
+  (_, second) = accepted(World {
+    ..wanted,
+    deals: wanted.deals.map(deal => Deal { ..deal, stage: stages[deal.cedent] }),
+  })
+
+  expect settle(first, rounds) == settle(second, rounds)
 }
 
 test "the order of entry changes nothing" (wanted: World, rounds: FewRounds) {

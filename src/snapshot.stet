@@ -63,6 +63,7 @@ fn Snapshot.market(self) -> Market {
   links = @contracts.map(contract => market.Contract {
     cedent: @position_of(contract.cedent_id),
     reinsurer: @position_of(contract.reinsurer_id),
+    stage: 1,
     cover: contract.cover(),
   })
 

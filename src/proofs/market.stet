@@ -69,10 +69,12 @@ pub proof fn Market.ceding_only_adds(self, sender: Int, rounds: Int) {
     prove every contract in @contracts {
       contract.cents_payable(
         @companies,
+        others,
         lost_after(@companies, others, rounds - 1, contract.cedent),
       )
         <= contract.cents_payable(
           @companies,
+          @contracts,
           lost_after(@companies, @contracts, rounds - 1, contract.cedent),
         )
     }

@@ -10,8 +10,9 @@ spec fn receivable_after(market: Market, rounds: Int, company: Int) -> Int {
 }
 
 spec fn claimed_after(market: Market, rounds: Int, contract: Contract) -> Int {
-  contract.cover.cents_claimed(
-    lost_after(market.companies, market.contracts, rounds, contract.cedent)
+  contract.cents_claimed(
+    market.contracts,
+    lost_after(market.companies, market.contracts, rounds, contract.cedent),
   )
 }
 
@@ -109,6 +110,7 @@ proof fn same_losses(
         contract => if contract.reinsurer == company {
           contract.cents_payable(
             companies,
+            contracts,
             lost_after(companies, contracts, rounds - 1, contract.cedent),
           )
         } else {
@@ -117,6 +119,7 @@ proof fn same_losses(
         contract => if contract.reinsurer == place {
           contract.cents_payable(
             other_companies,
+            other_contracts,
             lost_after(other_companies, other_contracts, rounds - 1, contract.cedent),
           )
         } else {

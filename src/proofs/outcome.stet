@@ -7,7 +7,8 @@ spec fn is_recovery(
   contract: Contract,
   recovery: Recovery,
 ) -> Bool {
-  recovery.claimed.units == contract.cover.cents_claimed(cents_at(losses.gross, contract.cedent))
+  recovery.claimed.units
+      == contract.cents_claimed(market.contracts, cents_at(losses.gross, contract.cedent))
     and recovery.paid.units == market.cents_paid(contract, losses.claimed_for)
     and recovery.paid.units + recovery.unsettled.units == market.cents_paid(contract, losses.gross)
     and recovery.unpaid.units == recovery.claimed.units - market.cents_paid(contract, losses.gross)

@@ -5,7 +5,7 @@ proof fn covers_carry_over(snapshot: Snapshot, links: [market.Contract]) {
   require snapshot.has_contracts_of(links)
   claim every at, company in snapshot.companies {
     if snapshot.is_sound() {
-      market.covers_held(links, at) == snapshot.covers_of(company.id.value)
+      market.covers_held(links, at, 1) == snapshot.covers_of(company.id.value)
     }
   } by {
     same_covers(snapshot.contracts, company.id.value, links, at)
@@ -23,7 +23,7 @@ proof fn same_covers(
     link.cover == terms_of(saved[at]) and (link.cedent == position) == (saved[at].cedent_id == id)
   }
 
-  claim market.covers_held(links, position)
+  claim market.covers_held(links, position, 1)
     == saved.filter(contract => contract.cedent_id == id).map(contract => terms_of(contract))
 
   if saved.size > 0 {
