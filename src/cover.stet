@@ -69,6 +69,7 @@ pub fn left_after(covers: [Cover], subject: Money) -> Money {
   claim never panics
   claim result.units == cents_left(covers, subject.units)
 
+  if covers.is_empty() { return subject }  // This spares each round a slow division.
   claimed = covers.sum(cover => cover.unrounded_claim(subject))
   Money.units(Int((i128(subject.units) * whole - claimed) / whole))
 }

@@ -21,9 +21,17 @@ pub fn part_of(amount: Money, fraction: Fraction) -> Money {
   claim result.units == amount.units * fraction.units / whole
   claim 0 <= result <= amount
 
+  // A run spends most of its time here, and these cases need no arithmetic in 128 bits.
+  if fraction == 1 { return amount }
+  if amount.units <= Int.max_value() / whole {
+    return Money.units(amount.units * fraction.units / whole)
+  }
+
   amount.mul(fraction, :down) else panic("a part is no larger than its whole")
 }
 
 expect part_of(100.00, 0.25) == 25.00
 expect part_of(0.03, 0.5) == 0.01
+expect part_of(92_233_720_368.54, 0.999999) == 92_233_628_134.81
+expect part_of(90_000_000_000_000_000.01, 0.5) == 45_000_000_000_000_000.00
 expect part_of(90_000_000_000_000_000.01, 1) == 90_000_000_000_000_000.01
