@@ -11,7 +11,7 @@ import ./access { Bearer, Contracts, Modeler, Reader }
 import ./companies
 import ./cover { Cover, Limit, Share }
 import ./inputs { Name, Paging }
-import ./market { max_contracts }
+import ./market { Stage, max_contracts }
 import ./money { Amount }
 import ./networks
 
@@ -27,6 +27,7 @@ pub data Contract is Json {
   name: Text,
   cedent_id: Int,
   reinsurer_id: Int,
+  stage: Stage,
   share: Share,
   threshold: Amount,
   limit: Limit,
@@ -46,6 +47,7 @@ data NewContract is Json {
   name: Name,
   cedent_id: Int,
   reinsurer_id: Int,
+  stage: Stage = 1,
   share: Share? = none,
   threshold: Amount? = none,
   limit: Limit,
@@ -67,8 +69,9 @@ fn add_contract(
 
   // Without `on conflict`, the loser of a race for the very same name could get another error.
   added = tx.execute_one<Contract>("""
-    insert into {rows} (network_id, name, cedent_id, reinsurer_id, share, threshold, max_payment)
-    values ({network}, {new.name}, {new.cedent_id}, {new.reinsurer_id},
+    insert into {rows}
+      (network_id, name, cedent_id, reinsurer_id, stage, share, threshold, max_payment)
+    values ({network}, {new.name}, {new.cedent_id}, {new.reinsurer_id}, {new.stage},
       {terms.share}, {terms.threshold}, {terms.limit})
     on conflict (network_id, name) do nothing returning *
     """)
@@ -94,6 +97,7 @@ fn replace_contract(
     name: Text(new.name),
     cedent_id: new.cedent_id,
     reinsurer_id: new.reinsurer_id,
+    stage: new.stage,
     share: terms.share,
     threshold: terms.threshold,
     limit: terms.limit,
@@ -124,10 +128,12 @@ fn checked_cover(
   if new.name.is_among(tx.all<Text>("select name from {others}")) { fail name_taken() }
 
   terms = Cover { share: new.share else 1, threshold: new.threshold else 0, limit: new.limit }
-  held = tx.all<Contract>("select * from {others} where cedent_id = {new.cedent_id}")
+  held = tx.all<Contract>(
+    "select * from {others} where cedent_id = {new.cedent_id} and stage = {new.stage}"
+  )
   if cover.find_overlap(held.map(contract => contract.cover()) + [terms]) is some(loss) {
     fail error.conflict(
-      "The cedent's contracts would cover more than 100% of its loss just above {loss}.",
+      "The cedent's contracts in stage {new.stage} would cover more than 100% of its loss just above {loss}.",
       code: "overlap",
     )
   }

@@ -273,5 +273,29 @@ pub Migrations is db.Schema {
       "index_run_by_as_of",
       "create index concurrently if not exists run_by_as_of on run (network_id, coalesce(as_of, created_at), id)",
     ),
+    // An older build would run all of a company's stages side by side, so it must not start.
+    db.step(
+      "add_contract_stage",
+      "alter table contract add column stage integer not null default 1 constraint stage_in_range check (stage between 1 and 9)",
+    ).block_rollback(),
+    // This is `company_cedes_at_most_all`, for each stage by itself.
+    db_rules.always(
+      "stage_cedes_at_most_all",
+      "company",
+      """
+        not exists (
+          select 1 from (
+            select sum(edge.change) over (partition by edge.stage order by edge.loss) as ceded from (
+              select stage, threshold as loss, share as change from contract
+              where network_id = company.network_id and cedent_id = company.id
+              union all
+              select stage, threshold + 0.01 * div(100 * max_payment + share - 0.000001, share), -share
+              from contract where network_id = company.network_id and cedent_id = company.id
+            ) edge
+          ) slice
+          where slice.ceded > 1)
+        """,
+    ),
+    db_rules.drop("company_cedes_at_most_all"),
   ]
 }

@@ -166,7 +166,9 @@ test "a contract covers a share or a slice, and can be replaced or deleted" {
 
     larger = contract("Quota", 1, 3, `"share":1,"limit":900`)
     replaced = mia.put("/networks/1/contracts/1", larger)
-    expect replaced.contains(`"reinsurer_id":3,"share":1.000000,"threshold":0.00,"limit":900.00`)
+    expect replaced.contains(
+      `"reinsurer_id":3,"stage":1,"share":1.000000,"threshold":0.00,"limit":900.00`
+    )
     expect mia.put("/networks/2/contracts/1", larger).status() == 404
 
     expect mia.delete("/networks/1/companies/2").status() == 409
@@ -651,6 +653,80 @@ test "a report outlasts changes to its network, and a restart" {
   })
 }
 
+// ## Stages
+
+const share_terms: Str = `"share":0.3,"limit":1000`
+const layer_terms: Str = `"threshold":50,"limit":100`
+
+fn in_stage(stage: Int, terms: Str) -> Text { "\"stage\":{stage},{terms}" }
+
+// Alpina cedes a share to Boreal, and has a layer with Corsair on what's left.
+fn set_up_programme() -> TestClient {
+  mia = set_up_network()
+  expect cede(mia, "Share", 1, 2, share_terms).int_at("stage") == 1
+  expect cede(mia, "Layer", 1, 3, in_stage(2, layer_terms)).int_at("stage") == 2
+  mia
+}
+
+fn edit_share(client: TestClient, terms: Str) -> Reply {
+  client.put("/networks/1/contracts/1", contract("Share", 1, 2, terms))
+}
+
+fn edit_layer(client: TestClient, terms: Str) -> Reply {
+  client.put("/networks/1/contracts/2", contract("Layer", 1, 3, terms))
+}
+
+fn overlaps_in(stage: Int, reply: Reply) -> Bool {
+  reply.status() == 409
+    and reply.text_at("code") == "overlap"
+    and reply.contains("in stage {stage} ")
+}
+
+test "contracts overlap only within a stage, whether they're added or moved" {
+  with_server(() => {
+    mia = set_up_programme()
+    before = mia.get("/networks/1/contracts")
+    expect before.int_at("items.0.stage") == 1 and before.int_at("items.1.stage") == 2
+
+    tenth = `"share":0.1,"limit":1000`
+    expect overlaps_in(1, edit_layer(mia, in_stage(1, layer_terms)))
+    expect overlaps_in(1, edit_layer(mia, layer_terms))
+    expect overlaps_in(2, cede(mia, "Tenth", 1, 2, in_stage(2, tenth)))
+    expect mia.get("/networks/1/contracts").body == before.body
+    expect cede(mia, "Tenth", 1, 2, in_stage(3, tenth)).status() == 201
+  })
+}
+
+test "a stage is a whole number from 1 to 9" {
+  with_server(() => {
+    mia = set_up_programme()
+    for stage in ["0", "10", "-1", "1.5", "null", `"2"`, "true", "99999999999999999999"] {
+      terms = "\"stage\":{stage},{layer_terms}"
+      for reply in [cede(mia, "Odd", 2, 3, terms), edit_layer(mia, terms)] {
+        expect reply.status() == 400 and reply.text_at("field") == "stage"
+      }
+    }
+
+    expect edit_layer(mia, in_stage(9, layer_terms)).int_at("stage") == 9
+    expect mia.get("/networks/1/contracts").int_at("items.1.stage") == 9
+  })
+}
+
+test "of modelers who fill one stage at once, by moving a contract or adding one, just one does" {
+  set_time_limit(120s)
+  with_server(() => {
+    modelers = [set_up_programme(), add_account("max", "modeler"), add_account("meg", "modeler")]
+    replies = simulate(only: [], () => tasks.map_index(3, at => match at {
+      0 => edit_share(modelers[at], in_stage(5, share_terms))
+      1 => edit_layer(modelers[at], in_stage(5, layer_terms))
+      else => cede(modelers[at], "Most", 1, 2, in_stage(5, `"share":0.8,"limit":1000`))
+    }))
+
+    expect replies.count(reply => reply.status() < 300) == 1
+    expect replies.count(reply => overlaps_in(5, reply)) == 2
+  })
+}
+
 // ## The order of runs
 
 fn moment_at(reply: Reply, path: Str) -> Moment { json.decode<Moment>(reply.json_at(path)) }
@@ -796,7 +872,7 @@ fn enter_world(mia: TestClient, world: model.World) {
   var held = List<model.Deal>()
   for at, deal in world.deals {
     terms = "\"share\":{Fraction.units(deal.share)},\"threshold\":{Money.units(deal.threshold)},"
-      + "\"limit\":{Money.units(deal.limit)}"
+      + "\"limit\":{Money.units(deal.limit)},\"stage\":{deal.stage}"
     body = contract("Contract {at}", deal.cedent + 4, deal.reinsurer + 4, terms)
     reply = mia.post("/networks/2/contracts", body)
     if model.overlap(held + [deal]) {
@@ -821,7 +897,7 @@ test "a network that's entered, run and read back agrees with the model" (seed: 
     mia = set_up_circle()
     _ = run(mia)
 
-    wanted = model.draw_world(seed, 6)
+    wanted = model.draw_world(seed, 6, stages: each(1, 9))
     enter_world(mia, wanted)
     expect mia.post("/networks/2/scenarios/2/runs", "").int_at("id") == 2
     (report, lines) = (mia.get("/runs/2"), mia.get("/runs/2/contracts"))
@@ -958,7 +1034,7 @@ fn insert_contract(name: Str, share: Fraction, threshold: Money, limit: Money) -
 test "the database refuses an overlap that a route didn't check for" {
   with_server(() => {
     mia = set_up_circle()
-    rule = "company_cedes_at_most_all"
+    rule = "stage_cedes_at_most_all"
     expect_breaks(rule, [insert_contract("Sliver", 0.000001, 99.99, 5)])
     expect_breaks(rule, ["update contract set cedent_id = 1 where name = 'Retro'"])
 
@@ -970,6 +1046,16 @@ test "the database refuses an overlap that a route didn't check for" {
     expect_breaks(rule, ["update contract set threshold = 20.01 where name = 'Layer'"])
     expect_breaks(rule, ["update contract set share = 0.29 where name = 'Second'"])
     expect run(mia).status() == 201
+  })
+}
+
+test "the database refuses a move into a stage that's full, or doesn't exist" {
+  with_server(() => {
+    _ = set_up_programme()
+    expect_breaks("stage_cedes_at_most_all", ["update contract set stage = 2"])
+    expect_breaks("stage_in_range", ["update contract set stage = stage - 1"])
+    expect_breaks("stage_in_range", ["update contract set stage = stage + 8"])
+    expect refusal(["update contract set stage = stage + 7"]) is none
   })
 }
 

@@ -3,14 +3,7 @@
 // millionths.
 import random
 
-pub data Deal {
-  cedent: Int,
-  reinsurer: Int,
-  share: Int,
-  threshold: Int,
-  limit: Int,
-  stage: Int = 1,
-}
+pub data Deal { cedent: Int, reinsurer: Int, share: Int, threshold: Int, limit: Int, stage: Int }
 
 pub data World { losses: List<Int>, pays: List<Int>, deals: List<Deal> }
 
@@ -106,14 +99,18 @@ pub fn report(world: World, rounds: Int) -> Report {
 
 // ## Overlaps
 
-// Whether the deal takes its share of the next cent, once its cedent has lost this much.
+// Whether the deal takes its share of the next cent, on a subject of this much.
 fn Deal.is_open(self, loss: Int) -> Bool {
   loss >= @threshold and part(loss - @threshold, @share) < @limit
 }
 
 pub fn overlap(deals: [Deal]) -> Bool {
   deals.any(deal => {
-    open = deals.filter(other => other.cedent == deal.cedent and other.is_open(deal.threshold))
+    open = deals.filter(
+      other => other.cedent == deal.cedent
+        and other.stage == deal.stage
+        and other.is_open(deal.threshold)
+    )
     open.sum(other => other.share) > 1_000_000
   })
 }
@@ -132,7 +129,7 @@ pub fn World.accepted(self) -> World {
 
 // Amounts are of one scale in a world, so that its losses reach its thresholds and limits. But some
 // limits are the largest allowed, so that a spiral can outlast the rounds. Deals may overlap.
-pub fn draw_world(seed: u64, max_companies: Size) -> World {
+pub fn draw_world(seed: u64, max_companies: Size, stages: Size) -> World {
   var rng = random.new(seed)
   largest = 100_000_000_000_000
   scale = [60, 1_000_000, 10_000_000_000, largest][rng.below(4)]
@@ -153,8 +150,11 @@ pub fn draw_world(seed: u64, max_companies: Size) -> World {
       share: [1, 333_333, 1_000_000, 1_000_000, 1 + rng.below(1_000_000)][rng.below(5)],
       threshold: [0, rng.below(scale + 1)][rng.below(2)],
       limit: [largest, 1 + rng.below(scale)][rng.below(2)],
+      stage: 1,
     })
   }
+
+  for edit deal in world.deals { deal.stage += rng.below(stages) }
 
   world
 }

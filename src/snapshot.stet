@@ -63,7 +63,7 @@ fn Snapshot.market(self) -> Market {
   links = @contracts.map(contract => market.Contract {
     cedent: @position_of(contract.cedent_id),
     reinsurer: @position_of(contract.reinsurer_id),
-    stage: 1,
+    stage: contract.stage,
     cover: contract.cover(),
   })
 
@@ -171,15 +171,19 @@ spec fn Snapshot.is_sound(self) -> Bool {
     and @contracts.all(
       contract => @has_company(contract.cedent_id) and @has_company(contract.reinsurer_id)
     )
-    and @companies.all(company => cover.fit_at_thresholds(@covers_of(company.id.value)))
+    and every company in @companies {
+      every stage in 1..10 { cover.fit_at_thresholds(@covers_of(company.id.value, stage)) }
+    }
 }
 
 spec fn Snapshot.has_company(self, id: Int) -> Bool {
   @companies.any(company => company.id.value == id)
 }
 
-spec fn Snapshot.covers_of(self, id: Int) -> [Cover] {
-  @contracts.filter(contract => contract.cedent_id == id).map(contract => terms_of(contract))
+spec fn Snapshot.covers_of(self, id: Int, stage: Int) -> [Cover] {
+  @contracts
+    .filter(contract => contract.cedent_id == id and contract.stage == stage)
+    .map(contract => terms_of(contract))
 }
 
 spec fn terms_of(contract: contracts.Contract) -> Cover {
@@ -210,6 +214,7 @@ spec fn Snapshot.has_contracts_of(self, links: [market.Contract]) -> Bool {
       and link.reinsurer < @companies.size
       and @companies[link.cedent].id.value == @contracts[at].cedent_id
       and @companies[link.reinsurer].id.value == @contracts[at].reinsurer_id
+      and link.stage == @contracts[at].stage
       and link.cover == terms_of(@contracts[at])
   }
 }

@@ -36,6 +36,7 @@ fn snapshot_of(world: World) -> Snapshot {
       name: "Contract {at}",
       cedent_id: id_of(world.deals[at].cedent),
       reinsurer_id: id_of(world.deals[at].reinsurer),
+      stage: world.deals[at].stage,
       share: Fraction.units(world.deals[at].share),
       threshold: Money.units(world.deals[at].threshold),
       limit: Money.units(world.deals[at].limit),
@@ -44,7 +45,7 @@ fn snapshot_of(world: World) -> Snapshot {
 }
 
 test "a saved network's report agrees with the model" (seed: u64) {
-  world = model.draw_world(seed, 12).accepted()
+  world = model.draw_world(seed, 12, stages: each(1, 2, 9)).accepted()
   draft = snapshot_of(world).draft()
   burdens = draft.companies.map(line => line.burden.value)
   recoveries = draft.contracts.map(line => line.recovery.value)
@@ -52,7 +53,7 @@ test "a saved network's report agrees with the model" (seed: u64) {
 }
 
 test "the order of the saved rows changes no line" (seed: u64) {
-  saved = snapshot_of(model.draw_world(seed, 12).accepted())
+  saved = snapshot_of(model.draw_world(seed, 12, stages: each(1, 9)).accepted())
   var rng = random.new(seed), shuffled = copy saved
   rng.shuffle(edit shuffled.companies)
   rng.shuffle(edit shuffled.contracts)
@@ -65,8 +66,11 @@ test "the order of the saved rows changes no line" (seed: u64) {
 }
 
 test "generated worlds have spirals, failures, exhausted contracts and huge totals" {
-  drafts =
-    List.filled_by(100, seed => snapshot_of(model.draw_world(u64(seed), 12).accepted()).draft())
+  stages = each(1, 2, 9)
+  drafts = List.filled_by(
+    100,
+    seed => snapshot_of(model.draw_world(u64(seed), 12, stages).accepted()).draft(),
+  )
   burdens = drafts.flat_map(draft => draft.companies.map(line => line.burden.value))
   expect burdens.count(burden => burden.unsettled > 0) >= 3
   expect burdens.count(burden => burden.returned > 0) >= 30

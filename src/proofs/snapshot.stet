@@ -4,11 +4,13 @@ part of snapshot
 proof fn covers_carry_over(snapshot: Snapshot, links: [market.Contract]) {
   require snapshot.has_contracts_of(links)
   claim every at, company in snapshot.companies {
-    if snapshot.is_sound() {
-      market.covers_held(links, at, 1) == snapshot.covers_of(company.id.value)
+    every stage: Int {
+      if snapshot.is_sound() {
+        market.covers_held(links, at, stage) == snapshot.covers_of(company.id.value, stage)
+      }
     }
   } by {
-    same_covers(snapshot.contracts, company.id.value, links, at)
+    same_covers(snapshot.contracts, company.id.value, links, at, stage)
   }
 }
 
@@ -17,17 +19,22 @@ proof fn same_covers(
   id: Int,
   links: [market.Contract],
   position: Int,
+  stage: Int,
 ) {
   require saved.size == links.size
   require every at, link in links {
-    link.cover == terms_of(saved[at]) and (link.cedent == position) == (saved[at].cedent_id == id)
+    link.cover == terms_of(saved[at])
+      and link.stage == saved[at].stage
+      and (link.cedent == position) == (saved[at].cedent_id == id)
   }
 
-  claim market.covers_held(links, position, 1)
-    == saved.filter(contract => contract.cedent_id == id).map(contract => terms_of(contract))
+  claim market.covers_held(links, position, stage)
+    == saved
+      .filter(contract => contract.cedent_id == id and contract.stage == stage)
+      .map(contract => terms_of(contract))
 
   if saved.size > 0 {
-    same_covers(saved[..saved.size - 1], id, links[..links.size - 1], position)
+    same_covers(saved[..saved.size - 1], id, links[..links.size - 1], position, stage)
   }
 }
 
