@@ -297,5 +297,35 @@ pub Migrations is db.Schema {
         """,
     ),
     db_rules.drop("company_cedes_at_most_all"),
+    // Older lines are left with no subject. They meet these checks, so `not valid` spares a scan.
+    db.step(
+      "add_line_stage_and_subject",
+      """
+        alter table run_contract
+          add column stage integer not null default 1,
+          add column subject numeric(18, 2),
+          add constraint line_stage_in_range check (stage between 1 and 9) not valid,
+          add constraint later_stage_has_subject check (stage = 1 or subject is not null) not valid
+        """,
+    ),
+    // A company's lowest stage sees its whole loss, and no part of that is claimed twice. Lines
+    // only come with their run, so this needn't read older reports.
+    db_rules.on_insert(
+      "nothing_is_claimed_twice",
+      "run",
+      """
+        not exists (
+          select 1 from (
+            select cedent, min(subject) as subject, max(subject) as largest, sum(claimed) as claimed,
+              row_number() over (partition by cedent order by stage) as place,
+              lead(min(subject), 1, 0.0) over (partition by cedent order by stage) as next_subject
+            from run_contract where run_id = new.id group by cedent, stage
+          ) step
+          join run_company holder on holder.run_id = new.id and holder.name = step.cedent
+          where step.subject <> step.largest
+            or step.claimed + step.next_subject > step.subject
+            or (step.place = 1 and step.subject <> holder.loss + holder.assumed))
+        """,
+    ),
   ]
 }

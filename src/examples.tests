@@ -50,7 +50,9 @@ pub fn figures(settled: Outcome) -> Report {
       ].map(amount => amount.units)
     }),
     contracts: settled.recoveries.map(line => {
-      [line.claimed, line.paid, line.unpaid, line.unsettled].map(amount => amount.units)
+      [line.subject, line.claimed, line.paid, line.unpaid, line.unsettled].map(
+        amount => amount.units
+      )
     }),
     exhausted: settled.recoveries.map(line => line.is_exhausted),
   }

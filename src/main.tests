@@ -584,7 +584,7 @@ test "a risk officer sees final burdens, exhausted contracts and what came back"
         + `"recovered":8.00,"unsettled":0.00,"retained":8.00,"unpaid":0.00,"returned":0.00}`
     expect report.json_at("exhausted_contracts")
       == `[{"contract_id":1,"name":"Layer","cedent":"Alpina","reinsurer":"Boreal",`
-        + `"share":1.000000,"threshold":20.00,"limit":80.00,`
+        + `"stage":1,"share":1.000000,"threshold":20.00,"limit":80.00,"subject":108.00,`
         + `"claimed":80.00,"paid":80.00,"unpaid":0.00,"unsettled":0.00,"is_exhausted":true}]`
   })
 }
@@ -724,6 +724,174 @@ test "of modelers who fill one stage at once, by moving a contract or adding one
 
     expect replies.count(reply => reply.status() < 300) == 1
     expect replies.count(reply => overlaps_in(5, reply)) == 2
+  })
+}
+
+// Runs a new scenario in which only Alpina has a loss, and returns its report and contracts' lines.
+fn run_loss(mia: TestClient, loss: Money, failures: Str = "[]") -> (Reply, Reply) {
+  name = "Loss {mia.get("/networks/1/scenarios").int_at("items.size")}"
+  losses = "[\{\"company_id\":1,\"amount\":{loss}\}]"
+  scenario = mia.post(
+    "/networks/1/scenarios",
+    "\{\"name\":\"{name}\",\"losses\":{losses},\"failures\":{failures}\}",
+  )
+  id = mia.post("/networks/1/scenarios/{scenario.int_at("id")}/runs", "").int_at("id")
+  (mia.get("/runs/{id}"), mia.get("/runs/{id}/contracts"))
+}
+
+// One figure of each contract's line.
+fn column(lines: Reply, name: Str) -> List<Money> {
+  List.filled_by(
+    lines.int_at("items.size"),
+    at => json.decode<Money>(lines.json_at("items.{at}.{name}")),
+  )
+}
+
+// The path of a company's line in a report.
+fn line_of(report: Reply, company: Int) -> Text {
+  var rank = 0
+  while report.int_at("companies.{rank}.company_id") != company { rank += 1 }
+  "companies.{rank}"
+}
+
+// One figure of each company's line, in the order that they were entered.
+fn by_company(report: Reply, name: Str) -> List<Money> {
+  List.filled_by(
+    report.int_at("companies.size"),
+    at => json.decode<Money>(report.json_at("{line_of(report, at + 1)}.{name}")),
+  )
+}
+
+test "a layer applies to what a share leaves, and moving the share changes only later reports" {
+  with_server(() => {
+    mia = set_up_programme()
+    (middling, lines) = run_loss(mia, 120)
+    expect column(lines, "subject") == [120, 84] and column(lines, "paid") == [36, 34]
+    expect by_company(middling, "retained") == [50, 36, 34]
+
+    (large, _) = run_loss(mia, 300)
+    expect by_company(large, "retained") == [110, 90, 100]
+    expect large.int_at("exhausted_contracts.size") == 1
+    expect large.int_at("exhausted_contracts.0.stage") == 2
+    expect large.json_at("exhausted_contracts.0.subject") == "210.00"
+
+    (small, _) = run_loss(mia, 60)
+    expect by_company(small, "retained") == [42, 18, 0]
+
+    expect edit_share(mia, in_stage(7, share_terms)).status() == 200
+    (moved, moved_lines) = run_loss(mia, 120)
+    expect column(moved_lines, "subject") == [50, 120]
+      and column(moved_lines, "claimed") == [15, 70]
+    expect by_company(moved, "retained") == [35, 15, 70]
+    for at, report in [middling, large, small] {
+      expect mia.get("/runs/{at + 1}").body == report.body
+    }
+
+    expect mia.get("/runs/1/contracts").body == lines.body
+  })
+}
+
+test "a later stage sees the loss beyond an exhausted limit, but not what was left unpaid" {
+  with_server(() => {
+    mia = set_up_programme()
+    (failed, lines) = run_loss(mia, 120, failures: `[{"company_id":2,"pays":0.25}]`)
+    expect column(lines, "subject") == [120, 84] and column(lines, "paid") == [9, 34]
+    expect by_company(failed, "retained") == [77, 9, 34]
+
+    _ = edit_share(mia, `"share":0.3,"limit":20`)
+    (limited, limited_lines) = run_loss(mia, 120)
+    expect limited.text_at("exhausted_contracts.0.name") == "Share"
+    expect column(limited_lines, "subject") == [120, 100]
+      and column(limited_lines, "paid") == [20, 50]
+    expect by_company(limited, "retained") == [50, 20, 50]
+  })
+}
+
+test "what rounding takes from a stage's claims stays with the cedent, and isn't passed on" {
+  with_server(() => {
+    mia = set_up_network()
+    _ = mia.post("/networks/1/companies", named("Delta"))
+    for reinsurer in [2, 3] {
+      _ = cede(mia, "Share {reinsurer}", 1, reinsurer, share_terms)
+    }
+
+    _ = cede(mia, "Rest", 1, 4, in_stage(2, `"share":1,"limit":1000`))
+
+    (first, lines) = run_loss(mia, 100.03)
+    expect column(lines, "subject") == [100.03, 100.03, 40.01]
+    expect column(lines, "claimed") == [30, 30, 40.01] and by_company(first, "retained")[0] == 0.02
+
+    (second, larger) = run_loss(mia, 100.04)
+    expect column(larger, "claimed") == [30.01, 30.01, 40.01]
+      and by_company(second, "retained")[0] == 0.01
+  })
+}
+
+test "a loss that comes around enters the lowest stage again" {
+  with_server(() => {
+    mia = set_up_programme()
+    _ = cede(mia, "Back", 3, 1, `"share":0.5,"limit":1000`)
+    (report, lines) = run_loss(mia, 120)
+    expect column(lines, "subject") == [146.14, 102.29, 52.29]
+    expect column(lines, "paid") == [43.84, 52.29, 26.14]
+    expect by_company(report, "retained") == [50.01, 43.84, 26.15]
+    expect by_company(report, "returned") == [26.14, 0, 18.29]
+    expect report.json_at("unsettled") == "0.00"
+  })
+}
+
+test "stages use up no rounds of a spiral" {
+  with_server(() => {
+    mia = set_up_network()
+    _ = cede(mia, "First", 1, 3, `"share":1,"limit":10`)
+    _ = cede(mia, "There", 1, 2, in_stage(2, `"share":1,"limit":1000000`))
+    _ = cede(mia, "Back", 2, 1, in_stage(9, `"share":1,"limit":1000000`))
+    (report, lines) = run_loss(mia, 11)
+    expect column(lines, "subject") == [1011, 1001, 1000]
+      and column(lines, "unsettled") == [0, 1, 0]
+    expect by_company(report, "retained") == [0, 0, 10]
+  })
+}
+
+// README.md's example and its report, as they were saved before there were stages. Boreal has since
+// been renamed.
+const older_example: Sql = """
+  insert into network (name) values ('2027');
+  insert into company (network_id, name) values (1, 'Alpina'), (1, 'Boreal Re'), (1, 'Corsair');
+  insert into contract (network_id, name, cedent_id, reinsurer_id, share, threshold, max_payment) values
+    (1, 'Layer', 1, 2, 1, 20, 80), (1, 'Retro', 2, 3, 0.5, 0, 500), (1, 'Back', 3, 1, 0.5, 0, 500);
+  insert into scenario (network_id, name) values (1, 'Storm');
+  insert into scenario_loss values (1, 1, 1, 100);
+  insert into scenario_failure values (1, 1, 3, 0.4);
+  with heading as (insert into run values (default, 1, 1, 'Storm', 1, now(), 100, 100, 0)),
+  burdens as (insert into run_company values (1, 1, 'Alpina', 1, 100, 8, 80, 0, 28, 0, 8),
+    (1, 2, 'Boreal', 1, 0, 80, 16, 0, 64, 24, 0), (1, 3, 'Corsair', 0.4, 0, 16, 8, 0, 8, 0, 0))
+  insert into run_contract values (1, 1, 'Layer', 'Alpina', 'Boreal', 1, 20, 80, 80, 80, 0, 0, true),
+    (1, 2, 'Retro', 'Boreal', 'Corsair', 0.5, 0, 500, 40, 16, 24, 0, false),
+    (1, 3, 'Back', 'Corsair', 'Alpina', 0.5, 0, 500, 8, 8, 0, 0, false)
+  """
+
+test "older contracts and reports are in stage 1, whatever has become of their companies" {
+  test_db.run(main, database.Migrations.steps[..31], inserts: [older_example], () => {
+    listed = admin().get("/networks/1/contracts")
+    (report, lines) = (admin().get("/runs/1"), admin().get("/runs/1/contracts"))
+    expect column(listed, "stage") == [1, 1, 1] and column(lines, "stage") == [1, 1, 1]
+    expect column(lines, "subject") == [108, 80, 16]
+    expect report.json_at("exhausted_contracts") == "[{lines.json_at("items.0")}]"
+
+    expect run(admin()).int_at("id") == 2
+    expect admin().get("/runs/2/contracts").body == lines.body.replace("Boreal", "Boreal Re")
+    expect admin().get("/runs/2").json_at("companies")
+      == report.json_at("companies").replace("Boreal", "Boreal Re")
+
+    // Boreal is deleted, and another company takes its old name.
+    for row in ["contracts/1", "contracts/2", "companies/2"] {
+      expect admin().delete("/networks/1/{row}").status() == 204
+    }
+
+    expect admin().put("/networks/1/companies/1", named("Boreal")).status() == 200
+    expect admin().get("/runs/1").body == report.body
+    expect admin().get("/runs/1/contracts").body == lines.body
   })
 }
 
@@ -917,6 +1085,7 @@ test "a network that's entered, run and read back agrees with the model" (seed: 
     for at, deal in world.deals {
       expect lines.text_at("items.{at}.cedent") == "Company {deal.cedent}"
       expect lines.text_at("items.{at}.reinsurer") == "Company {deal.reinsurer}"
+      expect lines.int_at("items.{at}.stage") == deal.stage
       expect_figures(lines, "items.{at}", model.contract_columns, expected.contracts[at])
       if expected.exhausted[at] { exhausted.push(lines.json_at("items.{at}")) }
     }
@@ -988,6 +1157,26 @@ test "the database refuses a report that breaks a rule" {
 
     for (rule, fault) in faults { expect_breaks(rule, copy_of_report(fault)) }
     expect refusal(copy_of_report("update heading set scenario_name = 'Copy'")) is none
+  })
+}
+
+test "the database refuses a report whose stages don't fit together" {
+  with_server(() => {
+    mia = set_up_programme()
+    _ = cede(mia, "Top", 1, 2, in_stage(2, `"threshold":150,"limit":100`))
+    _ = run_loss(mia, 120)
+    faults: List<(Str, sql.Statement)> = [
+      ("line_stage_in_range", "update claims set stage = stage - 1"),
+      ("line_stage_in_range", "update claims set stage = stage + 8"),
+      ("later_stage_has_subject", "update claims set subject = null"),
+      ("claimed_twice", "update claims set subject = 84.01 where stage = 2"),
+      ("claimed_twice", "update claims set subject = 33.99 where stage = 2"),
+      ("claimed_twice", "update claims set subject = 83.99 where name = 'Top'"),
+      ("claimed_twice", "update claims set subject = 120.01 where stage = 1"),
+    ]
+
+    for (rule, fault) in faults { expect_breaks(rule, copy_of_report(fault)) }
+    expect refusal(copy_of_report("update claims set stage = 3 * stage")) is none
   })
 }
 

@@ -62,18 +62,19 @@ pub const company_columns: List<Text> = [
   "loss", "assumed", "recovered", "unsettled", "retained", "unpaid", "returned",
 ]
 
-pub const contract_columns: List<Text> = ["claimed", "paid", "unpaid", "unsettled"]
+pub const contract_columns: List<Text> = ["subject", "claimed", "paid", "unpaid", "unsettled"]
 
 // Each line has a figure for each of the columns above.
 pub data Report { companies: List<List<Int>>, contracts: List<List<Int>>, exhausted: List<Bool> }
 
 pub fn report(world: World, rounds: Int) -> Report {
   (books, next) = (books_after(world, rounds), books_after(world, rounds + 1))
+  subject = subjects(world.deals, books.gross)
   var lines = Report { companies: [], contracts: [], exhausted: [] }
   var due = List.filled(world.losses.size, 0), owed = List.filled(world.losses.size, 0)
   for at, deal in world.deals {
     (unpaid, unsettled) = (next.claimed[at] - next.paid[at], next.paid[at] - books.paid[at])
-    lines.contracts.push([next.claimed[at], books.paid[at], unpaid, unsettled])
+    lines.contracts.push([subject[at], next.claimed[at], books.paid[at], unpaid, unsettled])
     lines.exhausted.push(next.claimed[at] == deal.limit)
     due[deal.cedent] += unsettled
     owed[deal.cedent] += unpaid

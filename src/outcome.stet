@@ -11,6 +11,7 @@ part proofs/order, proofs/outcome
 
 // What became of the claim under one contract.
 pub data Recovery is Json, Row {
+  subject: Money,  // the loss to which its threshold and share were applied
   claimed: Money,  // the next three together
   paid: Money,
   unpaid: Money,       // what a failed reinsurer couldn't pay
@@ -200,6 +201,7 @@ fn recovery_of(market: Market, losses: Losses, contract: Contract) -> Recovery {
   payable = market.payment(contract, subject)
   paid = market.payment(contract, market.subject(contract, losses.claimed_for))
   Recovery {
+    subject,
     claimed,
     paid,
     unpaid: claimed - payable,
@@ -279,7 +281,8 @@ spec fn subject_of(contracts: [Contract], contract: Contract, cedent: Burden) ->
 }
 
 spec fn follows_terms(recovery: Recovery, terms: Cover, subject: Int, reinsurer: Company) -> Bool {
-  recovery.claimed.units == terms.cents_claimed(subject)
+  recovery.subject.units == subject
+    and recovery.claimed.units == terms.cents_claimed(subject)
     and recovery.paid.units + recovery.unsettled.units
       == recovery.claimed.units * reinsurer.pays.units / whole
     and recovery.paid.units + recovery.unsettled.units + recovery.unpaid.units

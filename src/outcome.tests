@@ -45,8 +45,14 @@ test "what a failed company can't pay stays with the claimant, and goes to no ot
   outcome = settle(market_of([180, 0, 0], tower, failures: [(1, 0.4)]), 99)
   expect outcome.retained() == [130, 20, 30]
   expect outcome.burdens[0].unpaid == 30
-  expect outcome.recoveries[0]
-    == Recovery { claimed: 50, paid: 20, unpaid: 30, unsettled: 0, is_exhausted: true }
+  expect outcome.recoveries[0] == Recovery {
+    subject: 180,
+    claimed: 50,
+    paid: 20,
+    unpaid: 30,
+    unsettled: 0,
+    is_exhausted: true,
+  }
 }
 
 test "a failed company passes on only what it paid" {

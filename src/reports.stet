@@ -12,6 +12,7 @@ import server/verbs { Verbs }
 import ./access { Bearer, Modeler, Reader, Runs }
 import ./cover { Cover }
 import ./inputs { Paging }
+import ./market { Stage }
 import ./money { Fraction, Money }
 import ./networks
 import ./outcome { Burden, Recovery }
@@ -57,8 +58,20 @@ pub data ContractLine is Json, Row {
   name: Text,
   cedent: Text,
   reinsurer: Text,
+  stage: Stage,
   cover: Flat<Cover>,
   recovery: Flat<Recovery>,
+}
+
+// A line from before there were stages has no saved subject, and shows its cedent's whole loss.
+fn contract_lines(reader: Reader, run: Int) -> sql.Rows<ContractLine> {
+  """
+    select contract_id, name, cedent, reinsurer, stage, share, threshold, max_payment,
+      coalesce(subject, gross) as subject, claimed, paid, unpaid, unsettled, is_exhausted
+    from {access.contract_lines(reader, run)} join (
+      select name as cedent, loss + assumed as gross from {access.company_lines(reader, run)}
+    ) cedents using (cedent)
+    """
 }
 
 // A report that hasn't been saved yet.
@@ -113,7 +126,7 @@ fn show_report(reader: Reader, edit tx: Tx, id: Int) -> Report {
       "select * from {access.company_lines(reader, id)} order by retained desc, company_id"
     ),
     exhausted_contracts: tx.all<ContractLine>(
-      "select * from {access.contract_lines(reader, id)} where is_exhausted order by contract_id"
+      "select * from {contract_lines(reader, id)} where is_exhausted order by contract_id"
     ),
   }
 }
@@ -127,5 +140,5 @@ fn list_runs(reader: Reader, edit tx: Tx, network: Int, paging: Paging) -> Page<
 
 fn list_contract_lines(reader: Reader, edit tx: Tx, id: Int, paging: Paging) -> Page<ContractLine> {
   _ = error.found(tx.find<Run>(all_runs(reader), id))
-  tx.page<ContractLine>(access.contract_lines(reader, id), "contract_id", paging.page())
+  tx.page<ContractLine>(contract_lines(reader, id), "contract_id", paging.page())
 }

@@ -90,7 +90,7 @@ pub fn Snapshot.draft(self) -> Draft {
     every at, line in result.companies { @is_line_of_company(line, @companies[at]) }
   }
 
-  // Each contract's line has its name, its terms and the names of its two companies.
+  // Each contract's line has its name, stage and terms, and the names of its two companies.
   claim if @is_sound() {
     every at, line in result.contracts { @is_line_of_contract(line, @contracts[at]) }
   }
@@ -136,6 +136,7 @@ pub fn Snapshot.draft(self) -> Draft {
       name: @contracts[at].name,
       cedent: @companies[network.contracts[at].cedent].name,
       reinsurer: @companies[network.contracts[at].reinsurer].name,
+      stage: network.contracts[at].stage,
       cover: Flat(network.contracts[at].cover),
       recovery: Flat(settled.recoveries[at]),
     }),
@@ -233,6 +234,7 @@ spec fn Snapshot.is_line_of_contract(
 ) -> Bool {
   line.contract_id == contract.id.value
     and line.name == contract.name
+    and line.stage == contract.stage
     and line.cover.value == terms_of(contract)
     and @is_named(contract.cedent_id, line.cedent)
     and @is_named(contract.reinsurer_id, line.reinsurer)
