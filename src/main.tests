@@ -493,6 +493,7 @@ test "an older database's look-alike names are listed, run and taken, until they
     for at, name in names {
       expect report.text_at("companies.{at}.name") == name
       expect report.json_at("companies.{at}.retained") == ["30.00", "20.00", "10.00"][at]
+      expect report.int_at("companies.{at}.stages.size") == [1, 0, 0][at]
     }
 
     for (path, body) in editable_kinds() {
@@ -575,13 +576,19 @@ test "a risk officer sees final burdens, exhausted contracts and what came back"
     report = rolf.get("/runs/1")
     expect report.json_at("companies.0")
       == `{"company_id":2,"name":"Boreal","pays":1.000000,"loss":0.00,"assumed":80.00,`
-        + `"recovered":16.00,"unsettled":0.00,"retained":64.00,"unpaid":24.00,"returned":0.00}`
+        + `"recovered":16.00,"unsettled":0.00,"retained":64.00,"unpaid":24.00,"returned":0.00,`
+        + `"stages":[{"stage":1,"subject":80.00,`
+        + `"claimed":40.00,"paid":16.00,"unpaid":24.00,"unsettled":0.00}]}`
     expect report.json_at("companies.1")
       == `{"company_id":1,"name":"Alpina","pays":1.000000,"loss":100.00,"assumed":8.00,`
-        + `"recovered":80.00,"unsettled":0.00,"retained":28.00,"unpaid":0.00,"returned":8.00}`
+        + `"recovered":80.00,"unsettled":0.00,"retained":28.00,"unpaid":0.00,"returned":8.00,`
+        + `"stages":[{"stage":1,"subject":108.00,`
+        + `"claimed":80.00,"paid":80.00,"unpaid":0.00,"unsettled":0.00}]}`
     expect report.json_at("companies.2")
       == `{"company_id":3,"name":"Corsair","pays":0.400000,"loss":0.00,"assumed":16.00,`
-        + `"recovered":8.00,"unsettled":0.00,"retained":8.00,"unpaid":0.00,"returned":0.00}`
+        + `"recovered":8.00,"unsettled":0.00,"retained":8.00,"unpaid":0.00,"returned":0.00,`
+        + `"stages":[{"stage":1,"subject":16.00,`
+        + `"claimed":8.00,"paid":8.00,"unpaid":0.00,"unsettled":0.00}]}`
     expect report.json_at("exhausted_contracts")
       == `[{"contract_id":1,"name":"Layer","cedent":"Alpina","reinsurer":"Boreal",`
         + `"stage":1,"share":1.000000,"threshold":20.00,"limit":80.00,"subject":108.00,`
@@ -762,12 +769,23 @@ fn by_company(report: Reply, name: Str) -> List<Money> {
   )
 }
 
+// Each of a company's stages, as its number, subject, claimed, paid, unpaid and unsettled.
+fn stages_of(report: Reply, company: Int) -> List<List<Money>> {
+  path = "{line_of(report, company)}.stages"
+  names = ["stage", "subject", "claimed", "paid", "unpaid", "unsettled"]
+  List.filled_by(report.int_at("{path}.size"), at => {
+    names.map(name => json.decode<Money>(report.json_at("{path}.{at}.{name}")))
+  })
+}
+
 test "a layer applies to what a share leaves, and moving the share changes only later reports" {
   with_server(() => {
     mia = set_up_programme()
     (middling, lines) = run_loss(mia, 120)
     expect column(lines, "subject") == [120, 84] and column(lines, "paid") == [36, 34]
     expect by_company(middling, "retained") == [50, 36, 34]
+    expect stages_of(middling, 1) == [[1, 120, 36, 36, 0, 0], [2, 84, 34, 34, 0, 0]]
+    expect stages_of(middling, 2).is_empty()
 
     (large, _) = run_loss(mia, 300)
     expect by_company(large, "retained") == [110, 90, 100]
@@ -777,12 +795,14 @@ test "a layer applies to what a share leaves, and moving the share changes only 
 
     (small, _) = run_loss(mia, 60)
     expect by_company(small, "retained") == [42, 18, 0]
+    expect stages_of(small, 1) == [[1, 60, 18, 18, 0, 0], [2, 42, 0, 0, 0, 0]]
 
     expect edit_share(mia, in_stage(7, share_terms)).status() == 200
     (moved, moved_lines) = run_loss(mia, 120)
     expect column(moved_lines, "subject") == [50, 120]
       and column(moved_lines, "claimed") == [15, 70]
     expect by_company(moved, "retained") == [35, 15, 70]
+    expect stages_of(moved, 1) == [[2, 120, 70, 70, 0, 0], [7, 50, 15, 15, 0, 0]]
     for at, report in [middling, large, small] {
       expect mia.get("/runs/{at + 1}").body == report.body
     }
@@ -797,6 +817,7 @@ test "a later stage sees the loss beyond an exhausted limit, but not what was le
     (failed, lines) = run_loss(mia, 120, failures: `[{"company_id":2,"pays":0.25}]`)
     expect column(lines, "subject") == [120, 84] and column(lines, "paid") == [9, 34]
     expect by_company(failed, "retained") == [77, 9, 34]
+    expect stages_of(failed, 1) == [[1, 120, 36, 9, 27, 0], [2, 84, 34, 34, 0, 0]]
 
     _ = edit_share(mia, `"share":0.3,"limit":20`)
     (limited, limited_lines) = run_loss(mia, 120)
@@ -850,6 +871,7 @@ test "stages use up no rounds of a spiral" {
     expect column(lines, "subject") == [1011, 1001, 1000]
       and column(lines, "unsettled") == [0, 1, 0]
     expect by_company(report, "retained") == [0, 0, 10]
+    expect stages_of(report, 1) == [[1, 1011, 10, 10, 0, 0], [2, 1001, 1001, 1000, 0, 1]]
   })
 }
 
@@ -877,6 +899,7 @@ test "older contracts and reports are in stage 1, whatever has become of their c
     (report, lines) = (admin().get("/runs/1"), admin().get("/runs/1/contracts"))
     expect column(listed, "stage") == [1, 1, 1] and column(lines, "stage") == [1, 1, 1]
     expect column(lines, "subject") == [108, 80, 16]
+    expect stages_of(report, 2) == [[1, 80, 40, 16, 24, 0]]
     expect report.json_at("exhausted_contracts") == "[{lines.json_at("items.0")}]"
 
     expect run(admin()).int_at("id") == 2
@@ -1004,8 +1027,8 @@ test "an older report is as of when it was saved, and a new run is listed above 
         + `"created_at":"2026-05-01T12:00:00.000003Z","as_of":"2026-05-01T12:00:00.000003Z",`
         + `"loss":100.00,"retained":100.00,"unsettled":0.00,"companies":[`
         + `{"company_id":1,"name":"A","pays":1.000000,"loss":100.00,"assumed":0.00,`
-        + `"recovered":0.00,"unsettled":0.00,"retained":100.00,"unpaid":0.00,"returned":0.00}],`
-        + `"exhausted_contracts":[]}`
+        + `"recovered":0.00,"unsettled":0.00,"retained":100.00,"unpaid":0.00,"returned":0.00,`
+        + `"stages":[]}],"exhausted_contracts":[]}`
 
     made = run(admin())
     expect admin().get("/networks/1/runs").json_at("items.0") == made.body
@@ -1058,6 +1081,24 @@ fn expect_figures(reply: Reply, path: Str, columns: [Text], cents: [Int]) {
   }
 }
 
+// Totals the model's lines for one cedent, in the form of `stages_of`.
+fn expected_stages(deals: [model.Deal], lines: [List<Int>], cedent: Int) -> List<List<Money>> {
+  var stages = List<List<Money>>()
+  for stage in 1..=9 {
+    var held = List<List<Int>>()
+    for at, deal in deals {
+      if deal.cedent == cedent and deal.stage == stage { held.push(lines[at]) }
+    }
+
+    if held.is_empty() { continue }
+    var entry: List<Money> = [Money(stage), Money.units(held[0][0])]
+    for at in 1..=4 { entry.push(Money.units(held.sum(line => line[at]))) }
+    stages.push(entry)
+  }
+
+  stages
+}
+
 test "a network that's entered, run and read back agrees with the model" (seed: u64) {
   set_time_limit(120s)
   with_server(() => {
@@ -1078,6 +1119,7 @@ test "a network that's entered, run and read back agrees with the model" (seed: 
       at = report.int_at("companies.{rank}.company_id") - 4
       expect report.text_at("companies.{rank}.name") == "Company {at}"
       expect_figures(report, "companies.{rank}", model.company_columns, expected.companies[at])
+      expect stages_of(report, at + 4) == expected_stages(world.deals, expected.contracts, at)
     }
 
     var exhausted = List<Text>()

@@ -112,19 +112,47 @@ pub fn save(modeler: Modeler, edit tx: Tx, draft: Draft) -> Run {
   run
 }
 
+// One of a company's steps from gross to net. It isn't saved, but totaled from the contracts'
+// lines.
+data StageLine is Json, Row {
+  stage: Stage,
+  subject: Money,
+  claimed: Money,
+  paid: Money,
+  unpaid: Money,
+  unsettled: Money,
+}
+
+data StageRow is Row { cedent: Text, line: StageLine }
+data StagedCompany is Json { line: Flat<CompanyLine>, stages: List<StageLine> }
+
+// The heaviest burden comes first.
+fn staged_companies(reader: Reader, edit tx: Tx, run: Int) -> List<StagedCompany> {
+  lines = tx.all<CompanyLine>(
+    "select * from {access.company_lines(reader, run)} order by retained desc, company_id"
+  )
+  stages = tx.all<StageRow>("""
+    select cedent, stage, subject, sum(claimed) as claimed, sum(paid) as paid,
+      sum(unpaid) as unpaid, sum(unsettled) as unsettled
+    from {contract_lines(reader, run)} group by cedent, stage, subject order by stage
+    """)
+
+  lines.map(line => StagedCompany {
+    line: Flat(line),
+    stages: stages.filter(each => each.cedent == line.name).map(each => each.line),
+  })
+}
+
 data Report is Json {
   run: Flat<Run>,
-  companies: List<CompanyLine>,
+  companies: List<StagedCompany>,
   exhausted_contracts: List<ContractLine>,
 }
 
-// The heaviest burden comes first.
 fn show_report(reader: Reader, edit tx: Tx, id: Int) -> Report {
   Report {
     run: Flat(error.found(tx.find<Run>(all_runs(reader), id))),
-    companies: tx.all<CompanyLine>(
-      "select * from {access.company_lines(reader, id)} order by retained desc, company_id"
-    ),
+    companies: staged_companies(reader, edit tx, id),
     exhausted_contracts: tx.all<ContractLine>(
       "select * from {contract_lines(reader, id)} where is_exhausted order by contract_id"
     ),
