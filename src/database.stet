@@ -321,10 +321,11 @@ pub Migrations is db.Schema {
               lead(min(subject), 1, 0.0) over (partition by cedent order by stage) as next_subject
             from run_contract where run_id = new.id group by cedent, stage
           ) step
-          join run_company holder on holder.run_id = new.id and holder.name = step.cedent
           where step.subject <> step.largest
             or step.claimed + step.next_subject > step.subject
-            or (step.place = 1 and step.subject <> holder.loss + holder.assumed))
+            or (step.place = 1 and step.subject <> ((
+              select jsonb_object_agg(name, loss + assumed) from run_company where run_id = new.id
+            ) ->> step.cedent)::numeric))
         """,
     ),
   ]

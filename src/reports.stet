@@ -64,13 +64,15 @@ pub data ContractLine is Json, Row {
 }
 
 // A line from before there were stages has no saved subject, and shows its cedent's whole loss.
+// With a join, Postgres compares each line with each company, which is ten times slower.
 fn contract_lines(reader: Reader, run: Int) -> sql.Rows<ContractLine> {
   """
     select contract_id, name, cedent, reinsurer, stage, share, threshold, max_payment,
-      coalesce(subject, gross) as subject, claimed, paid, unpaid, unsettled, is_exhausted
-    from {access.contract_lines(reader, run)} join (
-      select name as cedent, loss + assumed as gross from {access.company_lines(reader, run)}
-    ) cedents using (cedent)
+      claimed, paid, unpaid, unsettled, is_exhausted,
+      coalesce(subject, ((
+        select jsonb_object_agg(name, loss + assumed) from {access.company_lines(reader, run)}
+      ) ->> cedent)::numeric) as subject
+    from {access.contract_lines(reader, run)}
     """
 }
 

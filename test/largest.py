@@ -44,8 +44,8 @@ def long_name(number):
     return f"{number:04}".ljust(100, "ü")
 
 
-def fill_network():
-    """Each company cedes a tenth to each of the next ten, so no loss ever comes to rest."""
+def fill_network(programme):
+    """Each company cedes to each of the next ten, on the terms that `programme` lists."""
     call("/networks", {"name": "Largest"}, 201)
     ids = [
         call("/networks/1/companies", {"name": long_name(at)}, 201)["id"] for at in range(COMPANIES)
@@ -55,7 +55,7 @@ def fill_network():
     def add(at):
         reinsurer = ids[(at + 1 + at // COMPANIES) % COMPANIES]
         parties = {"cedent_id": ids[at % COMPANIES], "reinsurer_id": reinsurer}
-        terms = {"name": long_name(at), "share": 0.1, "limit": LARGEST}
+        terms = {"name": long_name(at), "limit": LARGEST} | programme[at // COMPANIES]
         call("/networks/1/contracts", parties | terms, 201)
 
     with ThreadPoolExecutor(4) as modelers:
@@ -128,8 +128,7 @@ def check_order_of_runs():
 
 
 def main():
-    wait_until_up()
-    ids = fill_network()
+    ids = fill_network([{"share": 0.1}] * 10)  # so no loss ever comes to rest
     extra = {"name": "Extra", "cedent_id": ids[0], "reinsurer_id": ids[1], "share": 0.1, "limit": 1}
     assert call("/networks/1/contracts", extra, 409)["code"] == "network_full"
 
@@ -143,9 +142,15 @@ def main():
     assert ruin["unsettled"] == 0 and len(ruin["exhausted_contracts"]) == CONTRACTS
 
 
-server = subprocess.Popen([os.environ["PROGRAM"]], env={**os.environ, "ADMIN_TOKEN": TOKEN})
-try:
-    main()
-finally:
-    server.terminate()
-    server.wait()
+def with_server(scene):
+    server = subprocess.Popen([os.environ["PROGRAM"]], env={**os.environ, "ADMIN_TOKEN": TOKEN})
+    try:
+        wait_until_up()
+        scene()
+    finally:
+        server.terminate()
+        server.wait()
+
+
+if __name__ == "__main__":
+    with_server(main)
