@@ -70,7 +70,15 @@ pub fn left_after(covers: [Cover], subject: Money) -> Money {
   claim result.units == cents_left(covers, subject.units)
 
   if covers.is_empty() { return subject }  // This spares each round a slow division.
-  claimed = covers.sum(cover => cover.unrounded_claim(subject))
+  var claimed: i128 = 0
+  for at, cover in covers {
+    invariant 0 <= claimed <= at * money.max_cents * whole
+
+    claimed += cover.unrounded_claim(subject)
+  }
+
+  proof exact_claims_fit(covers, max(subject.units, 0))
+  prove 0 <= claimed <= max(subject.units, 0) * whole
   Money.units(Int((i128(subject.units) * whole - claimed) / whole))
 }
 
@@ -104,25 +112,45 @@ proof fn fit_everywhere(covers: [Cover], cents: Int) {
   }
 }
 
+// Each further cent of loss adds at most a cent to the claims.
+proof fn one_more_cent(covers: [Cover], cents: Int) {
+  require fit_at_thresholds(covers)
+  claim covers.sum(cover => cover.exact_claim(cents))
+    <= covers.sum(cover => cover.exact_claim(cents - 1)) + whole
+
+  fit_everywhere(covers, cents - 1)
+  sum_le(
+    covers,
+    cover => cover.exact_claim(cents),
+    cover => cover.exact_claim(cents - 1) + cover.slope(cents - 1),
+  )
+}
+
 proof fn exact_claims_fit(covers: [Cover], cents: Int) {
   require fit_at_thresholds(covers), cents >= 0
   claim covers.sum(cover => cover.exact_claim(cents)) <= cents * whole
 
-  // Each further cent of loss adds at most a cent to the claims.
   if cents > 0 {
     exact_claims_fit(covers, cents - 1)
-    fit_everywhere(covers, cents - 1)
-    sum_le(
-      covers,
-      cover => cover.exact_claim(cents),
-      cover => cover.exact_claim(cents - 1) + cover.slope(cents - 1),
-    )
+    one_more_cent(covers, cents)
   }
 }
 
 pub proof fn claims_fit(covers: [Cover], cents: Int) {
   require fit_at_thresholds(covers), cents >= 0
   claim covers.sum(cover => cover.cents_claimed(cents)) <= cents
+  claim 0 <= cents_left(covers, cents) <= cents - covers.sum(cover => cover.cents_claimed(cents))
 
   exact_claims_fit(covers, cents)
+}
+
+pub proof fn more_leaves_more(covers: [Cover], smaller: Int, larger: Int) {
+  require fit_at_thresholds(covers), smaller <= larger
+  claim cents_left(covers, smaller) <= cents_left(covers, larger)
+  decreases larger - smaller
+
+  if smaller < larger {
+    more_leaves_more(covers, smaller, larger - 1)
+    one_more_cent(covers, larger)
+  }
 }

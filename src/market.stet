@@ -100,7 +100,10 @@ pub fn Market.of(take companies: List<Company>, take contracts: List<Contract>) 
   }
 
   var programmes = List<Programme>()
-  for company in 0..companies.size { programmes.push(try Programme.of(contracts, company)) }
+  for company in 0..companies.size {
+    programmes.push(try Programme.of(contracts, company))
+    proof stages_never_overclaim(contracts, company)
+  }
 
   Market { companies, contracts, programmes }
 }
@@ -112,7 +115,13 @@ pub fn Market.without_cover_for(self, company: Size) -> Market {
 
   contracts = @contracts.filter(contract => contract.cedent != company)
   var programmes = copy @programmes
-  programmes[company] = Programme { inuring: [] }
+  if company < programmes.size { programmes[company] = Programme { inuring: [] } }
+  proof others_keep_their_covers(@contracts, company)
+  prove every other in 0..@companies.size { has_no_overlap(contracts, other) }
+  prove every other in 0..@companies.size { never_overclaims(contracts, other) } by {
+    stages_never_overclaim(contracts, other)
+  }
+
   Market { companies: @companies, contracts, programmes }
 }
 
@@ -133,6 +142,7 @@ spec fn Programme.is_of(self, contracts: [Contract], company: Int) -> Bool {
 
 // Returns none if the covers of a stage overlap.
 fn Programme.of(contracts: [Contract], company: Int) -> Programme? {
+  proved require contracts.size <= max_contracts
   claim never panics
   claim (result is not none) == has_no_overlap(contracts, company)
   claim if result is some(made) { made.is_of(contracts, company) }
@@ -166,6 +176,10 @@ fn Market.subjects(self, company: Size, loss: Money) -> Subjects {
 
   var subjects = [loss; max_stage]
   for at, covers in @programmes[company].inuring {
+    invariant every done in 0..at + 1 {
+      subjects[done].units == subject_in(@contracts, company, done + 1, loss.units)
+    }
+
     subjects[at + 1] = cover.left_after(covers, subjects[at])
   }
 
@@ -203,8 +217,19 @@ fn Market.losses_after(self, losses: [Money]) -> List<Money> {
   var totals: List<Money> = @companies.map(company => company.loss)
   for at, contract in @contracts {
     invariant every total in totals { 0 <= total.units <= (at + 1) * money.max_cents }
+    invariant totals.size == @companies.size and every company, total in totals {
+      total.units
+        == @companies[company].loss.units
+          + @contracts[..at].sum(done => if done.reinsurer == company {
+            @cents_paid(done, losses)
+          } else {
+            0
+          })
+    }
 
-    totals[contract.reinsurer] += @payment(contract, subjects[contract.cedent][contract.stage - 1])
+    paid = @payment(contract, subjects[contract.cedent][contract.stage - 1])
+    prove paid.units == @cents_paid(contract, losses)
+    totals[contract.reinsurer] += paid
   }
 
   totals
@@ -327,6 +352,15 @@ pub spec fn is_at_most(smaller: [Money], larger: [Money]) -> Bool {
 
 pub spec fn Market.is_consistent(self, losses: Losses) -> Bool {
   @leads_to(losses.claimed_for, losses.gross) and is_at_most(losses.claimed_for, losses.gross)
+}
+
+// Whether the other market differs only in that some companies' own losses are larger.
+pub spec fn Market.loses_no_more_than(self, other: Market) -> Bool {
+  @contracts == other.contracts
+    and @companies.size == other.companies.size
+    and every at, company in @companies {
+      company.loss <= other.companies[at].loss and company.pays == other.companies[at].pays
+    }
 }
 
 // Whether every contract leads to a company in a higher tier. Such tiers exist unless there's a

@@ -3,7 +3,8 @@ import json { Json }
 import sql { Row }
 import ./cover { Cover }
 import ./market {
-  Company, Contract, Losses, Market, ceded_by_others, cents_at, lost_after, subject_in, total_claim,
+  Company, Contract, Losses, Market, ceded_by_others, cents_at, covers_held, lost_after,
+  lowest_stage_sees_all, stage_claim, stage_fits, subject_in, total_claim,
 }
 import ./money { Money, whole }
 
@@ -60,6 +61,25 @@ pub fn settle(market: Market, max_rounds: Size) -> Outcome {
       subject_of(market.contracts, contract, result.burdens[contract.cedent]),
       market.companies[contract.reinsurer],
     )
+  }
+
+  // A company's lowest stage sees its whole loss. So if it uses just one, all its contracts do.
+  claim every at, contract in market.contracts {
+    if market.contracts.all(
+      other => other.cedent != contract.cedent or other.stage >= contract.stage
+    ) {
+      result.recoveries[at].subject.units
+        == result.burdens[contract.cedent].loss.units
+          + result.burdens[contract.cedent].assumed.units
+    }
+  } by {
+    lost = lost_after(market.companies, market.contracts, max_rounds, contract.cedent)
+    lowest_stage_sees_all(market.contracts, contract.cedent, contract.stage, lost)
+  }
+
+  // No part of a loss is claimed twice.
+  claim every at in 0..market.contracts.size {
+    is_claimed_once(market.contracts, result.recoveries, at)
   }
 
   // A company's loss is its own plus what it has paid under contracts.
@@ -153,10 +173,27 @@ pub fn settle(market: Market, max_rounds: Size) -> Outcome {
   })
 
   proof lines_add_up(market, losses, recoveries)
+  proof nothing_is_claimed_twice(market, losses, recoveries)
   proof nothing_is_lost(market, losses, burdens)
   outcome = Outcome { burdens, recoveries }
   proof settled_at_rest(market, max_rounds, losses, outcome)
   outcome
+}
+
+// A larger loss, of any of the companies, never lowers any contract's claim.
+pub proof fn larger_loss_lowers_no_claim(mild: Market, severe: Market, max_rounds: Size) {
+  require mild.loses_no_more_than(severe)
+  claim every at, contract in mild.contracts {
+    settle(mild, max_rounds).recoveries[at].claimed
+      <= settle(severe, max_rounds).recoveries[at].claimed
+  } by {
+    mild.worse_stays_worse(severe, max_rounds)
+    mild.claim_only_grows(
+      contract,
+      lost_after(mild.companies, mild.contracts, max_rounds, contract.cedent),
+      lost_after(severe.companies, severe.contracts, max_rounds, contract.cedent),
+    )
+  }
 }
 
 // The order in which companies and contracts were entered changes no figure. `places` says where
@@ -187,6 +224,11 @@ pub proof fn order_changes_nothing(
     }
   } by {
     same_totals(first, second, places, max_rounds - 1, contract.cedent)
+    same_totals(first, second, places, max_rounds, contract.cedent)
+    lost = lost_after(first.companies, first.contracts, max_rounds, contract.cedent)
+    same_subject(first.contracts, second.contracts, places, contract.cedent, contract.stage, lost)
+    before = lost_after(first.companies, first.contracts, max_rounds - 1, contract.cedent)
+    same_subject(first.contracts, second.contracts, places, contract.cedent, contract.stage, before)
   }
 }
 
@@ -195,6 +237,12 @@ fn recovery_of(market: Market, losses: Losses, contract: Contract) -> Recovery {
   proved require market.contracts.has(contract)
   claim never panics
   claim is_recovery(market, losses, contract, result)
+
+  proof market.claim_only_grows(
+    contract,
+    cents_at(losses.claimed_for, contract.cedent),
+    cents_at(losses.gross, contract.cedent),
+  )
 
   subject = market.subject(contract, losses.gross)
   claimed = contract.cover.claim_for(subject)
@@ -223,6 +271,12 @@ fn burden_of(market: Market, losses: Losses, company: Size, max_rounds: Size) ->
   for at, contract in market.contracts {
     invariant recovered >= 0 and unsettled >= 0 and unpaid >= 0
     invariant recovered.units + unsettled.units + unpaid.units <= at * money.max_cents
+    invariant recovered.units + unsettled.units + unpaid.units
+      == market.contracts[..at].sum(done => if done.cedent == company {
+        done.cents_claimed(market.contracts, cents_at(losses.gross, company))
+      } else {
+        0
+      })
 
     if contract.cedent != company { continue }
     recovery = recovery_of(market, losses, contract)
@@ -288,6 +342,30 @@ spec fn follows_terms(recovery: Recovery, terms: Cover, subject: Int, reinsurer:
     and recovery.paid.units + recovery.unsettled.units + recovery.unpaid.units
       == recovery.claimed.units
     and recovery.is_exhausted == (recovery.claimed == terms.limit)
+}
+
+// The claims in this contract's stage fit within its subject, even with any later stage's subject.
+spec fn is_claimed_once(contracts: [Contract], recoveries: [Recovery], at: Int) -> Bool {
+  if recoveries.size != contracts.size { return false }
+  contract = contracts.get(at) else return false
+  left = recoveries[at].subject.units
+    - claimed_in(contracts, recoveries, contract.cedent, contract.stage)
+  left >= 0 and every later_at, later in contracts {
+    if later.cedent == contract.cedent and later.stage > contract.stage {
+      recoveries[later_at].subject.units <= left
+    }
+  }
+}
+
+spec fn claimed_in(contracts: [Contract], recoveries: [Recovery], company: Int, stage: Int) -> Int {
+  count = min(contracts.size, recoveries.size)
+  range_list(0, count).sum(at => {
+    if 0 <= at < count and contracts[at].cedent == company and contracts[at].stage == stage {
+      recoveries[at].claimed.units
+    } else {
+      0
+    }
+  })
 }
 
 spec fn paid_out(contracts: [Contract], recoveries: [Recovery], company: Int) -> Int {

@@ -68,6 +68,10 @@ fn Snapshot.market(self) -> Market {
   })
 
   proof covers_carry_over(self, links)
+  prove if @is_sound() {
+    every at in 0..members.size { market.has_no_overlap(links, at) }
+  }
+
   Market.of(members, links) else panic("a contract that overlaps is refused when it's entered")
 }
 

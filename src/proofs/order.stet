@@ -78,6 +78,81 @@ proof fn same_sum(
   permutation_sum(contracts.map(contract => moved(contract, places)), others, other_term)
 }
 
+spec fn is_renumbering(contracts: [Contract], others: [Contract], places: [Size]) -> Bool {
+  is_permutation(contracts.map(contract => moved(contract, places)), others)
+    and contracts.all(
+      contract => contract.cedent < places.size and contract.reinsurer < places.size
+    )
+    and every j, later in places {
+      every i in 0..j { places[i] != later }
+    }
+}
+
+proof fn same_subject(
+  contracts: [Contract],
+  others: [Contract],
+  places: [Size],
+  company: Int,
+  stage: Int,
+  cents: Int,
+) {
+  require is_renumbering(contracts, others, places), 0 <= company < places.size, stage >= 1
+  claim subject_in(contracts, company, stage, cents)
+    == subject_in(others, places[company], stage, cents)
+
+  if stage > 1 {
+    same_subject(contracts, others, places, company, stage - 1, cents)
+    (place, below) = (places[company], subject_in(contracts, company, stage - 1, cents))
+    same_sum(
+      contracts,
+      others,
+      places,
+      contract => if contract.cedent == company and contract.stage == stage - 1 {
+        contract.cover.exact_claim(below)
+      } else {
+        0
+      },
+      contract => if contract.cedent == place and contract.stage == stage - 1 {
+        contract.cover.exact_claim(below)
+      } else {
+        0
+      },
+    )
+    prove covers_held(contracts, company, stage - 1).sum(terms => terms.exact_claim(below))
+      == covers_held(others, place, stage - 1).sum(terms => terms.exact_claim(below))
+  }
+}
+
+proof fn same_payments(
+  companies: [Company],
+  contracts: [Contract],
+  other_companies: [Company],
+  others: [Contract],
+  places: [Size],
+  rounds: Int,
+) {
+  require is_reordering(companies, other_companies, places),
+    is_renumbering(contracts, others, places)
+  require every company, place in places {
+    lost_after(companies, contracts, rounds, company)
+      == lost_after(other_companies, others, rounds, place)
+  }
+
+  claim every contract in contracts {
+    lost = lost_after(companies, contracts, rounds, contract.cedent)
+    other = moved(contract, places)
+    other_lost = lost_after(other_companies, others, rounds, other.cedent)
+    contract.cents_claimed(contracts, lost) == other.cents_claimed(others, other_lost)
+      and contract.cents_payable(companies, contracts, lost)
+        == other.cents_payable(other_companies, others, other_lost)
+  } by {
+    cents = lost_after(companies, contracts, rounds, contract.cedent)
+    same_subject(contracts, others, places, contract.cedent, contract.stage, cents)
+    prove cents == lost_after(other_companies, others, rounds, places[contract.cedent])
+    prove companies[contract.reinsurer] == other_companies[places[contract.reinsurer]]
+  }
+}
+
 proof fn same_losses(
   companies: [Company],
   contracts: [Contract],
@@ -99,6 +174,7 @@ proof fn same_losses(
 
   if rounds >= 0 {
     same_losses(companies, contracts, other_companies, other_contracts, places, rounds - 1)
+    same_payments(companies, contracts, other_companies, other_contracts, places, rounds - 1)
     prove every company, place in places {
       lost_after(companies, contracts, rounds, company)
         == lost_after(other_companies, other_contracts, rounds, place)
@@ -142,6 +218,9 @@ proof fn same_totals(first: Market, second: Market, places: [Size], rounds: Int,
   claim claims_after(first, rounds, company) == claims_after(second, rounds, places[company])
 
   same_losses(first.companies, first.contracts, second.companies, second.contracts, places, rounds)
+  same_payments(
+    first.companies, first.contracts, second.companies, second.contracts, places, rounds,
+  )
   place = places[company]
   same_sum(
     first.contracts,

@@ -7,7 +7,13 @@ spec fn is_recovery(
   contract: Contract,
   recovery: Recovery,
 ) -> Bool {
-  recovery.claimed.units
+  recovery.subject.units == subject_in(
+    market.contracts,
+    contract.cedent,
+    contract.stage,
+    cents_at(losses.gross, contract.cedent),
+  )
+    and recovery.claimed.units
       == contract.cents_claimed(market.contracts, cents_at(losses.gross, contract.cedent))
     and recovery.paid.units == market.cents_paid(contract, losses.claimed_for)
     and recovery.paid.units + recovery.unsettled.units == market.cents_paid(contract, losses.gross)
@@ -141,5 +147,30 @@ proof fn lines_add_up(market: Market, losses: Losses, recoveries: [Recovery]) {
     unpaid_to(market.contracts, recoveries, company)
       == total_claim(market.contracts, company, cents_at(losses.gross, company))
         - paid_to(market, company, losses.gross)
+  }
+}
+
+proof fn nothing_is_claimed_twice(market: Market, losses: Losses, recoveries: [Recovery]) {
+  require market.is_consistent(losses), recoveries.size == market.contracts.size
+  require every at, recovery in recoveries {
+    is_recovery(market, losses, market.contracts[at], recovery)
+  }
+
+  claim every at, contract in market.contracts {
+    is_claimed_once(market.contracts, recoveries, at)
+  } by {
+    (cedent, stage) = (contract.cedent, contract.stage)
+    gross = cents_at(losses.gross, cedent)
+    prove gross >= 0
+    claimed = stage_claim(market.contracts, cedent, stage, gross)
+    prove claimed_in(market.contracts, recoveries, cedent, stage) == claimed
+    stage_fits(market.contracts, cedent, stage, stage + 1, gross)
+    prove every later_at, later in market.contracts {
+      if later.cedent == cedent and later.stage > stage {
+        recoveries[later_at].subject.units <= recoveries[at].subject.units - claimed
+      }
+    } by {
+      stage_fits(market.contracts, cedent, stage, later.stage, gross)
+    }
   }
 }
