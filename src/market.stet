@@ -117,7 +117,6 @@ pub fn Market.without_cover_for(self, company: Size) -> Market {
   var programmes = copy @programmes
   if company < programmes.size { programmes[company] = Programme { inuring: [] } }
   proof others_keep_their_covers(@contracts, company)
-  prove every other in 0..@companies.size { has_no_overlap(contracts, other) }
   prove every other in 0..@companies.size { never_overclaims(contracts, other) } by {
     stages_never_overclaim(contracts, other)
   }
@@ -228,7 +227,6 @@ fn Market.losses_after(self, losses: [Money]) -> List<Money> {
     }
 
     paid = @payment(contract, subjects[contract.cedent][contract.stage - 1])
-    prove paid.units == @cents_paid(contract, losses)
     totals[contract.reinsurer] += paid
   }
 

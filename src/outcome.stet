@@ -224,7 +224,6 @@ pub proof fn order_changes_nothing(
     }
   } by {
     same_totals(first, second, places, max_rounds - 1, contract.cedent)
-    same_totals(first, second, places, max_rounds, contract.cedent)
     lost = lost_after(first.companies, first.contracts, max_rounds, contract.cedent)
     same_subject(first.contracts, second.contracts, places, contract.cedent, contract.stage, lost)
     before = lost_after(first.companies, first.contracts, max_rounds - 1, contract.cedent)

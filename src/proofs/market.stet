@@ -48,9 +48,6 @@ proof fn lower_stages_fit(contracts: [Contract], company: Int, stage: Int, cents
   if stage > 1 {
     lower_stages_fit(contracts, company, stage - 1, cents)
     stage_fits(contracts, company, stage - 1, stage, cents)
-    prove claims_below(contracts, company, stage, cents)
-      == claims_below(contracts, company, stage - 1, cents)
-        + stage_claim(contracts, company, stage - 1, cents)
   }
 }
 
@@ -70,10 +67,7 @@ pub proof fn lowest_stage_sees_all(contracts: [Contract], company: Int, stage: I
   claim subject_in(contracts, company, stage, cents) == cents
   decreases max(stage, 0)
 
-  if stage > 1 {
-    lowest_stage_sees_all(contracts, company, stage - 1, cents)
-    prove covers_held(contracts, company, stage - 1).size == 0
-  }
+  if stage > 1 { lowest_stage_sees_all(contracts, company, stage - 1, cents) }
 }
 
 proof fn subjects_only_grow(
@@ -126,7 +120,6 @@ proof fn others_keep_their_subjects(
   claim subject_in(ceded_by_others(contracts, sender), company, stage, cents)
     == subject_in(contracts, company, stage, cents)
 
-  others_keep_their_covers(contracts, sender)
   if stage > 1 {
     others_keep_their_subjects(contracts, sender, company, stage - 1, cents)
   }

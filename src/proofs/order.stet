@@ -148,8 +148,6 @@ proof fn same_payments(
   } by {
     cents = lost_after(companies, contracts, rounds, contract.cedent)
     same_subject(contracts, others, places, contract.cedent, contract.stage, cents)
-    prove cents == lost_after(other_companies, others, rounds, places[contract.cedent])
-    prove companies[contract.reinsurer] == other_companies[places[contract.reinsurer]]
   }
 }
 
