@@ -133,7 +133,7 @@ fn checked_cover(
   )
   if cover.find_overlap(held.map(contract => contract.cover()) + [terms]) is some(loss) {
     fail error.conflict(
-      "The cedent's contracts in stage {new.stage} would cover more than 100% of its loss just above {loss}.",
+      "The cedent's contracts in stage {new.stage} would cover more than 100% of that stage's subject just above {loss}.",
       code: "overlap",
     )
   }
