@@ -14,7 +14,8 @@ Postgres 14 or later has to be installed, and a release's database has to be in 
 
 A release reads ADMIN_TOKEN, DATABASE_URL, HOST, PORT, and HOSTS for the names that it answers to.
 The first start on an older database indexes its names, which takes about 8 seconds for every 100,000
-networks or scenarios.
+networks or scenarios. A build from before there were stages can't start on the database after that.
+Stop any that's still serving before stages are entered, since it would run them side by side.
 
 ## An example
 
@@ -40,6 +41,28 @@ Corsair keeps 8. The layer is exhausted. To give a risk officer a token:
     api /accounts --json '{"name": "Rolf", "role": "risk_officer"}'
     api /accounts/2/token -X POST
 
+## An example with stages
+
+Alpina cedes a 30% quota share to Boreal, and has a layer of 100 above 50 with Corsair on what's left.
+So the share is in stage 1 and the layer in stage 2. Going on from the example above:
+
+    api /networks --json '{"name": "Programme"}'
+    api /networks/2/companies --json '{"name": "Alpina"}'
+    api /networks/2/companies --json '{"name": "Boreal"}'
+    api /networks/2/companies --json '{"name": "Corsair"}'
+    api /networks/2/contracts --json '{"name": "Share", "cedent_id": 4, "reinsurer_id": 5, "share": 0.3, "limit": 1000}'
+    api /networks/2/contracts --json '{"name": "Layer", "cedent_id": 4, "reinsurer_id": 6, "stage": 2, "threshold": 50, "limit": 100}'
+    api /networks/2/scenarios --json '{"name": "Hail", "losses": [{"company_id": 4, "amount": 120}]}'
+    api /networks/2/scenarios/2/runs -X POST
+    api /runs/2
+
+Alpina keeps 50 of its loss of 120, and its `stages` shows each step:
+
+| `stage` | `subject` | `claimed` | `paid` | `unpaid` | `unsettled` |
+|-|-|-|-|-|-|
+| 1 | 120 | 36 | 36 | 0 | 0 |
+| 2 | 84 | 34 | 34 | 0 | 0 |
+
 ## Routes
 
 A `risk_officer` may read, a `modeler` may also write, and only an `admin` may use /accounts. A list
@@ -52,7 +75,7 @@ takes `limit` and `after`, which is the last page's `next`. To retry a write saf
 | /accounts/:id/token | POST, DELETE | |
 | /networks | GET, POST | `name` |
 | /networks/:network/companies | GET, POST, and PUT or DELETE with /:id | `name` |
-| /networks/:network/contracts | GET, POST, and PUT or DELETE with /:id | `name`, `cedent_id`, `reinsurer_id`, `limit`, and `share`, `threshold` or both |
+| /networks/:network/contracts | GET, POST, and PUT or DELETE with /:id | `name`, `cedent_id`, `reinsurer_id`, `limit`, any `stage`, and `share`, `threshold` or both |
 | /networks/:network/scenarios | GET, POST, and GET or DELETE with /:id | `name`, `losses`, and any `failures` |
 | /networks/:network/scenarios/:id/runs | POST | |
 | /networks/:network/runs | GET | |
@@ -68,8 +91,10 @@ A run's `as_of` is when it read its network, and its `created_at` is when it was
 runs are listed by `as_of`, latest first. Both times come from the database's clock, so the order
 relies on that not being set back.
 
-The cedent claims `share` (1 if left out) of its loss above `threshold` (0 if left out), up to
-`limit`. Its loss is its own plus what it has paid to others.
+The cedent claims `share` (1 if left out) of the subject above `threshold` (0 if left out), up to
+`limit`. The subject goes by the contract's `stage`, from 1 to 9 (1 if left out, also in an edit). In
+the cedent's lowest stage, it's its own loss plus what it has paid to others. In each later one, it's
+the subject before less that stage's unrounded claims, paid or not, rounded down to the cent.
 
 | In a company's line | Is |
 |-|-|
@@ -79,18 +104,25 @@ The cedent claims `share` (1 if left out) of its loss above `threshold` (0 if le
 | `unpaid` | The part of `retained` that failed reinsurers owed it |
 | `returned` | How much less it would have paid to others had it passed nothing on, up to `recovered`. It can be zero on a circle, as when other losses would have exhausted the contract that leads back to it anyway |
 | `pays` | The part of each claim that it pays, which is 1 unless it failed |
+| `stages` | Each stage in which it's a cedent, lowest first, with its `subject` and the totals of its contracts' `claimed`, `paid`, `unpaid` and `unsettled` |
 
-In a contract's line, `claimed` is `paid` + `unpaid` + `unsettled`.
+A contract's line has its `stage`, and the `subject` on which its `claimed` was worked out. `claimed`
+is `paid` + `unpaid` + `unsettled`.
 
 ## What's proved, and what's tested
 
 ### Proved
 
 Of the calculation (`settle`, in src/outcome.stet), for any number of rounds and any network of up to
-2,000 contracts in which no company cedes more than 100% of a slice:
+2,000 contracts in which no company cedes more than 100% of a slice in any one stage:
 - It always ends with an answer, and never panics or overflows. Time and memory aren't covered.
 - What the companies keep and what is unsettled add up to the original loss, to the cent.
-- No contract pays beyond its limit, and each claim is the one that its terms give.
+- No contract pays beyond its limit, and each claim is the one that its terms give on its subject.
+- A company's lowest stage has its whole loss as its subject, so one that uses a single stage claims
+  as if there were no stages. A later stage's subject is what the ones below leave, as defined above.
+- No part of a loss is claimed twice: a stage's claims, even with any later stage's subject, are
+  within its own subject.
+- A larger loss, of any of the companies, never lowers any contract's claim.
 - A failed company pays just its stated part of each claim, counting what is unsettled. The rest
   stays with the claimant.
 - No company's burden is below zero, or below what failed reinsurers owed it.
@@ -104,29 +136,31 @@ Of the calculation (`settle`, in src/outcome.stet), for any number of rounds and
 - The order of the companies and the contracts changes no figure.
 
 Of the step from saved rows to a report's lines (src/snapshot.stet):
-- It always gives a report, with a line for each company and contract. Each has its own name, terms,
-  loss and failure, and the calculation's figures after 2,000 rounds.
+- It always gives a report, with a line for each company and contract. Each has its own name, stage,
+  terms, loss and failure, and the calculation's figures after 2,000 rounds.
 - The lines account for every cent of the scenario's losses, keep to the saved limits, and show an
   amount as unpaid only if the scenario names its reinsurer as failed.
 
 Those two assume that the rows are sound: no company is in a list twice, every id names one of the
-network's companies, and there are up to 2,000 contracts with no overlap. The database checks that,
-and no proof does. The proofs start after the rows are read, and stop before the report is totaled
-and saved.
+network's companies, and there are up to 2,000 contracts with no overlap within a stage. The database
+checks that, and no proof does. The proofs start after the rows are read, and stop before the report
+is totaled and saved.
 
 Of the routes: each but /healthz asks for a token. That a token is matched to the right account and
 role is only tested.
 
 ### Checked by the database, whichever route writes
 
-- No company cedes more than 100% of a slice, and a network keeps to its limits on companies,
-  contracts and amounts.
+- No company cedes more than 100% of a slice in a stage, and a network keeps to its limits on
+  companies, contracts, stages and amounts.
 - A report's totals add up to its loss and match its companies' lines, which match its contracts'.
 - A contract's `claimed` is `paid` + `unpaid` + `unsettled`, is within its limit, and reaches it just
   when the line says that it's exhausted.
 - No loss or payment in a line is negative, what's unpaid is retained, and `returned` is within
   `assumed` and `recovered`.
-- A run's `as_of` is never after its `created_at`.
+- In a report that's saved with subjects, a stage's contracts share one, a company's lowest is its
+  `loss` + `assumed`, and a stage's claims and the next subject are together within its own.
+ after its `created_at`.
 - A report's rows can't be changed or deleted. A line can only be added by a transaction that began in
   the microsecond of its run's `created_at`. From a route, that's only the one that saves the run. In
   SQL that's sent by hand, all the transactions of one message begin in the same microsecond.
@@ -135,14 +169,17 @@ role is only tested.
 
 - Reading a network from the database, saving and showing its report, and that the routes accept
   sound contracts. Generated networks are compared with a plain model: up to 6 companies through the
-  server and 12 from saved rows, with any share and amounts up to the largest.
+  server and 12 from saved rows, with any stages, any share and amounts up to the largest.
+- A company's `stages`, which is totaled from the saved contracts' lines whenever it's shown.
 - That a name is taken in any case and however its accents are encoded, even if modelers enter it at
   once, and which characters it may have.
 - The order and paging of runs, including a slow run that a quick one overtakes.
 - That names and reports from an older database still open, and that those names count as taken.
+- That older contracts and reports are in stage 1, and the subjects that those reports show.
 - That the database's rules refuse what they should, and agree with the routes on what an overlap is.
 - Tokens and roles on every route, including a token that ends during a request. Someone without a
   working token can't tell that a scenario was run, and only an admin can tell that an account was
   added.
 - Modelers who work at once, retries, crashes, and that generated requests never get a 500.
-- The largest network, in test/largest.py. Its worst spiral takes 10 to 20 seconds on an idle machine.
+- The largest network, in test/largest.py, and with all nine stages in test/largest_in_stages.py. Its
+  worst spiral takes 5 to 10 seconds on an idle machine, and about twice that in nine stages.
