@@ -22,9 +22,12 @@ None.
 14. Everything that an earlier version saved still opens, with the same figures.
 15. No part of a loss is claimed twice. A stage's claims and the next stage's subject together never
     exceed its own subject.
-16. A larger loss never lowers any contract's claim, even by a cent.
+16. A larger loss never lowers any contract's claim, even by a cent. Nor does a larger `total`.
 17. A network in which each company uses one stage gives the figures that it gave before there were
     stages.
+18. A run with a `total` has the lines of a plain run of a scenario with its parts as the losses, and
+    the same failures. The parts add up to the `total`, and a company with no loss gets none.
+19. No run changes its scenario, and a run without a `total` uses the scenario's own losses.
 
 ## Other rules
 - Everyone with a token sees every network. Networks and accounts can't be renamed or deleted, but
@@ -80,6 +83,17 @@ None.
   now be refused, can't have its terms changed under that name.
 - A company can't be deleted while a contract or a scenario names it.
 - A scenario can't be edited. Deleting it keeps its reports.
+- A run's `total` is spread by the Sainte-Laguë (Webster) method. It's as if the cents were handed out
+  one at a time, each to the company with the highest loss / (2 × its cents so far + 1). A tie goes to
+  the name that's first by code point, so renaming a company can move a cent in later runs.
+- If all the exact shares of a `total` are whole cents, those are the parts. Otherwise a part is usually
+  within a cent of its share, but one large loss among 199 small ones can be off by up to 1.00. Giving
+  the spare cents to the largest remainders would stay closer, but it breaks rule 16.
+- A `total` is an amount above 0, and any other value gets a 400, even an empty one. With a `total`, a
+  scenario whose losses are all 0 gets 409 `no_loss`. Failures and terms aren't scaled.
+- A run's `scenario_loss` is the sum of its scenario's own losses, and may be above the largest amount.
+  A run that an earlier version saved shows its `loss` for it. But a retry of one that it answered gets
+  that first reply, with no `scenario_loss`.
 - A run uses the contracts as they stood at its `as_of`, the moment when it read its network. That's
   never after `created_at`, when it was saved. A run that an earlier version saved shows its
   `created_at` for both. But a retry under an `Idempotency-Key` gets the first reply as it was, so
