@@ -160,7 +160,7 @@ role is only tested.
   `assumed` and `recovered`.
 - In a report that's saved with subjects, a stage's contracts share one, a company's lowest is its
   `loss` + `assumed`, and a stage's claims and the next subject are together within its own.
- after its `created_at`.
+- A run's `as_of` is never after its `created_at`.
 - A report's rows can't be changed or deleted. A line can only be added by a transaction that began in
   the microsecond of its run's `created_at`. From a route, that's only the one that saves the run. In
   SQL that's sent by hand, all the transactions of one message begin in the same microsecond.
