@@ -98,6 +98,25 @@ pub fn report(world: World, rounds: Int) -> Report {
   lines
 }
 
+// ## Another total
+
+// Hands out the cents one at a time, each to the highest loss / (2 * cents so far + 1), and on a tie
+// to the first name.
+pub fn spread(total: Int, losses: [Int], names: [Text]) -> List<Int> {
+  by_name = List.filled_by(names.size, at => at).sorted_by(at => names[at])
+  var parts = List.filled(losses.size, 0)
+  for _ in 0..total {
+    var best = by_name[0]
+    for at in by_name {
+      if losses[at] * (2 * parts[best] + 1) > losses[best] * (2 * parts[at] + 1) { best = at }
+    }
+
+    parts[best] += 1
+  }
+
+  parts
+}
+
 // ## Overlaps
 
 // Whether the deal takes its share of the next cent, on a subject of this much.
