@@ -328,5 +328,7 @@ pub Migrations is db.Schema {
             ) ->> step.cedent)::numeric))
         """,
     ),
+    // Older runs are left with a null, and none of them was resized.
+    db.step("add_run_scenario_loss", "alter table run add column scenario_loss numeric(18, 2)"),
   ]
 }

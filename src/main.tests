@@ -918,6 +918,39 @@ test "older contracts and reports are in stage 1, whatever has become of their c
   })
 }
 
+// ## Another total
+
+// A run's `loss` and `scenario_loss`, which have to be the same wherever it's shown.
+fn sizes_of(made: Reply) -> List<Money> {
+  listed = admin().get("/networks/1/runs")
+  report = admin().get("/runs/{made.int_at("id")}")
+  ["loss", "scenario_loss"].map(name => {
+    expect listed.json_at("items.0.{name}") == made.json_at(name)
+    expect report.json_at(name) == made.json_at(name)
+    json.decode<Money>(made.json_at(name))
+  })
+}
+
+// A run of Flood through the programme, as it was saved before a run could take a total.
+const older_flood: Sql = """
+  insert into network (name) values ('Programme');
+  with heading as (insert into run values (default, 1, 1, 'Flood', 1, now(), 160, 160, 0, now())),
+  burdens as (insert into run_company values (1, 1, 'Alpina', 1, 120, 0, 70, 0, 50, 0, 0),
+    (1, 2, 'Boreal', 1, 40, 36, 0, 0, 76, 0, 0), (1, 3, 'Corsair', 1, 0, 34, 0, 0, 34, 0, 0))
+  insert into run_contract values
+    (1, 1, 'Share', 'Alpina', 'Boreal', 0.3, 0, 1000, 36, 36, 0, 0, false, 1, 120),
+    (1, 2, 'Layer', 'Alpina', 'Corsair', 1, 50, 100, 34, 34, 0, 0, false, 2, 84)
+  """
+
+test "an older run shows its loss as its scenario's" {
+  test_db.run(main, database.Migrations.steps[..36], inserts: [older_flood], () => {
+    report = admin().get("/runs/1")
+    expect sizes_of(report) == [160, 160]
+    expect by_company(report, "loss") == [120, 40, 0]
+    expect by_company(report, "retained") == [50, 76, 34]
+  })
+}
+
 // ## The order of runs
 
 fn moment_at(reply: Reply, path: Str) -> Moment { json.decode<Moment>(reply.json_at(path)) }
@@ -1025,7 +1058,7 @@ test "an older report is as of when it was saved, and a new run is listed above 
     expect admin().get("/runs/1").body
       == `{"id":1,"network_id":1,"scenario_id":1,"scenario_name":"Storm","created_by":1,`
         + `"created_at":"2026-05-01T12:00:00.000003Z","as_of":"2026-05-01T12:00:00.000003Z",`
-        + `"loss":100.00,"retained":100.00,"unsettled":0.00,"companies":[`
+        + `"scenario_loss":100.00,"loss":100.00,"retained":100.00,"unsettled":0.00,"companies":[`
         + `{"company_id":1,"name":"A","pays":1.000000,"loss":100.00,"assumed":0.00,`
         + `"recovered":0.00,"unsettled":0.00,"retained":100.00,"unpaid":0.00,"returned":0.00,`
         + `"stages":[]}],"exhausted_contracts":[]}`

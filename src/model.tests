@@ -100,8 +100,8 @@ pub fn report(world: World, rounds: Int) -> Report {
 
 // ## Another total
 
-// Hands out the cents one at a time, each to the highest loss / (2 * cents so far + 1), and on a tie
-// to the first name.
+// Hands out the cents one at a time, each to the highest loss / (2 * cents so far + 1), and on a
+// tie to the first name.
 pub fn spread(total: Int, losses: [Int], names: [Text]) -> List<Int> {
   by_name = List.filled_by(names.size, at => at).sorted_by(at => names[at])
   var parts = List.filled(losses.size, 0)

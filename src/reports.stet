@@ -31,17 +31,19 @@ pub data Run is Json, Row {
   scenario_name: Text,
   created_by: Int,
   created_at: Moment,
-  as_of: Moment,  // when it read its network
+  as_of: Moment,         // when it read its network
+  scenario_loss: Money,  // the sum of the scenario's own losses
   loss: Money,
   retained: Money,
   unsettled: Money,
 }
 
-// Runs from before `as_of` was recorded show their `created_at` for it.
+// Older runs may have no saved `as_of` or `scenario_loss`, and show their `created_at` and `loss`.
 fn all_runs(reader: Reader) -> sql.Rows<Run> {
   """
     select id, network_id, scenario_id, scenario_name, created_by, created_at,
-      coalesce(as_of, created_at) as as_of, loss, retained, unsettled
+      coalesce(as_of, created_at) as as_of, coalesce(scenario_loss, loss) as scenario_loss,
+      loss, retained, unsettled
     from {access.runs(reader)}
     """
 }
@@ -97,9 +99,10 @@ pub fn save(modeler: Modeler, edit tx: Tx, draft: Draft) -> Run {
   // The `least` is for a clock that was set back during the run.
   run = row.required(tx.execute_one<Run>("""
     insert into {access.runs_to_add(modeler)}
-      (network_id, scenario_id, scenario_name, created_by, as_of, loss, retained, unsettled)
+      (network_id, scenario_id, scenario_name, created_by, as_of,
+        scenario_loss, loss, retained, unsettled)
     values ({draft.network}, {draft.scenario.id}, {draft.scenario.name}, {modeler.account},
-      least({draft.as_of}, now()), {loss}, {retained}, {unsettled})
+      least({draft.as_of}, now()), {loss}, {loss}, {retained}, {unsettled})
     returning *
     """))
 
