@@ -931,6 +931,137 @@ fn sizes_of(made: Reply) -> List<Money> {
   })
 }
 
+// Adds a scenario with a loss for each of the first companies, and returns its id.
+fn add_losses(mia: TestClient, name: Str, amounts: [Money], failures: Str = "[]") -> Int {
+  losses =
+    List.filled_by(amounts.size, at => "\{\"company_id\":{at + 1},\"amount\":{amounts[at]}\}")
+  body = "\{\"name\":\"{name}\",\"losses\":[{losses.join(",")}],\"failures\":{failures}\}"
+  mia.post("/networks/1/scenarios", body).int_at("id")
+}
+
+fn run_at(client: TestClient, scenario: Int, total: Str) -> Reply {
+  client.post("/networks/1/scenarios/{scenario}/runs?total={total}", "")
+}
+
+fn report_of(made: Reply) -> Reply { admin().get("/runs/{made.int_at("id")}") }
+
+fn lines_of(made: Reply) -> Reply { admin().get("/runs/{made.int_at("id")}/contracts") }
+
+fn expect_same_lines(made: Reply, other: Reply) {
+  expect report_of(made).json_at("companies") == report_of(other).json_at("companies")
+  expect lines_of(made).body == lines_of(other).body
+}
+
+test "a scenario runs at a larger or a smaller total, and stays as it was" {
+  with_server(() => {
+    mia = set_up_programme()
+    flood = add_losses(mia, "Flood", [120, 40])
+
+    larger = run_at(mia, flood, "400")
+    expect larger.status() == 201 and sizes_of(larger) == [400, 160]
+    report = report_of(larger)
+    expect by_company(report, "loss") == [300, 100, 0]
+    expect by_company(report, "retained") == [110, 190, 100]
+    expect report.text_at("exhausted_contracts.0.name") == "Layer"
+
+    smaller = report_of(run_at(mia, flood, "80.00"))
+    expect by_company(smaller, "loss") == [60, 20, 0]
+    expect by_company(smaller, "retained") == [42, 38, 0]
+
+    expect mia.get("/networks/1/scenarios/{flood}").json_at("losses")
+      == `[{"company_id":1,"amount":120.00},{"company_id":2,"amount":40.00}]`
+    plain = run(mia)
+    expect sizes_of(plain) == [160, 160]
+      and by_company(report_of(plain), "retained") == [50, 76, 34]
+    same = run_at(mia, flood, "160")
+    expect sizes_of(same) == [160, 160]
+    expect_same_lines(same, plain)
+
+    expect mia.delete("/networks/1/scenarios/{flood}").status() == 204
+    expect report_of(larger).body == report.body
+  })
+}
+
+test "a total scales no failure, and gives nothing to a company whose loss is 0" {
+  with_server(() => {
+    mia = set_up_programme()
+    failures = `[{"company_id":2,"pays":0.25}]`
+    _ = add_losses(mia, "By hand", [300, 100, 0], failures)
+    made = run_at(mia, add_losses(mia, "Flood", [120, 40, 0], failures), "400")
+    expect lines_of(made).contains(`"claimed":90.00,"paid":22.50`)
+    expect by_company(report_of(made), "loss") == [300, 100, 0]
+    expect by_company(report_of(made), "retained") == [177.50, 122.50, 100]
+    expect_same_lines(made, run(mia))
+  })
+}
+
+test "the smallest losses run at the largest total, and the largest at a small one" {
+  with_server(() => {
+    mia = set_up_programme()
+    grown = run_at(mia, add_losses(mia, "Drizzle", [0.03, 0.01]), "1000000000000")
+    expect sizes_of(grown) == [1_000_000_000_000, 0.04]
+    expect by_company(report_of(grown), "loss") == [750_000_000_000, 250_000_000_000, 0]
+
+    shrunk = run_at(mia, add_losses(mia, "Deluge", [1_000_000_000_000, 1_000_000_000_000]), "100")
+    expect sizes_of(shrunk) == [100, 2_000_000_000_000]
+    expect by_company(report_of(shrunk), "loss") == [50, 50, 0]
+  })
+}
+
+test "a total has to be an amount above 0, and needs a loss to spread it over" {
+  with_server(() => {
+    mia = set_up_programme()
+    (calm, flood) = (add_losses(mia, "Calm", [0]), add_losses(mia, "Flood", [120, 40]))
+    for total in ["0", "-1", "1.001", "1000000000000.01", "abc", "", "null", "1,000", "4&total=8"] {
+      reply = run_at(mia, flood, total)
+      expect reply.status() == 400 and reply.text_at("field") == "total"
+    }
+
+    refused = run_at(mia, calm, "400")
+    expect refused.status() == 409 and refused.text_at("code") == "no_loss"
+    expect run_at(mia, 9, "400").status() == 404
+    expect run_at(add_account("rolf", "risk_officer"), flood, "400").status() == 403
+    expect mia.get("/networks/1/runs").int_at("items.size") == 0
+    expect sizes_of(run(mia)) == [0, 0]
+  })
+}
+
+test "an odd cent goes to the same company, in whatever order they were entered" {
+  with_server(() => {
+    _ = admin().post("/networks", named("2027"))
+    for name in each(["A", "B", "C"], ["C", "A", "B"], ["B", "C", "A"]) {
+      _ = admin().post("/networks/1/companies", named(name))
+    }
+
+    report = report_of(run_at(admin(), add_losses(admin(), "Even", [5, 5, 5]), "100"))
+    expect report.text_at("companies.0.name") == "A"
+      and report.json_at("companies.0.loss") == "33.34"
+  })
+}
+
+test "runs of one scenario at once each have their own total" {
+  with_server(() => {
+    mia = set_up_programme()
+    flood = add_losses(mia, "Flood", [120, 40])
+    (larger, plain, smaller) =
+      tasks.all(() => run_at(mia, flood, "400"), () => run(mia), () => run_at(mia, flood, "80"))
+    expect by_company(report_of(larger), "loss") == [300, 100, 0]
+    expect by_company(report_of(plain), "loss") == [120, 40, 0]
+    expect by_company(report_of(smaller), "loss") == [60, 20, 0]
+  })
+}
+
+test "a retry gets the first reply, and its key can't be used for another total" {
+  with_server(() => {
+    mia = set_up_programme()
+    (flood, keyed) = (add_losses(mia, "Flood", [120, 40]), mia.with_header("idempotency-key", "a"))
+    first = run_at(keyed, flood, "400")
+    expect run_at(keyed, flood, "400").body == first.body
+    expect run_at(keyed, flood, "800").text_at("code") == "key_reused"
+    expect mia.get("/networks/1/runs").json_at("items") == "[{first.body}]"
+  })
+}
+
 // A run of Flood through the programme, as it was saved before a run could take a total.
 const older_flood: Sql = """
   insert into network (name) values ('Programme');

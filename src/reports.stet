@@ -17,6 +17,7 @@ import ./money { Fraction, Money }
 import ./networks
 import ./outcome { Burden, Recovery }
 import ./scenarios { Scenario }
+import ./spread { Total }
 
 pub fn add_routes(edit router: http.Router<Bearer>) {
   router.query("GET /networks/:network/runs", list_runs)
@@ -83,6 +84,7 @@ pub data Draft {
   as_of: Moment,
   network: Int,
   scenario: Scenario,
+  total: Total? = none,  // what the scenario's losses were resized to
   companies: List<CompanyLine>,
   contracts: List<ContractLine>,
 }
@@ -91,8 +93,9 @@ data CompanyRow is Row { run_id: Id<Runs>, line: CompanyLine }
 data ContractRow is Row { run_id: Id<Runs>, line: ContractLine }
 
 pub fn save(modeler: Modeler, edit tx: Tx, draft: Draft) -> Run {
-  // The loss comes from the scenario and not from the outcome, so the database can compare them.
-  loss: Money = draft.scenario.losses.sum(each => each.amount)
+  // The loss is what was asked for, and isn't from the outcome, so the database can compare them.
+  scenario_loss: Money = draft.scenario.losses.sum(each => each.amount)
+  loss: Money = draft.total else scenario_loss
   retained = draft.companies.sum(line => line.burden.value.retained)
   unsettled = draft.companies.sum(line => line.burden.value.unsettled)
 
@@ -102,7 +105,7 @@ pub fn save(modeler: Modeler, edit tx: Tx, draft: Draft) -> Run {
       (network_id, scenario_id, scenario_name, created_by, as_of,
         scenario_loss, loss, retained, unsettled)
     values ({draft.network}, {draft.scenario.id}, {draft.scenario.name}, {modeler.account},
-      least({draft.as_of}, now()), {loss}, {loss}, {retained}, {unsettled})
+      least({draft.as_of}, now()), {scenario_loss}, {loss}, {retained}, {unsettled})
     returning *
     """))
 

@@ -1,4 +1,5 @@
 // Runs a scenario against its network's contracts as they stand, and saves the report.
+import error
 import server/db { Tx }
 import server/http { Created }
 import server/row
@@ -9,6 +10,7 @@ import ./contracts
 import ./reports { Draft, Run }
 import ./scenarios
 import ./snapshot { Snapshot }
+import ./spread { Total }
 
 // A run can take seconds, so it's worked out between two transactions and not inside one.
 pub fn add_routes(edit router: http.Router<Bearer>) {
@@ -17,12 +19,17 @@ pub fn add_routes(edit router: http.Router<Bearer>) {
   })
 }
 
+// An empty `total` is refused, and isn't taken for one that was left out.
+data RunQuery { total: Total? }
+RunQuery is http.Query { null_is_none = false }
+
 fn work_out(
   modeler: Modeler,
   take _key: http.CallKey,
   request: http.Request,
   network: Int,
   id: Int,
+  query: RunQuery,
 ) -> Draft {
   snapshot = db.snapshot(tx => Snapshot {
     // The database's clock is the one that all copies of the server share.
@@ -33,7 +40,12 @@ fn work_out(
     contracts: contracts.all_in(edit tx, modeler.caller, network),
   })
 
-  request.compute(() => snapshot.draft())
+  total = query.total else return request.compute(() => snapshot.draft())
+  if not snapshot.scenario.has_loss() {
+    fail error.conflict("This scenario has no loss to spread a total over.", code: "no_loss")
+  }
+
+  request.compute(() => snapshot.draft_at(total))
 }
 
 fn save(modeler: Modeler, edit tx: Tx, draft: Draft) -> Created<Run> {

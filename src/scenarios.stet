@@ -32,6 +32,8 @@ pub data Scenario is Json {
   failures: List<Failure>,
 }
 
+pub fn Scenario.has_loss(self) -> Bool { @losses.any(loss => loss.amount > 0) }
+
 data Heading is Json, Row { id: Id<Scenarios>, name: Text }
 
 type Losses = List<Loss> where not it.is_empty(), "needs at least one loss"

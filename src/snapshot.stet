@@ -8,6 +8,7 @@ import ./money { whole }
 import ./outcome
 import ./reports { CompanyLine, ContractLine, Draft }
 import ./scenarios { Failure, Loss, Scenario }
+import ./spread { Stake, Total }
 
 part proofs/snapshot
 
@@ -155,6 +156,30 @@ pub fn Snapshot.sound_draft(self) -> Draft {
   claim terminates
 
   @draft()
+}
+
+// ## Another total
+
+pub fn Snapshot.draft_at(self, total: Total) -> Draft {
+  require @scenario.has_loss()
+
+  Draft { ..@resized(total).draft(), scenario: @scenario, total }
+}
+
+// This snapshot, with each of its scenario's losses replaced by its part of the total.
+fn Snapshot.resized(self, total: Total) -> Snapshot {
+  require @scenario.has_loss()
+
+  parts = spread.parts_of(total, @stakes())
+  losses = List.filled_by(parts.size, at => Loss { ..@scenario.losses[at], amount: parts[at] })
+  Snapshot { ..self, scenario: Scenario { ..@scenario, losses } }
+}
+
+fn Snapshot.stakes(self) -> List<Stake> {
+  @scenario.losses.map(loss => Stake {
+    name: @companies[@position_of(loss.company_id)].name,
+    loss: loss.amount,
+  })
 }
 
 // ## Terms for the claims

@@ -65,6 +65,52 @@ test "the order of the saved rows changes no line" (seed: u64) {
   expect first.contracts == second.contracts.sorted_by(line => -line.contract_id)
 }
 
+// Its first and last companies have the same loss, so they tie for a cent of a total.
+fn world_with_tie(seed: u64) -> World {
+  var world = model.draw_world(seed, 12, stages: 3).accepted()
+  world.losses[0] = max(world.losses[0], 1)
+  world.losses[world.losses.size - 1] = world.losses[0]
+  world
+}
+
+fn draw_total(edit rng: random.Rng) -> Total {
+  Money.units(1 + rng.below(10.pow(1 + rng.below(14)) - 1))
+}
+
+test "a report at another total agrees with the model" (seed: u64, size: u8) {
+  (world, cents) = (world_with_tie(seed), 1 + 7 * Int(size))
+  draft = snapshot_of(world).draft_at(Money.units(cents))
+  losses = model.spread(cents, world.losses, draft.companies.map(line => line.name))
+  burdens = draft.companies.map(line => line.burden.value)
+  recoveries = draft.contracts.map(line => line.recovery.value)
+  expect figures(Outcome { burdens, recoveries }) == model.report(World { ..world, losses }, 2000)
+}
+
+test "the order in which companies were entered changes no part of a total" (seed: u64) {
+  var rng = random.new(seed)
+  (world, total) = (World { ..world_with_tie(seed), deals: [] }, draw_total(edit rng))
+  saved = snapshot_of(world)
+
+  // Each name keeps its loss, and gets another position and id.
+  var mirrored = snapshot_of(World { ..world, losses: world.losses.reversed() })
+  for at, company in saved.companies.reversed() { mirrored.companies[at].name = company.name }
+  expect saved.draft_at(total).companies.map(line => (line.name, line.burden))
+    == mirrored.draft_at(total).companies.map(line => (line.name, line.burden)).reversed()
+}
+
+test "one more cent in the total lowers no loss and no claim" (seed: u64) {
+  var rng = random.new(seed)
+  (saved, total) = (snapshot_of(world_with_tie(seed)), draw_total(edit rng))
+  (smaller, larger) = (saved.draft_at(total), saved.draft_at(total + 0.01))
+  for at, line in smaller.companies {
+    expect line.burden.value.loss <= larger.companies[at].burden.value.loss
+  }
+
+  for at, line in smaller.contracts {
+    expect line.recovery.value.claimed <= larger.contracts[at].recovery.value.claimed
+  }
+}
+
 test "generated worlds have spirals, failures, exhausted contracts and huge totals" {
   stages = each(1, 2, 9)
   drafts = List.filled_by(
