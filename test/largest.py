@@ -63,11 +63,11 @@ def fill_network(programme):
     return ids
 
 
-def run(name, ids, amount, failures, meanwhile=()):
+def run(name, ids, amount, failures, meanwhile=(), total=None):
     losses = [{"company_id": each, "amount": amount} for each in ids]
     scenario = call("/networks/1/scenarios", {"name": name, "losses": losses, "failures": failures}, 201)
     started = time.monotonic()
-    path = f"/networks/1/scenarios/{scenario['id']}/runs"
+    path = f"/networks/1/scenarios/{scenario['id']}/runs" + (f"?total={total}" if total else "")
     with ThreadPoolExecutor(1 + len(meanwhile)) as modelers:
         running = modelers.submit(call, path, {}, 201)
         others = [modelers.submit(other, path) for other in meanwhile]
@@ -83,7 +83,8 @@ def run(name, ids, amount, failures, meanwhile=()):
 
     report = call(f"/runs/{run_id}")
     accounted = sum(line["retained"] + line["unsettled"] for line in report["companies"])
-    assert accounted == report["loss"] == amount * COMPANIES
+    assert accounted == report["loss"] == (total or amount * COMPANIES)
+    assert report["scenario_loss"] == amount * COMPANIES
 
     page = call(f"/runs/{run_id}/contracts")
     lines = page["items"]
@@ -140,6 +141,12 @@ def main():
     failures = [{"company_id": each, "pays": 0.999999} for each in ids]
     ruin = run("Largest losses", ids, LARGEST, failures)
     assert ruin["unsettled"] == 0 and len(ruin["exhausted_contracts"]) == CONTRACTS
+
+    # All the losses tie, so the last name is the one that's a cent short.
+    cent, share = Decimal("0.01"), LARGEST // COMPANIES
+    resized = run("Resized", ids, LARGEST, failures, total=LARGEST - cent)
+    parts = [line["loss"] for line in sorted(resized["companies"], key=lambda line: line["name"])]
+    assert parts == [share] * (COMPANIES - 1) + [share - cent]
 
 
 def with_server(scene):
