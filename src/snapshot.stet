@@ -162,13 +162,56 @@ pub fn Snapshot.sound_draft(self) -> Draft {
 
 pub fn Snapshot.draft_at(self, total: Total) -> Draft {
   require @scenario.has_loss()
+  claim result.network == @network and result.scenario == @scenario and result.as_of == @as_of
+  claim result.total == total
+
+  // The lines are those of a plain run with the parts as its losses, so all of `draft`'s claims
+  // hold.
+  claim result.companies == @resized(total).draft().companies
+  claim result.contracts == @resized(total).draft().contracts
+
+  // The report accounts for every cent of the total.
+  claim if @is_sound() {
+    result.companies.sum(
+      line => line.burden.value.retained.units + line.burden.value.unsettled.units
+    ) == total.units
+  }
 
   Draft { ..@resized(total).draft(), scenario: @scenario, total }
+}
+
+// As with `sound_draft`, nothing calls this.
+pub fn Snapshot.sound_draft_at(self, total: Total) -> Draft {
+  proved require @is_sound() and @scenario.has_loss()
+  claim never panics
+  claim terminates
+
+  @draft_at(total)
+}
+
+pub proof fn larger_total_lowers_no_claim(saved: Snapshot, smaller: Total, larger: Total) {
+  require saved.is_sound() and saved.names_differ() and saved.scenario.has_loss()
+  require smaller <= larger
+  claim if saved.draft_at(smaller) returns low and saved.draft_at(larger) returns high {
+    every at, line in low.contracts {
+      line.recovery.value.claimed <= high.contracts[at].recovery.value.claimed
+    }
+  }
+
+  if saved.resized(smaller) returns mild and saved.resized(larger) returns severe {
+    spread.larger_total_lowers_no_part(smaller, larger, saved.stakes())
+    larger_losses_carry_over(mild, severe, mild.market(), severe.market())
+    outcome.larger_loss_lowers_no_claim(mild.market(), severe.market(), 2000)
+  }
 }
 
 // This snapshot, with each of its scenario's losses replaced by its part of the total.
 fn Snapshot.resized(self, total: Total) -> Snapshot {
   require @scenario.has_loss()
+  claim result.differs_only_in_amounts(self)
+  claim result.scenario.losses.map(loss => loss.amount) == spread.parts_of(total, @stakes())
+  claim result.scenario.losses.sum(loss => loss.amount.units) == total.units
+  claim if @is_sound() { result.is_sound() }
 
   parts = spread.parts_of(total, @stakes())
   losses = List.filled_by(parts.size, at => Loss { ..@scenario.losses[at], amount: parts[at] })
@@ -176,6 +219,11 @@ fn Snapshot.resized(self, total: Total) -> Snapshot {
 }
 
 fn Snapshot.stakes(self) -> List<Stake> {
+  claim result.size == @scenario.losses.size
+  claim every at, loss in @scenario.losses {
+    result[at].loss == loss.amount and @is_named(loss.company_id, result[at].name)
+  }
+
   @scenario.losses.map(loss => Stake {
     name: @companies[@position_of(loss.company_id)].name,
     loss: loss.amount,
@@ -203,6 +251,25 @@ spec fn Snapshot.is_sound(self) -> Bool {
     )
     and every company in @companies {
       every stage in 1..10 { cover.fit_at_thresholds(@covers_of(company.id.value, stage)) }
+    }
+}
+
+// The database sees to this too.
+spec fn Snapshot.names_differ(self) -> Bool {
+  every j, later in @companies {
+    every i in 0..j { @companies[i].name != later.name }
+  }
+}
+
+spec fn Snapshot.differs_only_in_amounts(self, other: Snapshot) -> Bool {
+  @as_of == other.as_of
+    and @network == other.network
+    and identical(@companies, other.companies)
+    and identical(@contracts, other.contracts)
+    and @scenario.failures == other.scenario.failures
+    and @scenario.losses.size == other.scenario.losses.size
+    and every at, loss in @scenario.losses {
+      loss.company_id == other.scenario.losses[at].company_id
     }
 }
 
