@@ -67,7 +67,6 @@ pub proof fn order_changes_no_part(total: Total, first: [Stake], second: [Stake]
   before = parts_of(total, first).map(part => part.units)
   after = parts_of(total, second).map(part => part.units)
   moved = places.map(place => before.get(place) else 0)
-  permutation_sum(places, range_list(0, first.size), place => before.get(place) else 0)
   later_has_no_less(second, moved, after)
   later_has_no_less(second, after, moved)
 }

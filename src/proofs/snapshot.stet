@@ -65,26 +65,4 @@ proof fn larger_losses_carry_over(mild: Snapshot, severe: Snapshot, low: Market,
   require mild.has_companies_of(low.companies) and mild.has_contracts_of(low.contracts)
   require severe.has_companies_of(high.companies) and severe.has_contracts_of(high.contracts)
   claim low.loses_no_more_than(high)
-
-  prove every company in mild.companies {
-    loss_of(mild.scenario.losses, company.id.value)
-      <= loss_of(severe.scenario.losses, company.id.value)
-  } by {
-    loss_only_grows(mild.scenario.losses, severe.scenario.losses, company.id.value)
-  }
-
-  prove every at, link in low.contracts { link == high.contracts[at] }
-}
-
-proof fn loss_only_grows(mild: [Loss], severe: [Loss], id: Int) {
-  require mild.size == severe.size
-  require every at, loss in mild {
-    loss.company_id == severe[at].company_id and loss.amount <= severe[at].amount
-  }
-
-  claim loss_of(mild, id) <= loss_of(severe, id)
-
-  if mild.size > 0 {
-    loss_only_grows(mild[..mild.size - 1], severe[..severe.size - 1], id)
-  }
 }
