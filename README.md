@@ -63,6 +63,17 @@ Alpina keeps 50 of its loss of 120, and its `stages` shows each step:
 | 1 | 120 | 36 | 36 | 0 | 0 |
 | 2 | 84 | 34 | 34 | 0 | 0 |
 
+## An example at another total
+
+In a flood, Alpina loses 120 and Boreal 40. To see what the same flood does to that programme at 400:
+
+    api /networks/2/scenarios --json '{"name": "Flood", "losses": [{"company_id": 4, "amount": 120}, {"company_id": 5, "amount": 40}]}'
+    api '/networks/2/scenarios/3/runs?total=400' -X POST
+    api /runs/3
+
+The run's `loss` is 400, and its `scenario_loss` is 160. Alpina's `loss` is 300 and Boreal's 100. Boreal
+keeps 190, Alpina 110 and Corsair 100, and the layer is exhausted. The scenario stays as it was.
+
 ## Routes
 
 A `risk_officer` may read, a `modeler` may also write, and only an `admin` may use /accounts. A list
@@ -77,7 +88,7 @@ takes `limit` and `after`, which is the last page's `next`. To retry a write saf
 | /networks/:network/companies | GET, POST, and PUT or DELETE with /:id | `name` |
 | /networks/:network/contracts | GET, POST, and PUT or DELETE with /:id | `name`, `cedent_id`, `reinsurer_id`, `limit`, any `stage`, and `share`, `threshold` or both |
 | /networks/:network/scenarios | GET, POST, and GET or DELETE with /:id | `name`, `losses`, and any `failures` |
-| /networks/:network/scenarios/:id/runs | POST | |
+| /networks/:network/scenarios/:id/runs | POST, with any `?total=` | |
 | /networks/:network/runs | GET | |
 | /runs/:id | GET the report, heaviest burden first | |
 | /runs/:id/contracts | GET every contract's line | |
@@ -90,6 +101,11 @@ invisible character (one that Unicode calls default ignorable). Other look-alike
 A run's `as_of` is when it read its network, and its `created_at` is when it was saved. A network's
 runs are listed by `as_of`, latest first. Both times come from the database's clock, so the order
 relies on that not being set back.
+
+A `total` is an amount above 0. The run spreads it over the companies in proportion to their losses in
+the scenario, in whole cents, and NOTES.md gives the rounding. Failures and terms aren't scaled. If all
+the losses are 0, it gets 409 `no_loss`. A run's `scenario_loss` is the sum of the scenario's own losses,
+so it differs from its `loss` only if it was resized.
 
 The cedent claims `share` (1 if left out) of the subject above `threshold` (0 if left out), up to
 `limit`. The subject goes by the contract's `stage`, from 1 to 9 (1 if left out, also in an edit). In
@@ -141,10 +157,18 @@ Of the step from saved rows to a report's lines (src/snapshot.stet):
 - The lines account for every cent of the scenario's losses, keep to the saved limits, and show an
   amount as unpaid only if the scenario names its reinsurer as failed.
 
-Those two assume that the rows are sound: no company is in a list twice, every id names one of the
-network's companies, and there are up to 2,000 contracts with no overlap within a stage. The database
-checks that, and no proof does. The proofs start after the rows are read, and stop before the report
-is totaled and saved.
+Of a run with a `total`, if its scenario has a loss (src/spread.stet and src/snapshot.stet):
+- It always gives a report, whose lines are those of a plain run with the parts as the losses, and the
+  same failures and contracts. So all of the above holds, and they account for every cent of the total.
+- The parts follow NOTES.md's rounding, and a company with no loss gets none. A part is off its exact
+  share by at most half a cent, and half a cent more for each of the scenario's losses.
+- A larger total never lowers any company's part, or any contract's claim.
+- The order of the losses changes no part.
+
+Those two lists assume that the rows are sound: no company is in a list twice or has another's exact
+name, every id names one of the network's companies, and there are up to 2,000 contracts with no
+overlap within a stage. The database checks that, and no proof does. The proofs start after the rows
+are read, and stop before the report is totaled and saved.
 
 Of the routes: each but /healthz asks for a token. That a token is matched to the right account and
 role is only tested.
@@ -171,6 +195,8 @@ role is only tested.
   sound contracts. Generated networks are compared with a plain model: up to 6 companies through the
   server and 12 from saved rows, with any stages, any share and amounts up to the largest.
 - A company's `stages`, which is totaled from the saved contracts' lines whenever it's shown.
+- Reading and refusing a `total`, that shares in whole cents aren't rounded, that a run leaves its
+  scenario alone, and the `scenario_loss` of new and older runs.
 - That a name is taken in any case and however its accents are encoded, even if modelers enter it at
   once, and which characters it may have.
 - The order and paging of runs, including a slow run that a quick one overtakes.
@@ -181,5 +207,6 @@ role is only tested.
   working token can't tell that a scenario was run, and only an admin can tell that an account was
   added.
 - Modelers who work at once, retries, crashes, and that generated requests never get a 500.
-- The largest network, in test/largest.py, and with all nine stages in test/largest_in_stages.py. Its
-  worst spiral takes 5 to 10 seconds on an idle machine, and about twice that in nine stages.
+- The largest network, in test/largest.py, also at another total, and with all nine stages in
+  test/largest_in_stages.py. Its worst spiral takes 5 to 10 seconds on an idle machine, and about twice
+  that in nine stages.
