@@ -129,6 +129,9 @@ is `paid` + `unpaid` + `unsettled`.
 
 ### Proved
 
+A run goes in rounds. In each, every company claims on its contracts for all that it has lost so far.
+What's still due after the last round is unsettled.
+
 Of the calculation (`settle`, in src/outcome.stet), for any number of rounds and any network of up to
 2,000 contracts in which no company cedes more than 100% of a slice in any one stage:
 - It always ends with an answer, and never panics or overflows. Time and memory aren't covered.
@@ -136,39 +139,42 @@ Of the calculation (`settle`, in src/outcome.stet), for any number of rounds and
 - No contract pays beyond its limit, and each claim is the one that its terms give on its subject.
 - A company's lowest stage has its whole loss as its subject, so one that uses a single stage claims
   as if there were no stages. A later stage's subject is what the ones below leave, as defined above.
-- No part of a loss is claimed twice: a stage's claims, even with any later stage's subject, are
-  within its own subject.
+- No part of a loss is claimed twice: a stage's claims plus any later stage's subject never exceed its
+  own subject.
 - A larger loss, of any of the companies, never lowers any contract's claim.
 - A failed company pays just its stated part of each claim, counting what is unsettled. The rest
   stays with the claimant.
 - No company's burden is below zero, or below what failed reinsurers owed it.
 - A company's `assumed`, `recovered`, `unsettled` and `unpaid` are the totals of its contracts' lines.
-- The payments are those of all the rounds. An amount is unsettled only if money moved in every one
-  of them, so never in a network with no circle and no chain as long as the rounds.
+- A run never stops early while money is still moving. An amount is unsettled only if money moved in
+  every round. That takes a circle, or a chain with at least as many contracts as there are rounds.
 - A circle pays no more than the loss forces it to: no way of honoring every contract has any company
   pay less.
 - `returned` is what a company would have been spared had it ceded nothing, up to `recovered`. It lies
   between zero and `assumed`, and is zero for a company that isn't on a circle.
 - The order of the companies and the contracts changes no figure.
 
-Of the step from saved rows to a report's lines (src/snapshot.stet):
-- It always gives a report, with a line for each company and contract. Each has its own name, stage,
-  terms, loss and failure, and the calculation's figures after 2,000 rounds.
+Of turning a saved network and scenario into a report (src/snapshot.stet):
+- It always gives a report, with the calculation's figures after 2,000 rounds. Each company has a line
+  with its own name, loss and failure, and each contract has one with its own name, stage and terms.
 - The lines account for every cent of the scenario's losses, keep to the saved limits, and show an
   amount as unpaid only if the scenario names its reinsurer as failed.
 
 Of a run with a `total`, if its scenario has a loss (src/spread.stet and src/snapshot.stet):
-- It always gives a report, whose lines are those of a plain run with the parts as the losses, and the
-  same failures and contracts. So all of the above holds, and they account for every cent of the total.
-- The parts follow NOTES.md's rounding, and a company with no loss gets none. A part is off its exact
-  share by at most half a cent, and half a cent more for each of the scenario's losses.
-- A larger total never lowers any company's part, or any contract's claim.
+- The total is split into parts that add up to it exactly, by NOTES.md's rounding. A company with no
+  loss gets none.
+- It always gives a report, with the lines of a plain run that has those parts as its losses, and the
+  same failures and contracts. So all of the above holds for it.
+- A part is off its exact share by at most half a cent, and half a cent more for each of the scenario's
+  losses. With 200 losses, that's about 1.00.
+- A larger total never lowers any company's part, or any contract's claim, as long as the network is
+  unchanged. Even renaming a company can move a cent.
 - The order of the losses changes no part.
 
-Those two lists assume that the rows are sound: no company is in a list twice or has another's exact
-name, every id names one of the network's companies, and there are up to 2,000 contracts with no
-overlap within a stage. The database checks that, and no proof does. The proofs start after the rows
-are read, and stop before the report is totaled and saved.
+The last two lists assume that the saved data is sound. No company is in a list twice or has another's
+exact name, every id names one of the network's companies, and there are up to 2,000 contracts with no
+overlap within a stage. The database checks that, and no proof does. The proofs start after the data
+is read, and stop before the report is totaled and saved.
 
 Of the routes: each but /healthz asks for a token. That a token is matched to the right account and
 role is only tested.
