@@ -1,5 +1,48 @@
 # Reviews
 
+## 2027-01-08, of 47266f0
+
+**No bug found.** This looked where the review below didn't. Its six points are still open.
+
+### What was tried
+All of it went through the running server, on Postgres.
+- About 50 spellings of a contract's terms and a failure's `pays`, such as exponents, nulls, quoted
+  numbers and a field given twice. Also 24 names that SQL or Unicode might garble, such as `NULL`, `\N`
+  and U+10FFFF, followed into a report at a `total`.
+- Two copies of the server on one database. 12 modelers added, edited, deleted and ran things in one
+  network for a minute. None of 52,000 requests got a 5xx, and all 1,725 reports added up.
+- Database connections cut at random during 200 runs, each retried under its key. Each was saved once.
+  Also retries after an edit or a deletion, and one key from two accounts.
+- A database that grew to 1.2 million contracts' lines. Saving and reading a report got no slower. After
+  a dump and a restore, five sampled reports read the same, and changing a run was still refused.
+- 200 of the largest spirals at once. 85 were saved, and the rest got a 503 at five minutes and saved
+  nothing. Small runs beside them took about 0.1 seconds. A run whose caller hangs up is still saved.
+- Filling networks with long names in five languages, and with up to 64 callers.
+
+### For the owner to decide
+None of these breaks a stated rule, but each could hurt a user. The likeliest comes first.
+1. **An edit that leaves out `share` makes it 100%.** A contract has a share of 0.3 above 50. A PUT with
+   its name, companies, `"threshold": 50` and `"limit": 120` gets 200, and the share is now 1. README.md
+   gives that default, but says "also in an edit" only of `stage`. And `"share": null` beside a threshold,
+   as from a blank cell, is also saved as 1, while a null `limit` or `pays` gets a 400.
+2. **/healthz says `ok` while the database is down.** After 15 seconds without it, /healthz still got
+   200, though GET /networks had got a 503. A monitor that watches it would miss the outage.
+3. **Tokens can outlive what should end them.** README.md mentions neither case.
+   - After ADMIN_TOKEN is changed, a token from `POST /accounts/1/token` still works as the admin.
+   - Restoring a backup brings back a token that was withdrawn since. It also gives out run ids again:
+     one id was a run at 400 before the restore, and one at 800 after it.
+4. **A large loss can be left partly unsettled in a circle that would end.** A and B cede 0.999 to each
+   other with the largest limits, and A loses 400 million. 54 million is unsettled, so each burden is
+   about 27 million too low. A's `returned` is 172.7 billion, since each pass counts. NOTES.md gives the
+   2,000 rounds.
+5. **`returned` can be 0 where everything goes around,** as README.md says. A and B cede everything to
+   each other with limits of 100, and each loses 100. Each recovers 100 and pays 100, with `returned` 0.
+6. **One 500 came from the limit on a request's CPU time.** 16 callers on two copies entered 2,000
+   contracts, each named with four digits and 48 times U+1FB7 U+0390. One got the 500, and its retry got
+   201. It didn't recur with such names on one copy, or with ordinary names, so it isn't counted as a bug.
+7. **A spiral can be a little slower than README.md's worst.** In the largest network, let each company
+   lose 4 billion and fail, paying 0.999999. That took 12 seconds, and 25 in nine stages.
+
 ## 2027-01-08, of 8061865
 
 **No bug found.**
