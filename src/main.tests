@@ -918,6 +918,65 @@ test "older contracts and reports are in stage 1, whatever has become of their c
   })
 }
 
+// ## Terms that are left out
+
+fn is_refused_for(field: Str, reply: Reply) -> Bool {
+  reply.status() == 400 and reply.text_at("field") == field
+}
+
+// What each company keeps if Alpina loses 150.
+fn kept_of_150(mia: TestClient) -> List<Money> { by_company(run_loss(mia, 150).0, "retained") }
+
+test "an edit has to state a share or a threshold that isn't the default" {
+  with_server(() => {
+    mia = set_up_network()
+    added = cede(mia, "Share", 1, 2, `"share":0.3,"threshold":50,"limit":100`)
+    expect is_refused_for("share", edit_share(mia, `"threshold":50,"limit":120`))
+    expect is_refused_for("threshold", edit_share(mia, `"share":0.3,"limit":120`))
+    expect edit_share(mia, `"limit":120`).text_at("code") == "no_terms"
+    expect mia.get("/networks/1/contracts").json_at("items") == "[{added.body}]"
+    expect kept_of_150(mia) == [120, 30, 0]
+
+    expect edit_share(mia, `"share":1,"threshold":50,"limit":120`).status() == 200
+    expect kept_of_150(mia) == [50, 100, 0]
+    expect edit_share(mia, `"threshold":50,"limit":90`).status() == 200
+    expect kept_of_150(mia) == [60, 90, 0]
+  })
+}
+
+test "an edit has to state a stage that isn't the default" {
+  with_server(() => {
+    mia = set_up_network()
+    terms = `"share":0.5,"threshold":50,"limit":100`
+    _ = cede(mia, "Share", 1, 2, share_terms)
+    _ = cede(mia, "Layer", 1, 3, in_stage(2, terms))
+    expect is_refused_for("stage", edit_layer(mia, terms))
+    expect kept_of_150(mia) == [77.50, 45, 27.50]
+
+    expect edit_layer(mia, in_stage(1, terms)).status() == 200
+    expect kept_of_150(mia) == [55, 45, 50]
+    expect edit_share(mia, share_terms).status() == 200
+  })
+}
+
+test "a null share or threshold isn't taken for the default" {
+  with_server(() => {
+    mia = set_up_network()
+    added = cede(mia, "Share", 1, 2, `"share":1,"threshold":0,"limit":100`)
+    for (field, terms) in [
+      ("share", `"share":null,"threshold":50,"limit":100`),
+      ("threshold", `"share":0.3,"threshold":null,"limit":100`),
+    ] {
+      expect is_refused_for(field, cede(mia, "Blank", 2, 3, terms))
+      expect is_refused_for(field, edit_share(mia, terms))
+    }
+
+    expect mia.get("/networks/1/contracts").json_at("items") == "[{added.body}]"
+    layer = cede(mia, "Layer", 2, 3, layer_terms)
+    expect layer.status() == 201 and layer.contains(`"stage":1,"share":1.000000,"threshold":50.00`)
+  })
+}
+
 // ## Another total
 
 // A run's `loss` and `scenario_loss`, which have to be the same wherever it's shown.
