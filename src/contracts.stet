@@ -89,6 +89,12 @@ fn replace_contract(
   id: Int,
   new: NewContract,
 ) -> Contract {
+  // An edit saves each term as it states it, or else as it was.
+  claim before Tx.save<Contracts, sql.Everyone, Contract>(_, _, saved, edited) {
+    edited.share == (new.share else saved.share)
+      and edited.threshold == (new.threshold else saved.threshold)
+  }
+
   rows = access.contracts_to_edit(modeler, network)
   before = error.found(tx.find<Contract>(rows, id))
   terms = checked_cover(edit tx, modeler.caller, network, new, replaces: id)

@@ -977,6 +977,70 @@ test "a null share or threshold isn't taken for the default" {
   })
 }
 
+// The terms that have a default. Each has that, and another value.
+table Term  | default: Money | other: Money {
+  share     | 1              | 0.3
+  threshold | 0              | 50
+  stage     | 1              | 2
+}
+
+type Stated = left_out | null | default | other
+
+// A body with a limit, and with each Term as `stated` says.
+fn stating(stated: [Stated], limit: Int) -> Text {
+  var terms = "\"limit\":{limit}"
+  for at, term in Term.all {
+    value = match stated[at] {
+      :left_out => continue
+      :null => "null"
+      :default => term.default.text().without_trailing_zeros()
+      :other => term.other.text().without_trailing_zeros()
+    }
+
+    terms.add(",\"{term.name}\":{value}")
+  }
+
+  terms
+}
+
+test "whatever a contract's terms, an edit sets those that it states and changes no other" {
+  with_server(() => {
+    mia = set_up_network()
+    held = Term.all.map(_ => each(Stated.default, Stated.other))
+    _ = cede(mia, "Share", 1, 2, stating(held, 100))
+    for choice in 0..64 {
+      stated = [choice % 4, choice / 4 % 4, choice / 16].map(at => Stated.all[at])
+      before = edit_share(mia, stating(held, 100))
+      reply = edit_share(mia, stating(stated, 120))
+      after = mia.get("/networks/1/contracts")
+
+      var at_fault = List<Text>()
+      for at, term in Term.all {
+        if stated[at] is :null or (stated[at] is :left_out and held[at] is :other) {
+          at_fault.push(term.name)
+        }
+      }
+
+      if stated[..2] == [:left_out, :left_out] and stated[2] is not :null {
+        expect reply.status() == 400 and reply.text_at("code") == "no_terms"
+      } else if not at_fault.is_empty() {
+        expect at_fault.any(field => is_refused_for(field, reply))
+      } else {
+        expect reply.status() == 200 and column(after, "limit") == [120]
+        for at, term in Term.all {
+          wanted = if stated[at] is :left_out { held[at] } else { stated[at] }
+          expect column(after, term.name)
+            == [if wanted is :other { term.other } else { term.default }]
+        }
+
+        continue
+      }
+
+      expect after.json_at("items") == "[{before.body}]"
+    }
+  })
+}
+
 // ## Another total
 
 // A run's `loss` and `scenario_loss`, which have to be the same wherever it's shown.
