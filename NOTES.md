@@ -28,6 +28,7 @@ None.
 18. A run with a `total` has the lines of a plain run of a scenario with its parts as the losses, and
     the same failures. The parts add up to the `total`, and a company with no loss gets none.
 19. No run changes its scenario, and a run without a `total` uses the scenario's own losses.
+20. An edit never changes a term that it doesn't state.
 
 ## Other rules
 - Everyone with a token sees every network. Networks and accounts can't be renamed or deleted, but
@@ -37,9 +38,11 @@ None.
   begun may finish.
 - All amounts are in one currency, with up to two decimal places, and up to 1,000,000,000,000. A
   share has up to six places. More places are refused, and not rounded.
-- A contract has a `stage`, a whole number from 1 to 9. It's 1 if left out, also in an edit, and any
-  other value gets a 400, even null. Stages order one cedent's contracts, lowest first, and gaps
-  don't matter.
+- A contract has a `stage`, a whole number from 1 to 9, and any other value gets a 400. Stages order
+  one cedent's contracts, lowest first, and gaps don't matter.
+- An edit that leaves out both `share` and `threshold` gets `no_terms`, whatever the contract has. One
+  that needs several terms is told of the first of `share`, `threshold` and `stage`. Both come before
+  any 409.
 - A stage's contracts apply side by side, each to the stage's subject. So those that together cover
   more than 100% of any slice of it get 409 `overlap`, which names the stage. Contracts in different
   stages never overlap.

@@ -108,9 +108,12 @@ the losses are 0, it gets 409 `no_loss`. A run's `scenario_loss` is the sum of t
 so it differs from its `loss` only if it was resized.
 
 The cedent claims `share` (1 if left out) of the subject above `threshold` (0 if left out), up to
-`limit`. The subject goes by the contract's `stage`, from 1 to 9 (1 if left out, also in an edit). In
+`limit`. The subject goes by the contract's `stage`, from 1 to 9 (1 if left out). In
 the cedent's lowest stage, it's its own loss plus what it has paid to others. In each later one, it's
 the subject before less that stage's unrounded claims, paid or not, rounded down to the cent.
+
+An edit may leave out `share`, `threshold` or `stage` only if the contract already has that default.
+Otherwise it gets a 400 for that `field`, and changes nothing. A null term always gets a 400.
 
 | In a company's line | Is |
 |-|-|
@@ -178,6 +181,9 @@ is read, and stop before the report is totaled and saved.
 
 Of the routes: each but /healthz asks for a token. That a token is matched to the right account and
 role is only tested.
+
+Of an edit to a contract: it changes `share`, `threshold` or `stage` only to a value that it states.
+Reading its body, and which edits are accepted, are only tested.
 
 ### Checked by the database, whichever route writes
 

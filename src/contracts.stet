@@ -43,14 +43,31 @@ pub fn all_in(edit tx: Tx, reader: Reader, network: Int) -> List<Contract> {
   tx.all<Contract>("select * from {access.contracts(reader, network)} order by id")
 }
 
-data NewContract is Json {
+data NewContract {
   name: Name,
   cedent_id: Int,
   reinsurer_id: Int,
-  stage: Stage = 1,
+  stage: Stage? = none,
   share: Share? = none,
   threshold: Amount? = none,
   limit: Limit,
+}
+
+// A null is refused, and isn't taken for a term that was left out.
+NewContract is Json { null_is_none = false }
+
+data Terms { stage: Stage, cover: Cover }
+
+// Fills in the default of each term that was left out.
+fn NewContract.terms(self) -> Terms {
+  if @share is none and @threshold is none {
+    fail error.bad_request("A contract needs a share, a threshold or both.", code: "no_terms")
+  }
+
+  Terms {
+    stage: @stage else 1,
+    cover: Cover { share: @share else 1, threshold: @threshold else 0, limit: @limit },
+  }
 }
 
 fn add_contract(
@@ -65,14 +82,15 @@ fn add_contract(
     fail error.conflict("A network holds up to {max_contracts} contracts.", code: "network_full")
   }
 
-  terms = checked_cover(edit tx, modeler.caller, network, new, replaces: none)
+  terms = new.terms()
+  check_fits(edit tx, modeler.caller, network, new, terms, replaces: none)
 
   // Without `on conflict`, the loser of a race for the very same name could get another error.
   added = tx.execute_one<Contract>("""
     insert into {rows}
       (network_id, name, cedent_id, reinsurer_id, stage, share, threshold, max_payment)
-    values ({network}, {new.name}, {new.cedent_id}, {new.reinsurer_id}, {new.stage},
-      {terms.share}, {terms.threshold}, {terms.limit})
+    values ({network}, {new.name}, {new.cedent_id}, {new.reinsurer_id}, {terms.stage},
+      {terms.cover.share}, {terms.cover.threshold}, {terms.cover.limit})
     on conflict (network_id, name) do nothing returning *
     """)
   Created(added else fail name_taken())
@@ -93,38 +111,48 @@ fn replace_contract(
   claim before Tx.save<Contracts, sql.Everyone, Contract>(_, _, saved, edited) {
     edited.share == (new.share else saved.share)
       and edited.threshold == (new.threshold else saved.threshold)
+      and edited.stage == (new.stage else saved.stage)
   }
 
   rows = access.contracts_to_edit(modeler, network)
   before = error.found(tx.find<Contract>(rows, id))
-  terms = checked_cover(edit tx, modeler.caller, network, new, replaces: id)
+  terms = new.terms()
+  if new.share is none and terms.cover.share != before.share { fail needed("share") }
+  if new.threshold is none and terms.cover.threshold != before.threshold {
+    fail needed("threshold")
+  }
+
+  if new.stage is none and terms.stage != before.stage { fail needed("stage") }
+
+  check_fits(edit tx, modeler.caller, network, new, terms, replaces: id)
   after = Contract {
     id: before.id,
     name: Text(new.name),
     cedent_id: new.cedent_id,
     reinsurer_id: new.reinsurer_id,
-    stage: new.stage,
-    share: terms.share,
-    threshold: terms.threshold,
-    limit: terms.limit,
+    stage: terms.stage,
+    share: terms.cover.share,
+    threshold: terms.cover.threshold,
+    limit: terms.cover.limit,
   }
 
   tx.save(rows, before, after)
   after
 }
 
-// Returns a contract's terms, or fails if it can't stand beside the network's other contracts.
-fn checked_cover(
+fn needed(field: Str) -> error.Error {
+  error.with_field(error.bad_request("is needed, since this contract's isn't the default"), field)
+}
+
+// Fails if a contract can't stand beside the network's other contracts.
+fn check_fits(
   edit tx: Tx,
   reader: Reader,
   network: Int,
   new: NewContract,
+  terms: Terms,
   replaces: Int?,
-) -> Cover {
-  if new.share is none and new.threshold is none {
-    fail error.bad_request("A contract needs a share, a threshold or both.", code: "no_terms")
-  }
-
+) {
   if new.cedent_id == new.reinsurer_id {
     fail error.bad_request("A company can't reinsure itself.", code: "same_company")
   }
@@ -133,18 +161,15 @@ fn checked_cover(
   others = access.contracts(reader, network).where("id is distinct from {replaces}")
   if new.name.is_among(tx.all<Text>("select name from {others}")) { fail name_taken() }
 
-  terms = Cover { share: new.share else 1, threshold: new.threshold else 0, limit: new.limit }
   held = tx.all<Contract>(
-    "select * from {others} where cedent_id = {new.cedent_id} and stage = {new.stage}"
+    "select * from {others} where cedent_id = {new.cedent_id} and stage = {terms.stage}"
   )
-  if cover.find_overlap(held.map(contract => contract.cover()) + [terms]) is some(loss) {
+  if cover.find_overlap(held.map(contract => contract.cover()) + [terms.cover]) is some(loss) {
     fail error.conflict(
-      "The cedent's contracts in stage {new.stage} would cover more than 100% of that stage's subject just above {loss}.",
+      "The cedent's contracts in stage {terms.stage} would cover more than 100% of that stage's subject just above {loss}.",
       code: "overlap",
     )
   }
-
-  terms
 }
 
 fn list_contracts(reader: Reader, edit tx: Tx, network: Int, paging: Paging) -> Page<Contract> {

@@ -330,7 +330,7 @@ test "a name is taken just when the same text has been entered, however it's enc
 fn editable_kinds() -> List<(Text, Text)> {
   [
     ("/networks/1/companies", named("NAME")),
-    ("/networks/1/contracts", contract("NAME", 2, 3, `"share":0.1,"limit":5`)),
+    ("/networks/1/contracts", contract("NAME", 2, 3, `"share":0.1,"threshold":0,"limit":5`)),
   ]
 }
 
@@ -375,7 +375,7 @@ test "an edit may change the case of its own name, but not take another's" {
     expect mia.get("/networks/1/companies").text_at("items.0.name") == "ALPINA"
     expect is_taken(mia.put("/networks/1/companies/2", named("alpina")))
 
-    terms = `"share":0.1,"limit":5`
+    terms = `"share":0.1,"threshold":0,"limit":5`
     expect mia.put("/networks/1/contracts/1", contract("LAYER", 1, 2, terms)).status() == 200
     expect mia.get("/networks/1/contracts").text_at("items.0.name") == "LAYER"
     expect is_taken(mia.put("/networks/1/contracts/2", contract("layer", 2, 3, terms)))
@@ -697,7 +697,7 @@ test "contracts overlap only within a stage, whether they're added or moved" {
 
     tenth = `"share":0.1,"limit":1000`
     expect overlaps_in(1, edit_layer(mia, in_stage(1, layer_terms)))
-    expect overlaps_in(1, edit_layer(mia, layer_terms))
+    expect is_refused_for("stage", edit_layer(mia, layer_terms))
     expect overlaps_in(2, cede(mia, "Tenth", 1, 2, in_stage(2, tenth)))
     expect mia.get("/networks/1/contracts").body == before.body
     expect cede(mia, "Tenth", 1, 2, in_stage(3, tenth)).status() == 201
@@ -1786,12 +1786,19 @@ test "no request breaks one of the database's rules, or gets a 500" (seed: reque
   request_search.run(with_server, seed, set_up_team, requests: 150)
 }
 
+// The edits that `two_worlds` makes up don't state all the terms that this contract needs.
+fn try_edit(outsiders: [TestClient]) {
+  body = contract("Layer", 1, 2, `"threshold":20,"limit":40`)
+  for outsider in outsiders { _ = outsider.put("/networks/1/contracts/1", body) }
+}
+
 test "without a working token, nobody can tell that a scenario was run" {
   set_time_limit(5m)
   two_worlds.run(with_server, worlds => {
     (mia, leaver) = (set_up_circle(), add_account("max", "modeler"))
     expect admin().delete("/accounts/3/token").status() == 204
     _ = worlds.secretly(owner: mia, outsiders: [leaver, anonymous()], () => run(mia))
+    try_edit([leaver, anonymous()])
   })
 }
 
@@ -1802,5 +1809,7 @@ test "only an admin can tell who has an account" {
     _ = worlds.secretly(owner: admin(), outsiders: [mia, rolf], () => {
       admin().post("/accounts", `{"name":"Auditor","role":"risk_officer"}`)
     })
+
+    try_edit([mia, rolf])
   })
 }
