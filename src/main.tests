@@ -1149,6 +1149,37 @@ test "a total has to be an amount above 0, and needs a loss to spread it over" {
   })
 }
 
+fn is_told_of_total(reply: Reply) -> Bool {
+  reply.status() == 400 and reply.text_at("error").contains("A run takes only ?total=")
+}
+
+test "a total in the wrong place is refused, and isn't ignored" {
+  with_server(() => {
+    (mia, rolf) = (set_up_programme(), add_account("rolf", "risk_officer"))
+    path = "/networks/1/scenarios/{add_losses(mia, "Flood", [120, 40])}/runs"
+    for (query, body) in [
+      ("", `{"total": 400}`),
+      ("", "total=400"),
+      ("?Total=400", ""),
+      ("?totl=400", ""),
+      ("?total=400&x=1", ""),
+      ("?total=400", `{"total": 800}`),
+    ] {
+      expect is_told_of_total(mia.post(path + query, body))
+      expect rolf.post(path + query, body).status() == 403
+      expect anonymous().post(path + query, body).status() == 401
+    }
+
+    expect is_told_of_total(mia.post(path, "total=400", :form))
+    expect mia.get("/networks/1/runs?x=1").int_at("items.size") == 0
+    for body in ["", `{}`] {
+      (resized, plain) = (mia.post("{path}?total=400", body), mia.post(path, body))
+      expect resized.status() == 201 and resized.json_at("loss") == "400.00"
+      expect plain.status() == 201 and plain.json_at("loss") == "160.00"
+    }
+  })
+}
+
 test "an odd cent goes to the same company, in whatever order they were entered" {
   with_server(() => {
     _ = admin().post("/networks", named("2027"))
