@@ -1180,6 +1180,66 @@ test "a total in the wrong place is refused, and isn't ignored" {
   })
 }
 
+// Each has a query, and the loss that it asks Flood to be run at, if it says nothing else.
+const run_queries: List<(Text, Money?)> = [
+  ("", 160),
+  ("?", 160),
+  ("?total=400", 400),
+  ("?&total=400&", 400),
+  ("?%74otal=4%300", 400),
+  ("?TOTAL=400", none),
+  ("?total+=400", none),
+  ("?total%3D400", none),
+  ("?total%5B%5D=400", none),
+  ("?%2574otal=400", none),
+  ("?%ff=400", none),
+  ("??total=400", none),
+  ("?400", none),
+  ("?=400", none),
+  ("?x=1;total=400", none),
+  ("?limit=&total=400", none),
+  ("?total=400&dry_run", none),
+  ("?total=abc&x=1", none),
+]
+
+// Each has a body, and whether that's empty or an empty JSON object.
+const run_bodies: List<(Text, Bool)> = [
+  ("", true),
+  (`{}`, true),
+  (" \{ \}\r\n", true),
+  (" ", false),
+  ("400", false),
+  ("null", false),
+  ("[]", false),
+  (`"{}"`, false),
+  (`{"total":null}`, false),
+  (`{"":{}}`, false),
+  (`{}{"total":400}`, false),
+  ("\{", false),
+]
+
+test "a run is saved at the total that was asked for, and only if nothing else was sent" {
+  with_server(() => {
+    mia = set_up_programme()
+    path = "/networks/1/scenarios/{add_losses(mia, "Flood", [120, 40])}/runs"
+    body_type = each(scenes.BodyType.all)
+    var asked = List<Money>()
+    for (query, loss) in run_queries {
+      for (body, is_empty) in run_bodies {
+        reply = mia.post(path + query, body, body_type)
+        if loss is some(amount) and is_empty {
+          expect reply.status() == 201
+          asked.push(amount)
+        } else {
+          expect is_told_of_total(reply)
+        }
+      }
+    }
+
+    expect column(mia.get("/networks/1/runs"), "loss") == asked.reversed()
+  })
+}
+
 test "an odd cent goes to the same company, in whatever order they were entered" {
   with_server(() => {
     _ = admin().post("/networks", named("2027"))
