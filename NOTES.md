@@ -29,6 +29,7 @@ None.
     the same failures. The parts add up to the `total`, and a company with no loss gets none.
 19. No run changes its scenario, and a run without a `total` uses the scenario's own losses.
 20. An edit never changes a term that it doesn't state.
+21. A run never ignores its body or its query.
 
 ## Other rules
 - Everyone with a token sees every network. Networks and accounts can't be renamed or deleted, but
@@ -94,6 +95,8 @@ None.
   the spare cents to the largest remainders would stay closer, but it breaks rule 16.
 - A `total` is an amount above 0, and any other value gets a 400, even an empty one. With a `total`, a
   scenario whose losses are all 0 gets 409 `no_loss`. Failures and terms aren't scaled.
+- A run's body of `{}` may have JSON's white space, but white space alone gets the 400. That comes after
+  the token and the role are checked, and before the `total` is read or the scenario is looked for.
 - A run's `scenario_loss` is the sum of its scenario's own losses, and may be above the largest amount.
   A run that an earlier version saved shows its `loss` for it. But a retry of one that it answered gets
   that first reply, with no `scenario_loss`.

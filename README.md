@@ -105,7 +105,8 @@ relies on that not being set back.
 A `total` is an amount above 0. The run spreads it over the companies in proportion to their losses in
 the scenario, in whole cents, and NOTES.md gives the rounding. Failures and terms aren't scaled. If all
 the losses are 0, it gets 409 `no_loss`. A run's `scenario_loss` is the sum of the scenario's own losses,
-so it differs from its `loss` only if it was resized.
+so it differs from its `loss` only if it was resized. A run takes only `?total=`. With any other query
+parameter, or any body but an empty one or `{}`, it gets a 400 and nothing is saved.
 
 The cedent claims `share` (1 if left out) of the subject above `threshold` (0 if left out), up to
 `limit`. The subject goes by the contract's `stage`, from 1 to 9 (1 if left out). In
@@ -207,6 +208,7 @@ Reading its body, and which edits are accepted, are only tested.
   sound contracts. Generated networks are compared with a plain model: up to 6 companies through the
   server and 12 from saved rows, with any stages, any share and amounts up to the largest.
 - A company's `stages`, which is totaled from the saved contracts' lines whenever it's shown.
+- That a run refuses any other query parameter, and a body with anything in it.
 - Reading and refusing a `total`, that shares in whole cents aren't rounded, that a run leaves its
   scenario alone, and the `scenario_loss` of new and older runs.
 - That a name is taken in any case and however its accents are encoded, even if modelers enter it at

@@ -1222,7 +1222,7 @@ test "a run is saved at the total that was asked for, and only if nothing else w
   with_server(() => {
     mia = set_up_programme()
     path = "/networks/1/scenarios/{add_losses(mia, "Flood", [120, 40])}/runs"
-    body_type = each(scenes.BodyType.all)
+    body_type = each(scenes.BodyType.json, :form, :text, :bytes)
     var asked = List<Money>()
     for (query, loss) in run_queries {
       for (body, is_empty) in run_bodies {

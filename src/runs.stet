@@ -1,5 +1,7 @@
 // Runs a scenario against its network's contracts as they stand, and saves the report.
 import error
+import json { Json }
+import url
 import server/db { Tx }
 import server/http { Created }
 import server/row
@@ -23,14 +25,34 @@ pub fn add_routes(edit router: http.Router<Bearer>) {
 data RunQuery { total: Total? }
 RunQuery is http.Query { null_is_none = false }
 
+data NoFields is Json {}
+
+// A report is kept for good, so a total that's misspelled or in the body must not be skipped.
+fn check_only_total(request: http.Request, body: http.Body, fields: http.Later<NoFields>) {
+  (_, query) = request.target().cut('?')
+  if url.parse_query(query else "").any(param => param.name != "total") { fail only_total() }
+  if not body.bytes.is_empty() {
+    _ = fields.read() catch _ { fail only_total() }
+  }
+}
+
+fn only_total() -> error.Error {
+  error.bad_request("A run takes only ?total=, with no other parameter and no body.")
+}
+
 fn work_out(
   modeler: Modeler,
   take _key: http.CallKey,
   request: http.Request,
   network: Int,
   id: Int,
-  query: RunQuery,
+  query: http.Later<RunQuery>,
+  body: http.Body,
+  fields: http.Later<NoFields>,
 ) -> Draft {
+  check_only_total(request, body, fields)
+  asked = query.read()
+
   snapshot = db.snapshot(tx => Snapshot {
     // The database's clock is the one that all copies of the server share.
     as_of: row.required(tx.one<Moment>("select now()")),
@@ -40,7 +62,7 @@ fn work_out(
     contracts: contracts.all_in(edit tx, modeler.caller, network),
   })
 
-  total = query.total else return request.compute(() => snapshot.draft())
+  total = asked.total else return request.compute(() => snapshot.draft())
   if not snapshot.scenario.has_loss() {
     fail error.conflict("This scenario has no loss to spread a total over.", code: "no_loss")
   }
