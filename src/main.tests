@@ -76,6 +76,56 @@ test "an admin who is losing their token can't hold a request open to get anothe
   })
 }
 
+fn is_admin_token(reply: Reply) -> Bool {
+  reply.status() == 409
+    and reply.text_at("code") == "admin_token"
+    and reply.text_at("error").contains("Change that setting")
+}
+
+fn restart_with(token: Str) {
+  kill()
+  Keys.put("ADMIN_TOKEN", token.bytes)
+  start([])
+}
+
+test "the first admin's token can only be changed by its setting" {
+  with_server(() => {
+    (eve, mia) = (add_account("eve", "admin"), add_account("mia", "modeler"))
+    for method in ["POST", "DELETE"] {
+      expect is_admin_token(admin().call(method, "/accounts/1/token", ""))
+      expect is_admin_token(eve.call(method, "/accounts/1/token", ""))
+      expect mia.call(method, "/accounts/1/token", "").status() == 403
+    }
+
+    expect admin().get("/accounts").json_at("items.0")
+      == `{"id":1,"name":"admin","role":"admin","has_token":true}`
+
+    restart_with("the token after a leak")
+    expect admin().get("/accounts").status() == 401
+    expect with_token("admin", "the token after a leak").get("/accounts").status() == 200
+    expect eve.get("/accounts").status() == 200
+  })
+}
+
+// Each account's token is made of its id, 64 times.
+const older_accounts: Sql = """
+  insert into account (name, role) values ('Rolf', 'risk_officer'), ('rolf', 'admin');
+  update account set token_hash = sha256(repeat(id::text, 64)::bytea)
+  """
+
+fn older_client(id: Int) -> TestClient { with_token("account {id}", "{id}".repeat(64)) }
+
+test "a token that an earlier version issued for the first admin has ended, and no other has" {
+  test_db.run(main, database.Migrations.steps[..37], inserts: [older_accounts, older_flood], () => {
+    for id in [2, 3] {
+      expect by_company(older_client(id).get("/runs/1"), "retained") == [50, 76, 34]
+    }
+
+    expect older_client(1).get("/runs/1").status() == 401
+    expect admin().get("/accounts").json_at("items.0.has_token") == "true"
+  })
+}
+
 // ## Networks
 
 test "a risk officer sees the networks that a modeler adds, and can't add one" {
