@@ -330,5 +330,10 @@ pub Migrations is db.Schema {
     ),
     // Older runs are left with a null, and none of them was resized.
     db.step("add_run_scenario_loss", "alter table run add column scenario_loss numeric(18, 2)"),
+    // A stored token would outlive a change of ADMIN_TOKEN.
+    db.step(
+      "refuse_first_admin_token",
+      "alter table account add constraint first_admin_stores_no_token check (id <> 1 or token_hash is null) not valid",
+    ).ignorable(),
   ]
 }

@@ -107,6 +107,55 @@ test "the first admin's token can only be changed by its setting" {
   })
 }
 
+type AccountId = Int where 1 <= it <= 3
+type TokenStep = issue(AccountId) | withdraw(AccountId) | change_setting
+type TokenSteps = List<TokenStep> where it.size <= 8
+
+test "an account has one working token if the list says so, and otherwise none" (
+  steps: TokenSteps,
+) {
+  set_time_limit(120s)
+  with_server(() => {
+    for body in [`{"name":"eve","role":"admin"}`, `{"name":"mia","role":"modeler"}`] {
+      _ = admin().post("/accounts", body)
+    }
+
+    var setting = Text(admin_token), handed_out = List.filled(1, setting)
+    var current: List<Text?> = [setting, none, none]
+    for at, step in steps {
+      boss = with_token("admin", setting)
+      match step {
+        :issue(id) => {
+          reply = boss.post("/accounts/{id}/token", "")
+          if reply.status() == 201 {
+            handed_out.push(reply.text_at("token"))
+            current[id - 1] = reply.text_at("token")
+          }
+        }
+        :withdraw(id) => if boss.delete("/accounts/{id}/token").status() == 204 {
+          current[id - 1] = none
+        }
+        :change_setting => {
+          setting = "the admin's token from step {at}"
+          restart_with(setting)
+          handed_out.push(setting)
+          current[0] = setting
+        }
+      }
+
+      for token in handed_out {
+        status = with_token("holder", token).get("/networks").status()
+        expect status == if current.has(token) { 200 } else { 401 }
+      }
+
+      listed = with_token("admin", setting).get("/accounts")
+      for row, token in current {
+        expect listed.json_at("items.{row}.has_token") == "{token is not none}"
+      }
+    }
+  })
+}
+
 // Each account's token is made of its id, 64 times.
 const older_accounts: Sql = """
   insert into account (name, role) values ('Rolf', 'risk_officer'), ('rolf', 'admin');
@@ -1647,6 +1696,12 @@ test "the database refuses a report whose stages don't fit together" {
 
     for (rule, fault) in faults { expect_breaks(rule, copy_of_report(fault)) }
     expect refusal(copy_of_report("update claims set stage = 3 * stage")) is none
+  })
+}
+
+test "the database refuses a stored token for the first admin" {
+  with_server(() => {
+    expect_breaks("first_admin_stores_no_token", ["update account set token_hash = 'any'"])
   })
 }
 
