@@ -30,10 +30,12 @@ None.
 19. No run changes its scenario, and a run without a `total` uses the scenario's own losses.
 20. An edit never changes a term that it doesn't state.
 21. A run never ignores its body or its query.
+22. Only the current ADMIN_TOKEN acts as account 1.
 
 ## Other rules
 - Everyone with a token sees every network. Networks and accounts can't be renamed or deleted, but
-  a token can be withdrawn. ADMIN_TOKEN always works, as account 1.
+  a token can be withdrawn. A change of ADMIN_TOKEN ends no other account's token, not even one that
+  was issued with the old ADMIN_TOKEN.
 - Withdrawing or replacing a token also stops its requests that are still arriving, and its runs that
   are still being worked out. They get 401 and save nothing. Only a transaction that had already
   begun may finish.

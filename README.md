@@ -93,6 +93,10 @@ takes `limit` and `after`, which is the last page's `next`. To retry a write saf
 | /runs/:id | GET the report, heaviest burden first | |
 | /runs/:id/contracts | GET every contract's line | |
 
+Account 1 has ADMIN_TOKEN and no other token, so its `has_token` is always true, and a POST or DELETE
+on /accounts/1/token gets 409 `admin_token`. After a leak, change the setting and restart every copy.
+Then replace the other accounts' tokens, and withdraw those of any account that you don't know.
+
 Names that differ only in case are the same name, so the second gets 409 `name_taken`. A name gets a
 400 if it has a control character, white space other than single plain spaces between words, or an
 invisible character (one that Unicode calls default ignorable). Other look-alikes, such as a Cyrillic
@@ -198,6 +202,7 @@ Reading its body, and which edits are accepted, are only tested.
 - In a report that's saved with subjects, a stage's contracts share one, a company's lowest is its
   `loss` + `assumed`, and a stage's claims and the next subject are together within its own.
 - A run's `as_of` is never after its `created_at`.
+- No token is stored for account 1.
 - A report's rows can't be changed or deleted. A line can only be added by a transaction that began in
   the microsecond of its run's `created_at`. From a route, that's only the one that saves the run. In
   SQL that's sent by hand, all the transactions of one message begin in the same microsecond.
@@ -220,6 +225,8 @@ Reading its body, and which edits are accepted, are only tested.
 - Tokens and roles on every route, including a token that ends during a request. Someone without a
   working token can't tell that a scenario was run, and only an admin can tell that an account was
   added.
+- That only an account's latest token works, and for account 1 only the current ADMIN_TOKEN, even on
+  an older database.
 - Modelers who work at once, retries, crashes, and that generated requests never get a 500.
 - The largest network, in test/largest.py, also at another total, and with all nine stages in
   test/largest_in_stages.py. Its worst spiral takes 5 to 10 seconds on an idle machine, and about twice

@@ -23,8 +23,8 @@ pub Role is Row
 // Who sent a request, and with which token. ADMIN_TOKEN isn't stored, so it has no hash.
 pub type Bearer { account: Int, token_hash: [u8; 32]? }
 
-// A migration adds this account.
-const admin_id = 1
+// A migration adds this account. Its only token is ADMIN_TOKEN.
+pub const admin_id = 1
 
 data TokenOwner is Row { id: Int, role: Role }
 

@@ -1,4 +1,5 @@
 // An admin adds accounts, and hands out their tokens.
+import error
 import json { Json }
 import sql { Row }
 import server/auth
@@ -6,7 +7,7 @@ import server/db { Page, Tx }
 import server/http { Created }
 import server/row
 import server/verbs { Verbs }
-import ./access { Admin, Bearer, Role }
+import ./access { Admin, Bearer, Role, admin_id }
 import ./inputs { Name, Paging }
 
 pub fn add_routes(edit router: http.Router<Bearer>) {
@@ -37,18 +38,31 @@ fn add_account(admin: Admin, edit tx: Tx, new: NewAccount) -> Created<Added> {
 data Account is Json, Row { id: Int, name: Text, role: Role, has_token: Bool }
 
 fn list_accounts(admin: Admin, edit tx: Tx, paging: Paging) -> Page<Account> {
-  rows: sql.Rows<Account> =
-    "select id, name, role, token_hash is not null as has_token from {access.accounts(admin)}"
+  rows: sql.Rows<Account> = """
+    select id, name, role, (id = {admin_id} or token_hash is not null) as has_token
+    from {access.accounts(admin)}
+    """
   tx.page<Account>(rows, "id", paging.page())
 }
 
 // The account's last token stops working.
 fn replace_token(admin: Admin, edit tx: Tx, id: Int) -> http.Response {
+  check_not_first_admin(id)
   token = auth.new_token()
   tx.must_change("update {access.accounts(admin)} set token_hash = {token.hash} where id = {id}")
   http.json_with_token(201, "token", token)
 }
 
 fn withdraw_token(admin: Admin, edit tx: Tx, id: Int) {
+  check_not_first_admin(id)
   tx.must_change("update {access.accounts(admin)} set token_hash = null where id = {id}")
+}
+
+fn check_not_first_admin(id: Int) {
+  if id == admin_id {
+    fail error.conflict(
+      "This account's only token is ADMIN_TOKEN. Change that setting, and restart the service.",
+      code: "admin_token",
+    )
+  }
 }

@@ -335,5 +335,12 @@ pub Migrations is db.Schema {
       "refuse_first_admin_token",
       "alter table account add constraint first_admin_stores_no_token check (id <> 1 or token_hash is null) not valid",
     ).ignorable(),
+    db.step(
+      "end_first_admin_token",
+      """
+        update account set token_hash = null where id = 1;
+        alter table account validate constraint first_admin_stores_no_token
+        """,
+    ).ignorable(),
   ]
 }
