@@ -32,10 +32,12 @@ fn admin() -> TestClient { with_token("admin", admin_token) }
 
 fn named(name: Str) -> Text { json.object().put("name", name).finish() }
 
+fn open_account(name: Str, role: Str) -> Reply {
+  admin().post("/accounts", json.object().put("name", name).put("role", role).finish())
+}
+
 fn add_account(name: Str, role: Str) -> TestClient {
-  id = admin()
-    .post("/accounts", json.object().put("name", name).put("role", role).finish())
-    .int_at("id")
+  id = open_account(name, role).int_at("id")
   with_token(name, admin().post("/accounts/{id}/token", "").text_at("token"))
 }
 
@@ -116,10 +118,7 @@ test "an account has one working token if the list says so, and otherwise none" 
 ) {
   set_time_limit(120s)
   with_server(() => {
-    for body in [`{"name":"eve","role":"admin"}`, `{"name":"mia","role":"modeler"}`] {
-      _ = admin().post("/accounts", body)
-    }
-
+    _ = (open_account("eve", "admin"), open_account("mia", "modeler"))
     var setting = Text(admin_token), handed_out = List.filled(1, setting)
     var current: List<Text?> = [setting, none, none]
     for at, step in steps {
@@ -644,6 +643,32 @@ test "older scenarios all get keys, however many there are and whatever other ne
     """
   test_db.run(main, database.Migrations.steps[..26], inserts: [saved], () => {
     expect test_db.rows("select count(*) from scenario where name_key = lower(name)") == [["600"]]
+  })
+}
+
+test "no two accounts share a name, whatever their roles, and even if the first has no token" {
+  with_server(() => {
+    expect open_account("Rolf", "risk_officer").status() == 201
+    for role in ["risk_officer", "modeler", "admin"] {
+      for name in ["Rolf", "rolf", "Admin"] { expect is_taken(open_account(name, role)) }
+    }
+
+    expect open_account("Rolf M.", "risk_officer").status() == 201
+    replies = tasks.map_index(16, at => open_account(["Mia", "MIA"][at % 2], "modeler"))
+    expect replies.count(reply => reply.status() == 201) == 1
+    expect replies.count(reply => is_taken(reply)) == 15
+    expect admin().get("/accounts").int_at("items.size") == 4
+  })
+}
+
+test "an older database's twin accounts keep their names and tokens, and count as taken" {
+  test_db.run(main, database.Migrations.steps[..37], inserts: [older_accounts], () => {
+    expect is_taken(open_account("ROLF", "modeler"))
+    expect admin().get("/accounts").json_at("items")
+      == `[{"id":1,"name":"admin","role":"admin","has_token":true},`
+        + `{"id":2,"name":"Rolf","role":"risk_officer","has_token":true},`
+        + `{"id":3,"name":"rolf","role":"admin","has_token":true}]`
+    for id in [2, 3] { expect older_client(id).get("/networks").status() == 200 }
   })
 }
 
