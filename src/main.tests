@@ -408,6 +408,7 @@ test "a name is taken just when the same text has been entered, however it's enc
 
     // Each has a path, a body in which NAME stands for the name, and perhaps a row to rename.
     kinds: List<(Str, Text, Int?)> = [
+      ("/accounts", `{"name":"NAME","role":"modeler"}`, none),
       ("/networks", named("NAME"), none),
       ("/networks/1/companies", named("NAME"), 2),
       ("/networks/1/contracts", contract("NAME", 2, 3, `"share":0.1,"limit":5`), 2),
@@ -415,10 +416,11 @@ test "a name is taken just when the same text has been entered, however it's enc
     ]
 
     for (path, body, row) in kinds {
-      expect mia.post(path, body.replace("NAME", encode(letters, edit rng))).status() == 201
-      expect mia.post(path, body.replace("NAME", encode(other_letters, edit rng))).status() == 201
+      by = caller_of(path, mia)
+      expect by.post(path, body.replace("NAME", encode(letters, edit rng))).status() == 201
+      expect by.post(path, body.replace("NAME", encode(other_letters, edit rng))).status() == 201
       again = body.replace("NAME", encode(letters, edit rng))
-      expect mia.post(path, again).contains("name_taken")
+      expect by.post(path, again).contains("name_taken")
       if row is some(id) { expect mia.put("{path}/{id}", again).contains("name_taken") }
     }
   })
@@ -436,7 +438,25 @@ fn unique_kinds() -> List<(Text, Text)> {
   var kinds = editable_kinds()
   kinds.push(("/networks", named("NAME")))
   kinds.push(("/networks/1/scenarios", storm.replace("Storm", "NAME")))
+  kinds.push(("/accounts", `{"name":"NAME","role":"modeler"}`))
   kinds
+}
+
+// The modeler, unless the path needs an admin.
+fn caller_of(path: Str, modeler: TestClient) -> TestClient {
+  if path == "/accounts" { admin() } else { copy modeler }
+}
+
+// This finds each route by itself, so one that's added later can't be left out of the tests below.
+test "each route that adds something with a name is one of the unique kinds" {
+  with_server(() => {
+    _ = set_up_circle()
+    paths = scenes.served_routes()
+      .filter(((method, _)) => method == "POST")
+      .map(((_, pattern)) => pattern.replace(":network", "1").replace(":id", "1"))
+      .filter(path => admin().post(path, named("")).contains("1 to 100 characters"))
+    expect paths.sorted() == unique_kinds().map(((path, _)) => copy path).sorted()
+  })
 }
 
 fn is_taken(reply: Reply) -> Bool {
@@ -447,13 +467,17 @@ test "a name is taken in any case, but accents and punctuation count" {
   with_server(() => {
     mia = set_up_network()
     for (path, body) in unique_kinds() {
+      caller = caller_of(path, mia)
       for name in ["Zürich Re", "Zurich Re", "Zürich-Re", "Gießen"] {
-        added = mia.post(path, body.replace("NAME", name))
-        expect added.status() == 201 and added.text_at("name") == name
+        added = caller.post(path, body.replace("NAME", name))
+        expect added.status() == 201 and caller.get(path).contains(json.quote(name))
+
+        // A new account's reply has only its id.
+        if path != "/accounts" { expect added.text_at("name") == name }
       }
 
       for name in ["zürich re", "ZU\u{308}RICH RE", "GIESSEN"] {
-        expect is_taken(mia.post(path, body.replace("NAME", name)))
+        expect is_taken(caller.post(path, body.replace("NAME", name)))
       }
     }
 
@@ -486,7 +510,8 @@ test "of modelers who enter one name at once in different cases, just one gets i
     modelers = [set_up_network(), add_account("max", "modeler"), add_account("meg", "modeler")]
     (path, body) = each(unique_kinds())
     replies = simulate(only: [], () => tasks.map_index(3, at => {
-      modelers[at].post(path, body.replace("NAME", ["Gießen", "GIESSEN", "Gießen"][at]))
+      sent = body.replace("NAME", ["Gießen", "GIESSEN", "Gießen"][at])
+      caller_of(path, modelers[at]).post(path, sent)
     }))
 
     expect replies.count(reply => reply.status() == 201) == 1
