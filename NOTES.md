@@ -16,7 +16,7 @@ None.
    it to.
 10. A company's figures in a report are the totals of its contracts' lines.
 11. Every network that can be entered can be run.
-12. No name can be entered that differs only in case from one that's taken, even by two modelers at
+12. No name can be entered that differs only in case from one that's taken, even by two people at
     once.
 13. A run is never listed above one that was asked for while it was being worked out.
 14. Everything that an earlier version saved still opens, with the same figures.
@@ -76,12 +76,13 @@ None.
 - `returned` is never more than `assumed` or `recovered`. One loss can return to each company in a
   circle, so the companies' figures aren't totaled.
 - A network holds up to 200 companies and 2,000 contracts. A company can't reinsure itself.
-- A name has 1 to 100 characters. No two networks share one, and nor do two companies, contracts or
-  scenarios in a network. An accented letter is the same however it's encoded, and is saved and
-  counted in Unicode's composed form (NFC).
+- A name has 1 to 100 characters. No two accounts or networks share one, and nor do two companies,
+  contracts or scenarios in a network. An accented letter is the same however it's encoded, and is
+  saved and counted in Unicode's composed form (NFC).
+- An account's name is taken for good, even while it has no token. Account 1's is "admin".
 - Names that differ only in case, by Unicode's full case folding, are the same name. Accents and
   punctuation count. A name keeps the case that was typed, and an edit may change just that.
-- No name, not even an account's, may have a control character, white space other than the plain
+- No name may have a control character, white space other than the plain
   space, a space at either end, two spaces in a row, or a default ignorable character.
 - Names that were saved before those rules stay as they are, and count as taken. Only their case is
   ignored, so an old "Boreal" with a zero-width space leaves the plain "Boreal" free.

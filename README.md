@@ -14,8 +14,9 @@ Postgres 14 or later has to be installed, and a release's database has to be in 
 
 A release reads ADMIN_TOKEN, DATABASE_URL, HOST, PORT, and HOSTS for the names that it answers to.
 The first start on an older database indexes its names, which takes about 8 seconds for every 100,000
-networks or scenarios. A build from before there were stages can't start on the database after that.
-Stop any that's still serving before stages are entered, since it would run them side by side.
+accounts, networks or scenarios. A build from before there were stages can't start on the database
+after that. Stop any that's still serving before stages are entered, since it would run them side by
+side.
 
 ## An example
 
@@ -216,7 +217,7 @@ Reading its body, and which edits are accepted, are only tested.
 - That a run refuses any other query parameter, and a body with anything in it.
 - Reading and refusing a `total`, that shares in whole cents aren't rounded, that a run leaves its
   scenario alone, and the `scenario_loss` of new and older runs.
-- That a name is taken in any case and however its accents are encoded, even if modelers enter it at
+- That a name is taken in any case and however its accents are encoded, even if several enter it at
   once, and which characters it may have.
 - The order and paging of runs, including a slow run that a quick one overtakes.
 - That names and reports from an older database still open, and that those names count as taken.

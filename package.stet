@@ -8,7 +8,7 @@ limits src/main.stet
   // One file says which rows a statement can reach. Plain SQL can reach any.
   only src/access may use server/tables
   nobody may use db.unchecked
-  only src/name_keys may use src/access.networks_at_startup, src/access.scenarios_at_startup
+  only src/name_keys may use src/access.accounts_at_startup, src/access.networks_at_startup, src/access.scenarios_at_startup
 
   // These callers don't check the token again in the request's transaction. src/access's do.
   nobody may use http.SignedIn.admit, http.Staff.admit, http.MaybeStaff.admit, verbs.HasRole.admit

@@ -175,6 +175,7 @@ pub fn scenarios_to_edit(_: Modeler, network: Int) -> sql.Writable<Scenarios, sq
 }
 
 // These have no caller, so package.stet lets only src/name_keys use them.
+pub fn accounts_at_startup() -> sql.Writable<Accounts, sql.Everyone> { Accounts.rows() }
 pub fn networks_at_startup() -> sql.Writable<Networks, sql.Everyone> { Networks.rows() }
 pub fn scenarios_at_startup() -> sql.Writable<Scenarios, sql.Everyone> { Scenarios.rows() }
 

@@ -5,7 +5,6 @@ import sql { Row }
 import server/auth
 import server/db { Page, Tx }
 import server/http { Created }
-import server/row
 import server/verbs { Verbs }
 import ./access { Admin, Bearer, Role, admin_id }
 import ./inputs { Name, Paging }
@@ -26,13 +25,19 @@ data NewAccount is Json { name: Name, role: Role }
 data Added is Json, Row { id: Int }
 
 fn add_account(admin: Admin, edit tx: Tx, new: NewAccount) -> Created<Added> {
-  Created(
-    row.required(
-      tx.execute_one<Added>(
-        "insert into {access.accounts(admin)} (name, role) values ({new.name}, {new.role}) returning id"
-      )
-    )
-  )
+  rows = access.accounts(admin)
+  keyless_names = tx.all<Text>("select name from {rows} where name_key is null")
+  if new.name.is_among(keyless_names) { fail name_taken() }
+
+  added = tx.execute_one<Added>("""
+    insert into {rows} (name, name_key, role) values ({new.name}, {new.name.key()}, {new.role})
+    on conflict do nothing returning id
+    """)
+  Created(added else fail name_taken())
+}
+
+fn name_taken() -> error.Error {
+  error.conflict("An account has that name.", code: "name_taken")
 }
 
 data Account is Json, Row { id: Int, name: Text, role: Role, has_token: Bool }

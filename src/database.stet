@@ -342,5 +342,7 @@ pub Migrations is db.Schema {
         alter table account validate constraint first_admin_stores_no_token
         """,
     ).ignorable(),
+    db.step("add_account_name_key", "alter table account add column name_key text unique")
+      .ignorable(),
   ]
 }

@@ -694,6 +694,13 @@ test "an older database's twin accounts keep their names and tokens, and count a
         + `{"id":2,"name":"Rolf","role":"risk_officer","has_token":true},`
         + `{"id":3,"name":"rolf","role":"admin","has_token":true}]`
     for id in [2, 3] { expect older_client(id).get("/networks").status() == 200 }
+
+    // Only the second twin is left for each request to compare.
+    expect test_db.rows("select name from account where name_key is null") == [["rolf"]]
+
+    // An older build that's still serving adds accounts with no key.
+    expect refusal(["insert into account (name, role) values ('Mia', 'modeler')"]) is none
+    expect is_taken(open_account("MIA", "modeler"))
   })
 }
 

@@ -1,4 +1,4 @@
-// Gives keys to the names of networks and scenarios that an earlier version saved, which a
+// Gives keys to the names of accounts, networks and scenarios that were saved without one, which a
 // migration can't do. A route compares a new name with each that has no key, so few should be left.
 import sql { Row }
 import unicode
@@ -7,6 +7,12 @@ import ./access
 
 // Of names that are twins, only the first gets the key.
 pub fn fill_in() {
+  accounts = access.accounts_at_startup()
+  fill("select id, name from {accounts} where name_key is null", (id, key) => """
+    update {accounts} set name_key = {key} where id = {id} and not exists (
+      select 1 from {accounts} twin where twin.name_key = {key})
+    """)
+
   networks = access.networks_at_startup()
   fill("select id, name from {networks} where name_key is null", (id, key) => """
     update {networks} set name_key = {key} where id = {id} and not exists (
