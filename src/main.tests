@@ -1919,6 +1919,23 @@ test "a report that was saved before these rules is kept, and closed" {
   })
 }
 
+// ## The health check
+
+fn health() -> Reply { anonymous().get("/healthz") }
+
+test "the health check fails while the database is stopped, and says nothing about it" {
+  with_server(() => {
+    expect health().status() == 200
+    scenes.set_peer("sql", :down)
+    wait(10s)
+    expect health().status() == 503 and health().body == `{"error":"it can't be done now"}`
+
+    scenes.set_peer("sql", :ok)
+    wait(10s)
+    expect health().status() == 200 and admin().get("/networks").status() == 200
+  })
+}
+
 // ## Races, retries and roles
 
 test "a run sees a contract either before or after a change that's made at the same time" {
