@@ -79,7 +79,8 @@ keeps 190, Alpina 110 and Corsair 100, and the layer is exhausted. The scenario 
 
 A `risk_officer` may read, a `modeler` may also write, and only an `admin` may use /accounts. A list
 takes `limit` and `after`, which is the last page's `next`. To retry a write safely, send an
-`Idempotency-Key` header. /healthz needs no token.
+`Idempotency-Key` header. /healthz needs no token. It gets 200 if the database answers a query within
+3 seconds, and otherwise a 503 that gives no reason.
 
 | Path | Methods | Body |
 |-|-|-|
@@ -228,6 +229,7 @@ Reading its body, and which edits are accepted, are only tested.
   added.
 - That only an account's latest token works, and for account 1 only the current ADMIN_TOKEN, even on
   an older database.
+- That /healthz follows the database within 10 seconds, whether that stops, hangs or comes back.
 - Modelers who work at once, retries, crashes, and that generated requests never get a 500.
 - The largest network, in test/largest.py, also at another total, and with all nine stages in
   test/largest_in_stages.py. Its worst spiral takes 5 to 10 seconds on an idle machine, and about twice

@@ -1,7 +1,14 @@
 // The tables, and the rules that the database itself enforces.
+import tasks
 import server/db
 import server/db_rules
 import server/idempotency_sql
+
+// A database that hangs counts as down, soon enough for the health check to say so in 10 seconds.
+pub fn is_answering() -> Bool {
+  _ = tasks.limit_waits(3s, () => db.one<Int>("select 1")) catch _ { return false }
+  true
+}
 
 pub type Migrations {}
 

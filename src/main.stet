@@ -33,7 +33,7 @@ fn add_routes(edit router: http.Router<Bearer>) {
   scenarios.add_routes(edit router)
   runs.add_routes(edit router)
   reports.add_routes(edit router)
-  router.health("/healthz", () => true)
+  router.health("/healthz", database.is_answering)
 }
 
 // HOSTS lists the names that the server answers to, and DATABASE_URL names the database.
