@@ -82,8 +82,8 @@ None.
 - An account's name is taken for good, even while it has no token. Account 1's is "admin".
 - Names that differ only in case, by Unicode's full case folding, are the same name. Accents and
   punctuation count. A name keeps the case that was typed, and an edit may change just that.
-- No name may have a control character, white space other than the plain
-  space, a space at either end, two spaces in a row, or a default ignorable character.
+- No name may have a control character, white space other than the plain space, a space at either end,
+  two spaces in a row, or a default ignorable character.
 - Names that were saved before those rules stay as they are, and count as taken. Only their case is
   ignored, so an old "Boreal" with a zero-width space leaves the plain "Boreal" free.
 - An edit has to give a name that meets the rules. So a contract whose old name has a twin, or would
@@ -98,8 +98,9 @@ None.
   the spare cents to the largest remainders would stay closer, but it breaks rule 16.
 - A `total` is an amount above 0, and any other value gets a 400, even an empty one. With a `total`, a
   scenario whose losses are all 0 gets 409 `no_loss`. Failures and terms aren't scaled.
-- A run's body of `{}` may have JSON's white space, but white space alone gets the 400. That comes after
-  the token and the role are checked, and before the `total` is read or the scenario is looked for.
+- A run's body of `{}` may have JSON's white space, but white space alone gets a 400, like any other
+  body. That comes after the token and the role are checked, and before the `total` is read or the
+  scenario is looked for. A body over 64 KiB gets 413, as on every route.
 - A run's `scenario_loss` is the sum of its scenario's own losses, and may be above the largest amount.
   A run that an earlier version saved shows its `loss` for it. But a retry of one that it answered gets
   that first reply, with no `scenario_loss`.

@@ -115,9 +115,9 @@ so it differs from its `loss` only if it was resized. A run takes only `?total=`
 parameter, or any body but an empty one or `{}`, it gets a 400 and nothing is saved.
 
 The cedent claims `share` (1 if left out) of the subject above `threshold` (0 if left out), up to
-`limit`. The subject goes by the contract's `stage`, from 1 to 9 (1 if left out). In
-the cedent's lowest stage, it's its own loss plus what it has paid to others. In each later one, it's
-the subject before less that stage's unrounded claims, paid or not, rounded down to the cent.
+`limit`. The subject goes by the contract's `stage`, from 1 to 9 (1 if left out). In the cedent's
+lowest stage, it's its own loss plus what it has paid to others. In each later one, it's the subject
+before less that stage's unrounded claims, paid or not, rounded down to the cent.
 
 An edit may leave out `share`, `threshold` or `stage` only if the contract already has that default.
 Otherwise it gets a 400 for that `field`, and changes nothing. A null term always gets a 400.
@@ -190,7 +190,7 @@ Of the routes: each but /healthz asks for a token. That a token is matched to th
 role is only tested.
 
 Of an edit to a contract: it changes `share`, `threshold` or `stage` only to a value that it states.
-Reading its body, and which edits are accepted, are only tested.
+Reading its body, writing the row, and which edits are accepted are only tested.
 
 ### Checked by the database, whichever route writes
 
@@ -215,7 +215,7 @@ Reading its body, and which edits are accepted, are only tested.
   sound contracts. Generated networks are compared with a plain model: up to 6 companies through the
   server and 12 from saved rows, with any stages, any share and amounts up to the largest.
 - A company's `stages`, which is totaled from the saved contracts' lines whenever it's shown.
-- That a run refuses any other query parameter, and a body with anything in it.
+- That a run refuses any query parameter but `total`, and a body with anything in it.
 - Reading and refusing a `total`, that shares in whole cents aren't rounded, that a run leaves its
   scenario alone, and the `scenario_loss` of new and older runs.
 - That a name is taken in any case and however its accents are encoded, even if several enter it at

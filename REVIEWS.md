@@ -1,5 +1,9 @@
 # Reviews
 
+Each review describes the commit that it names. Since then, the later one's points 1 and 2 and the first
+half of its point 3 have been fixed, and so have the earlier one's points 1 and 4. The owner has decided
+that the others call for no change in behavior.
+
 ## 2027-01-08, of 47266f0
 
 **No bug found.** This looked where the review below didn't. Its six points are still open.

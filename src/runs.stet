@@ -25,6 +25,7 @@ pub fn add_routes(edit router: http.Router<Bearer>) {
 data RunQuery { total: Total? }
 RunQuery is http.Query { null_is_none = false }
 
+// This reads `{}` and nothing else, since an unknown field is refused.
 data NoFields is Json {}
 
 // A report is kept for good, so a total that's misspelled or in the body must not be skipped.
