@@ -41,6 +41,20 @@ fn add_account(name: Str, role: Str) -> TestClient {
   with_token(name, admin().post("/accounts/{id}/token", "").text_at("token"))
 }
 
+// Whether the reply is an error with this status, and with any code, field or words that are given.
+fn is_refused(
+  reply: Reply,
+  status: Int,
+  code: Str? = none,
+  field: Str? = none,
+  saying: Str = "",
+) -> Bool {
+  reply.status() == status
+    and (code is none or reply.text_at("code") == code)
+    and (field is none or reply.text_at("field") == field)
+    and reply.text_at("error").contains(saying)
+}
+
 // ## Accounts
 
 test "only an admin hands out tokens, and a token can be replaced or withdrawn" {
@@ -78,12 +92,6 @@ test "an admin who is losing their token can't hold a request open to get anothe
   })
 }
 
-fn is_admin_token(reply: Reply) -> Bool {
-  reply.status() == 409
-    and reply.text_at("code") == "admin_token"
-    and reply.text_at("error").contains("Change that setting")
-}
-
 fn restart_with(token: Str) {
   kill()
   Keys.put("ADMIN_TOKEN", token.bytes)
@@ -94,8 +102,11 @@ test "the first admin's token can only be changed by its setting" {
   with_server(() => {
     (eve, mia) = (add_account("eve", "admin"), add_account("mia", "modeler"))
     for method in ["POST", "DELETE"] {
-      expect is_admin_token(admin().call(method, "/accounts/1/token", ""))
-      expect is_admin_token(eve.call(method, "/accounts/1/token", ""))
+      for caller in [admin(), eve] {
+        reply = caller.call(method, "/accounts/1/token", "")
+        expect is_refused(reply, 409, "admin_token", saying: "Change that setting")
+      }
+
       expect mia.call(method, "/accounts/1/token", "").status() == 403
     }
 
@@ -190,7 +201,7 @@ test "a network needs a token and a name of its own" {
     expect anonymous().post("/networks", named("2027")).status() == 401
     expect with_token("eve", "a guess").post("/networks", named("2027")).status() == 401
     expect admin().post("/networks", named("2027")).text_at("name") == "2027"
-    expect admin().post("/networks", named("2027")).text_at("code") == "name_taken"
+    expect is_refused(admin().post("/networks", named("2027")), 409, "name_taken")
     for name in ["", " 2027", "a\0b"] {
       expect admin().post("/networks", named(name)).status() == 400
     }
@@ -213,8 +224,8 @@ fn set_up_network() -> TestClient {
 test "a company has a name of its own in its network, and can be renamed or deleted" {
   with_server(() => {
     mia = set_up_network()
-    expect mia.post("/networks/1/companies", named("Alpina")).text_at("code") == "name_taken"
-    expect mia.put("/networks/1/companies/2", named("Alpina")).text_at("code") == "name_taken"
+    expect is_refused(mia.post("/networks/1/companies", named("Alpina")), 409, "name_taken")
+    expect is_refused(mia.put("/networks/1/companies/2", named("Alpina")), 409, "name_taken")
     expect mia.put("/networks/1/companies/2", named("Bündner Rück")).status() == 200
     expect mia.delete("/networks/1/companies/3").status() == 204
     expect mia.get("/networks/1/companies").json_at("items")
@@ -226,7 +237,7 @@ test "a company can't be entered again with its umlaut as a separate character" 
   with_server(() => {
     mia = set_up_network()
     expect mia.post("/networks/1/companies", named("Z\u{fc}rich")).status() == 201
-    expect mia.post("/networks/1/companies", named("Zu\u{308}rich")).status() == 409
+    expect is_refused(mia.post("/networks/1/companies", named("Zu\u{308}rich")), 409, "name_taken")
   })
 }
 
@@ -295,10 +306,10 @@ test "a contract needs sound terms, and two companies of its network" {
     _ = mia.post("/networks", named("2028"))
     outsider = mia.post("/networks/2/companies", named("Delta")).int_at("id")
     terms = `"share":0.1,"limit":10`
-    expect cede(mia, "Odd", 1, 1, terms).text_at("code") == "same_company"
-    expect cede(mia, "Odd", 1, outsider, terms).text_at("code") == "unknown_company"
+    expect is_refused(cede(mia, "Odd", 1, 1, terms), 400, "same_company")
+    expect is_refused(cede(mia, "Odd", 1, outsider, terms), 400, "unknown_company")
     expect cede(mia, "Sound", 1, 2, terms).status() == 201
-    expect cede(mia, "Sound", 2, 3, terms).text_at("code") == "name_taken"
+    expect is_refused(cede(mia, "Sound", 2, 3, terms), 409, "name_taken")
   })
 }
 
@@ -307,11 +318,11 @@ test "a company can't cede more than all of a slice, by adding a contract or by 
     mia = set_up_network()
     _ = cede(mia, "Quota", 1, 2, `"share":0.3,"limit":1000`)
     refused = cede(mia, "Layer", 1, 3, `"threshold":100,"limit":70`)
-    expect refused.status() == 409 and refused.contains("just above 100.00")
+    expect is_refused(refused, 409, "overlap", saying: "just above 100.00")
     expect cede(mia, "Layer", 1, 3, `"share":0.7,"threshold":100,"limit":70`).status() == 201
 
     larger = contract("Quota", 1, 2, `"share":0.31,"limit":1000`)
-    expect mia.put("/networks/1/contracts/1", larger).text_at("code") == "overlap"
+    expect is_refused(mia.put("/networks/1/contracts/1", larger), 409, "overlap")
   })
 }
 
@@ -337,7 +348,7 @@ test "a scenario keeps its losses and failures, and its companies, until it's de
   with_server(() => {
     mia = set_up_network()
     expect mia.post("/networks/1/scenarios", storm).status() == 201
-    expect mia.post("/networks/1/scenarios", storm).text_at("code") == "name_taken"
+    expect is_refused(mia.post("/networks/1/scenarios", storm), 409, "name_taken")
     expect mia.get("/networks/1/scenarios").json_at("items") == `[{"id":1,"name":"Storm"}]`
 
     shown = mia.get("/networks/1/scenarios/1")
@@ -420,8 +431,10 @@ test "a name is taken just when the same text has been entered, however it's enc
       expect by.post(path, body.replace("NAME", encode(letters, edit rng))).status() == 201
       expect by.post(path, body.replace("NAME", encode(other_letters, edit rng))).status() == 201
       again = body.replace("NAME", encode(letters, edit rng))
-      expect by.post(path, again).contains("name_taken")
-      if row is some(id) { expect mia.put("{path}/{id}", again).contains("name_taken") }
+      expect is_refused(by.post(path, again), 409, "name_taken")
+      if row is some(id) {
+        expect is_refused(mia.put("{path}/{id}", again), 409, "name_taken")
+      }
     }
   })
 }
@@ -459,10 +472,6 @@ test "each route that adds something with a name is one of the unique kinds" {
   })
 }
 
-fn is_taken(reply: Reply) -> Bool {
-  reply.status() == 409 and reply.text_at("code") == "name_taken"
-}
-
 test "a name is taken in any case, but accents and punctuation count" {
   with_server(() => {
     mia = set_up_network()
@@ -477,7 +486,7 @@ test "a name is taken in any case, but accents and punctuation count" {
       }
 
       for name in ["zürich re", "ZU\u{308}RICH RE", "GIESSEN"] {
-        expect is_taken(caller.post(path, body.replace("NAME", name)))
+        expect is_refused(caller.post(path, body.replace("NAME", name)), 409, "name_taken")
       }
     }
 
@@ -495,12 +504,16 @@ test "an edit may change the case of its own name, but not take another's" {
     mia = set_up_circle()
     expect mia.put("/networks/1/companies/1", named("ALPINA")).status() == 200
     expect mia.get("/networks/1/companies").text_at("items.0.name") == "ALPINA"
-    expect is_taken(mia.put("/networks/1/companies/2", named("alpina")))
+    expect is_refused(mia.put("/networks/1/companies/2", named("alpina")), 409, "name_taken")
 
     terms = `"share":0.1,"threshold":0,"limit":5`
     expect mia.put("/networks/1/contracts/1", contract("LAYER", 1, 2, terms)).status() == 200
     expect mia.get("/networks/1/contracts").text_at("items.0.name") == "LAYER"
-    expect is_taken(mia.put("/networks/1/contracts/2", contract("layer", 2, 3, terms)))
+    expect is_refused(
+      mia.put("/networks/1/contracts/2", contract("layer", 2, 3, terms)),
+      409,
+      "name_taken",
+    )
   })
 }
 
@@ -515,7 +528,7 @@ test "of modelers who enter one name at once in different cases, just one gets i
     }))
 
     expect replies.count(reply => reply.status() == 201) == 1
-    expect replies.count(reply => is_taken(reply)) == 2
+    expect replies.count(reply => is_refused(reply, 409, "name_taken")) == 2
   })
 }
 
@@ -530,7 +543,7 @@ test "of modelers who rename to one name at once, or enter it, just one gets it"
     }))
 
     expect replies.count(reply => reply.status() < 300) == 1
-    expect replies.count(reply => is_taken(reply)) == 2
+    expect replies.count(reply => is_refused(reply, 409, "name_taken")) == 2
   })
 }
 
@@ -562,8 +575,7 @@ test "a name with odd spacing or an invisible character is refused, with the rea
     ] {
       for (method, path, body) in writes {
         reply = admin().call(method, path, body.replace(`"NAME"`, json.quote(name)))
-        expect reply.status() == 400 and reply.text_at("field") == "name"
-        expect reply.text_at("error").contains(reason)
+        expect is_refused(reply, 400, field: "name", saying: reason)
       }
     }
 
@@ -593,7 +605,7 @@ test "an older database's names stay taken, and any that it has twice can be ren
         admin().post("/networks/1/scenarios", storm.replace("Storm", name)),
         cede(admin(), name, 2, 3, `"share":0.1,"limit":5`),
       ] {
-        expect reply.contains("name_taken")
+        expect is_refused(reply, 409, "name_taken")
       }
     }
 
@@ -621,13 +633,13 @@ test "an older database's look-alike names are listed, run and taken, until they
 
     for (path, body) in editable_kinds() {
       for at, name in names { expect admin().get(path).text_at("items.{at}.name") == name }
-      expect is_taken(admin().post(path, body.replace("NAME", "ALPINA")))
-      expect is_taken(admin().put("{path}/2", body.replace("NAME", "alpina")))
+      expect is_refused(admin().post(path, body.replace("NAME", "ALPINA")), 409, "name_taken")
+      expect is_refused(admin().put("{path}/2", body.replace("NAME", "alpina")), 409, "name_taken")
       expect admin().put("{path}/3", body.replace("NAME", "Boreal\u{200b}")).status() == 400
 
       expect admin().put("{path}/2", body.replace("NAME", "Alpina Life")).status() == 200
       expect admin().put("{path}/3", body.replace("NAME", "Boreal")).status() == 200
-      expect is_taken(admin().post(path, body.replace("NAME", "alpina")))
+      expect is_refused(admin().post(path, body.replace("NAME", "alpina")), 409, "name_taken")
     }
   })
 }
@@ -650,10 +662,10 @@ test "an older database's twin networks and scenarios keep their name taken, whi
     )
     expect keyless == [["GIESSEN"], ["GIESSEN"]]
 
-    expect is_taken(admin().post("/networks", named("giessen")))
+    expect is_refused(admin().post("/networks", named("giessen")), 409, "name_taken")
     again = storm.replace("Storm", "giessen")
     for id in each([1, 2], [2, 1]) {
-      expect is_taken(admin().post("/networks/1/scenarios", again))
+      expect is_refused(admin().post("/networks/1/scenarios", again), 409, "name_taken")
       expect admin().delete("/networks/1/scenarios/{id}").status() == 204
     }
 
@@ -675,20 +687,22 @@ test "no two accounts share a name, whatever their roles, and even if the first 
   with_server(() => {
     expect open_account("Rolf", "risk_officer").status() == 201
     for role in ["risk_officer", "modeler", "admin"] {
-      for name in ["Rolf", "rolf", "Admin"] { expect is_taken(open_account(name, role)) }
+      for name in ["Rolf", "rolf", "Admin"] {
+        expect is_refused(open_account(name, role), 409, "name_taken")
+      }
     }
 
     expect open_account("Rolf M.", "risk_officer").status() == 201
     replies = tasks.map_index(16, at => open_account(["Mia", "MIA"][at % 2], "modeler"))
     expect replies.count(reply => reply.status() == 201) == 1
-    expect replies.count(reply => is_taken(reply)) == 15
+    expect replies.count(reply => is_refused(reply, 409, "name_taken")) == 15
     expect admin().get("/accounts").int_at("items.size") == 4
   })
 }
 
 test "an older database's twin accounts keep their names and tokens, and count as taken" {
   test_db.run(main, database.Migrations.steps[..37], inserts: [older_accounts], () => {
-    expect is_taken(open_account("ROLF", "modeler"))
+    expect is_refused(open_account("ROLF", "modeler"), 409, "name_taken")
     expect admin().get("/accounts").json_at("items")
       == `[{"id":1,"name":"admin","role":"admin","has_token":true},`
         + `{"id":2,"name":"Rolf","role":"risk_officer","has_token":true},`
@@ -700,7 +714,7 @@ test "an older database's twin accounts keep their names and tokens, and count a
 
     // An older build that's still serving adds accounts with no key.
     expect refusal(["insert into account (name, role) values ('Mia', 'modeler')"]) is none
-    expect is_taken(open_account("MIA", "modeler"))
+    expect is_refused(open_account("MIA", "modeler"), 409, "name_taken")
   })
 }
 
@@ -839,12 +853,6 @@ fn edit_layer(client: TestClient, terms: Str) -> Reply {
   client.put("/networks/1/contracts/2", contract("Layer", 1, 3, terms))
 }
 
-fn overlaps_in(stage: Int, reply: Reply) -> Bool {
-  reply.status() == 409
-    and reply.text_at("code") == "overlap"
-    and reply.contains("in stage {stage} ")
-}
-
 test "contracts overlap only within a stage, whether they're added or moved" {
   with_server(() => {
     mia = set_up_programme()
@@ -852,9 +860,11 @@ test "contracts overlap only within a stage, whether they're added or moved" {
     expect before.int_at("items.0.stage") == 1 and before.int_at("items.1.stage") == 2
 
     tenth = `"share":0.1,"limit":1000`
-    expect overlaps_in(1, edit_layer(mia, in_stage(1, layer_terms)))
-    expect is_refused_for("stage", edit_layer(mia, layer_terms))
-    expect overlaps_in(2, cede(mia, "Tenth", 1, 2, in_stage(2, tenth)))
+    moved = edit_layer(mia, in_stage(1, layer_terms))
+    expect is_refused(moved, 409, "overlap", saying: "in stage 1 ")
+    expect is_refused(edit_layer(mia, layer_terms), 400, field: "stage")
+    added = cede(mia, "Tenth", 1, 2, in_stage(2, tenth))
+    expect is_refused(added, 409, "overlap", saying: "in stage 2 ")
     expect mia.get("/networks/1/contracts").body == before.body
     expect cede(mia, "Tenth", 1, 2, in_stage(3, tenth)).status() == 201
   })
@@ -866,7 +876,7 @@ test "a stage is a whole number from 1 to 9" {
     for stage in ["0", "10", "-1", "1.5", "null", `"2"`, "true", "99999999999999999999"] {
       terms = "\"stage\":{stage},{layer_terms}"
       for reply in [cede(mia, "Odd", 2, 3, terms), edit_layer(mia, terms)] {
-        expect reply.status() == 400 and reply.text_at("field") == "stage"
+        expect is_refused(reply, 400, field: "stage")
       }
     }
 
@@ -886,7 +896,7 @@ test "of modelers who fill one stage at once, by moving a contract or adding one
     }))
 
     expect replies.count(reply => reply.status() < 300) == 1
-    expect replies.count(reply => overlaps_in(5, reply)) == 2
+    expect replies.count(reply => is_refused(reply, 409, "overlap", saying: "in stage 5 ")) == 2
   })
 }
 
@@ -1076,10 +1086,6 @@ test "older contracts and reports are in stage 1, whatever has become of their c
 
 // ## Terms that are left out
 
-fn is_refused_for(field: Str, reply: Reply) -> Bool {
-  reply.status() == 400 and reply.text_at("field") == field
-}
-
 // What each company keeps if Alpina loses 150.
 fn kept_of_150(mia: TestClient) -> List<Money> { by_company(run_loss(mia, 150).0, "retained") }
 
@@ -1087,9 +1093,9 @@ test "an edit has to state a share or a threshold that isn't the default" {
   with_server(() => {
     mia = set_up_network()
     added = cede(mia, "Share", 1, 2, `"share":0.3,"threshold":50,"limit":100`)
-    expect is_refused_for("share", edit_share(mia, `"threshold":50,"limit":120`))
-    expect is_refused_for("threshold", edit_share(mia, `"share":0.3,"limit":120`))
-    expect edit_share(mia, `"limit":120`).text_at("code") == "no_terms"
+    expect is_refused(edit_share(mia, `"threshold":50,"limit":120`), 400, field: "share")
+    expect is_refused(edit_share(mia, `"share":0.3,"limit":120`), 400, field: "threshold")
+    expect is_refused(edit_share(mia, `"limit":120`), 400, "no_terms")
     expect mia.get("/networks/1/contracts").json_at("items") == "[{added.body}]"
     expect kept_of_150(mia) == [120, 30, 0]
 
@@ -1106,7 +1112,7 @@ test "an edit has to state a stage that isn't the default" {
     terms = `"share":0.5,"threshold":50,"limit":100`
     _ = cede(mia, "Share", 1, 2, share_terms)
     _ = cede(mia, "Layer", 1, 3, in_stage(2, terms))
-    expect is_refused_for("stage", edit_layer(mia, terms))
+    expect is_refused(edit_layer(mia, terms), 400, field: "stage")
     expect kept_of_150(mia) == [77.50, 45, 27.50]
 
     expect edit_layer(mia, in_stage(1, terms)).status() == 200
@@ -1123,8 +1129,8 @@ test "a null share or threshold isn't taken for the default" {
       ("share", `"share":null,"threshold":50,"limit":100`),
       ("threshold", `"share":0.3,"threshold":null,"limit":100`),
     ] {
-      expect is_refused_for(field, cede(mia, "Blank", 2, 3, terms))
-      expect is_refused_for(field, edit_share(mia, terms))
+      expect is_refused(cede(mia, "Blank", 2, 3, terms), 400, field: field)
+      expect is_refused(edit_share(mia, terms), 400, field: field)
     }
 
     expect mia.get("/networks/1/contracts").json_at("items") == "[{added.body}]"
@@ -1178,9 +1184,9 @@ test "whatever a contract's terms, an edit sets those that it states and changes
       }
 
       if stated[..2] == [:left_out, :left_out] and stated[2] is not :null {
-        expect reply.status() == 400 and reply.text_at("code") == "no_terms"
+        expect is_refused(reply, 400, "no_terms")
       } else if not at_fault.is_empty() {
-        expect at_fault.any(field => is_refused_for(field, reply))
+        expect at_fault.any(field => is_refused(reply, 400, field: field))
       } else {
         expect reply.status() == 200 and column(after, "limit") == [120]
         for at, term in Term.all {
@@ -1293,11 +1299,11 @@ test "a total has to be an amount above 0, and needs a loss to spread it over" {
     (calm, flood) = (add_losses(mia, "Calm", [0]), add_losses(mia, "Flood", [120, 40]))
     for total in ["0", "-1", "1.001", "1000000000000.01", "abc", "", "null", "1,000", "4&total=8"] {
       reply = run_at(mia, flood, total)
-      expect reply.status() == 400 and reply.text_at("field") == "total"
+      expect is_refused(reply, 400, field: "total")
     }
 
     refused = run_at(mia, calm, "400")
-    expect refused.status() == 409 and refused.text_at("code") == "no_loss"
+    expect is_refused(refused, 409, "no_loss")
     expect run_at(mia, 9, "400").status() == 404
     expect run_at(add_account("rolf", "risk_officer"), flood, "400").status() == 403
     expect mia.get("/networks/1/runs").int_at("items.size") == 0
@@ -1305,9 +1311,7 @@ test "a total has to be an amount above 0, and needs a loss to spread it over" {
   })
 }
 
-fn is_told_of_total(reply: Reply) -> Bool {
-  reply.status() == 400 and reply.text_at("error").contains("A run takes only ?total=")
-}
+const only_total: Str = "A run takes only ?total="
 
 test "a total in the wrong place is refused, and isn't ignored" {
   with_server(() => {
@@ -1321,12 +1325,12 @@ test "a total in the wrong place is refused, and isn't ignored" {
       ("?total=400&x=1", ""),
       ("?total=400", `{"total": 800}`),
     ] {
-      expect is_told_of_total(mia.post(path + query, body))
+      expect is_refused(mia.post(path + query, body), 400, saying: only_total)
       expect rolf.post(path + query, body).status() == 403
       expect anonymous().post(path + query, body).status() == 401
     }
 
-    expect is_told_of_total(mia.post(path, "total=400", :form))
+    expect is_refused(mia.post(path, "total=400", :form), 400, saying: only_total)
     expect mia.get("/networks/1/runs?x=1").int_at("items.size") == 0
     for body in ["", `{}`] {
       (resized, plain) = (mia.post("{path}?total=400", body), mia.post(path, body))
@@ -1387,7 +1391,7 @@ test "a run is saved at the total that was asked for, and only if nothing else w
           expect reply.status() == 201
           asked.push(amount)
         } else {
-          expect is_told_of_total(reply)
+          expect is_refused(reply, 400, saying: only_total)
         }
       }
     }
@@ -1427,7 +1431,7 @@ test "a retry gets the first reply, and its key can't be used for another total"
     (flood, keyed) = (add_losses(mia, "Flood", [120, 40]), mia.with_header("idempotency-key", "a"))
     first = run_at(keyed, flood, "400")
     expect run_at(keyed, flood, "400").body == first.body
-    expect run_at(keyed, flood, "800").text_at("code") == "key_reused"
+    expect is_refused(run_at(keyed, flood, "800"), 409, "key_reused")
     expect mia.get("/networks/1/runs").json_at("items") == "[{first.body}]"
   })
 }
@@ -1601,7 +1605,7 @@ fn enter_world(mia: TestClient, world: model.World) {
     body = contract("Contract {at}", deal.cedent + 4, deal.reinsurer + 4, terms)
     reply = mia.post("/networks/2/contracts", body)
     if model.overlap(held + [deal]) {
-      expect reply.text_at("code") == "overlap"
+      expect is_refused(reply, 409, "overlap")
     } else {
       expect reply.status() == 201
       held.push(deal)
@@ -1892,7 +1896,7 @@ test "one company can buy all of a network's contracts" {
   with_server(() => {
     mia = set_up_network()
     expect refusal([insert_layers(1999)]) is none
-    expect cede(mia, "Top", 1, 3, `"threshold":2099.99,"limit":500`).text_at("code") == "overlap"
+    expect is_refused(cede(mia, "Top", 1, 3, `"threshold":2099.99,"limit":500`), 409, "overlap")
     expect cede(mia, "Top", 1, 3, `"threshold":2100,"limit":500`).status() == 201
     _ = mia.post("/networks/1/scenarios", storm.replace("100", "3000"))
     report = mia.get("/runs/{run(mia).int_at("id")}")
