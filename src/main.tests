@@ -1,5 +1,5 @@
 // These tests run the real server beside an empty database, on a simulated network and clock.
-import json
+import json { Json }
 import keys { FakeKeys }
 import random
 import sql
@@ -339,16 +339,33 @@ test "modelers who cede the same slice at once can't take more than all of it" {
 
 // ## Scenarios
 
-const storm: Str = """
-  \{"name": "Storm", "losses": [\{"company_id": 1, "amount": 100\}],
-   "failures": [\{"company_id": 3, "pays": 0.4\}]\}
-  """
+pub data Lost is Json { company_id: Int, amount: Money }
+pub data Failed is Json { company_id: Int, pays: Fraction? = none }
+
+fn scenario(name: Str, losses: [Lost], failures: [Failed] = []) -> Text {
+  json.object().put("name", name).put("losses", losses).put("failures", failures).finish()
+}
+
+// A loss for each of the first companies.
+fn losses_of(amounts: [Money]) -> List<Lost> {
+  List.filled_by(amounts.size, at => Lost { company_id: at + 1, amount: amounts[at] })
+}
+
+// Alpina loses 100, and Corsair fails, paying 40% of each claim.
+fn storm(name: Str = "Storm") -> Text {
+  scenario(name, losses_of([100]), [Failed { company_id: 3, pays: 0.4 }])
+}
+
+// Adds a scenario with a loss for each of the first companies, and returns its id.
+fn add_losses(mia: TestClient, name: Str, amounts: [Money], failures: [Failed] = []) -> Int {
+  mia.post("/networks/1/scenarios", scenario(name, losses_of(amounts), failures)).int_at("id")
+}
 
 test "a scenario keeps its losses and failures, and its companies, until it's deleted" {
   with_server(() => {
     mia = set_up_network()
-    expect mia.post("/networks/1/scenarios", storm).status() == 201
-    expect is_refused(mia.post("/networks/1/scenarios", storm), 409, "name_taken")
+    expect mia.post("/networks/1/scenarios", storm()).status() == 201
+    expect is_refused(mia.post("/networks/1/scenarios", storm()), 409, "name_taken")
     expect mia.get("/networks/1/scenarios").json_at("items") == `[{"id":1,"name":"Storm"}]`
 
     shown = mia.get("/networks/1/scenarios/1")
@@ -423,7 +440,7 @@ test "a name is taken just when the same text has been entered, however it's enc
       ("/networks", named("NAME"), none),
       ("/networks/1/companies", named("NAME"), 2),
       ("/networks/1/contracts", contract("NAME", 2, 3, `"share":0.1,"limit":5`), 2),
-      ("/networks/1/scenarios", storm.replace("Storm", "NAME"), none),
+      ("/networks/1/scenarios", storm("NAME"), none),
     ]
 
     for (path, body, row) in kinds {
@@ -450,7 +467,7 @@ fn editable_kinds() -> List<(Text, Text)> {
 fn unique_kinds() -> List<(Text, Text)> {
   var kinds = editable_kinds()
   kinds.push(("/networks", named("NAME")))
-  kinds.push(("/networks/1/scenarios", storm.replace("Storm", "NAME")))
+  kinds.push(("/networks/1/scenarios", storm("NAME")))
   kinds.push(("/accounts", `{"name":"NAME","role":"modeler"}`))
   kinds
 }
@@ -493,9 +510,8 @@ test "a name is taken in any case, but accents and punctuation count" {
     other = mia.post("/networks", named("2028")).int_at("id")
     company = mia.post("/networks/{other}/companies", named("zürich re"))
     expect company.status() == 201
-    loss = json.object().put("company_id", company.int_at("id")).put("amount", 1).finish()
-    scenario = "\{\"name\":\"zürich re\",\"losses\":[{loss}]\}"
-    expect mia.post("/networks/{other}/scenarios", scenario).status() == 201
+    loss = Lost { company_id: company.int_at("id"), amount: 1 }
+    expect mia.post("/networks/{other}/scenarios", scenario("zürich re", [loss])).status() == 201
   })
 }
 
@@ -558,7 +574,7 @@ test "a name with odd spacing or an invisible character is refused, with the rea
       ("PUT", "/networks/1/companies/2", named("NAME")),
       ("POST", "/networks/1/contracts", terms),
       ("PUT", "/networks/1/contracts/2", terms),
-      ("POST", "/networks/1/scenarios", storm.replace("Storm", "NAME")),
+      ("POST", "/networks/1/scenarios", storm("NAME")),
     ]
 
     before = saved_names()
@@ -602,7 +618,7 @@ test "an older database's names stay taken, and any that it has twice can be ren
       for reply in [
         admin().post("/networks", named(name)),
         admin().post("/networks/1/companies", named(name)),
-        admin().post("/networks/1/scenarios", storm.replace("Storm", name)),
+        admin().post("/networks/1/scenarios", storm(name)),
         cede(admin(), name, 2, 3, `"share":0.1,"limit":5`),
       ] {
         expect is_refused(reply, 409, "name_taken")
@@ -663,7 +679,7 @@ test "an older database's twin networks and scenarios keep their name taken, whi
     expect keyless == [["GIESSEN"], ["GIESSEN"]]
 
     expect is_refused(admin().post("/networks", named("giessen")), 409, "name_taken")
-    again = storm.replace("Storm", "giessen")
+    again = storm("giessen")
     for id in each([1, 2], [2, 1]) {
       expect is_refused(admin().post("/networks/1/scenarios", again), 409, "name_taken")
       expect admin().delete("/networks/1/scenarios/{id}").status() == 204
@@ -726,7 +742,7 @@ fn set_up_circle() -> TestClient {
   expect cede(mia, "Layer", 1, 2, `"threshold":20,"limit":80`).status() == 201
   expect cede(mia, "Retro", 2, 3, `"share":0.5,"limit":500`).status() == 201
   expect cede(mia, "Back", 3, 1, `"share":0.5,"limit":500`).status() == 201
-  expect mia.post("/networks/1/scenarios", storm).status() == 201
+  expect mia.post("/networks/1/scenarios", storm()).status() == 201
   mia
 }
 
@@ -771,7 +787,7 @@ test "a spiral that outlasts the rounds is reported as unsettled" {
     mia = set_up_network()
     _ = cede(mia, "There", 1, 2, `"share":1,"limit":1000000000000`)
     _ = cede(mia, "Back", 2, 1, `"share":1,"limit":1000000000000`)
-    _ = mia.post("/networks/1/scenarios", storm)
+    _ = mia.post("/networks/1/scenarios", storm())
     expect run(mia).contains(`"loss":100.00,"retained":0.00,"unsettled":100.00`)
     expect mia.get("/runs/1").json_at("companies.0.returned") == "100000.00"
   })
@@ -782,8 +798,7 @@ test "nothing returns on a circle through a contract that another loss exhausts 
     mia = set_up_network()
     _ = cede(mia, "There", 1, 2, `"share":0.5,"limit":1000`)
     _ = cede(mia, "Back", 2, 1, `"share":0.5,"limit":40`)
-    both = `{"name":"Both","losses":[{"company_id":1,"amount":100},{"company_id":2,"amount":100}]}`
-    _ = mia.post("/networks/1/scenarios", both)
+    _ = add_losses(mia, "Both", [100, 100])
     report = mia.get("/runs/{run(mia).int_at("id")}")
 
     columns: List<Text> = ["assumed", "retained", "returned"]
@@ -901,14 +916,10 @@ test "of modelers who fill one stage at once, by moving a contract or adding one
 }
 
 // Runs a new scenario in which only Alpina has a loss, and returns its report and contracts' lines.
-fn run_loss(mia: TestClient, loss: Money, failures: Str = "[]") -> (Reply, Reply) {
+fn run_loss(mia: TestClient, loss: Money, failures: [Failed] = []) -> (Reply, Reply) {
   name = "Loss {mia.get("/networks/1/scenarios").int_at("items.size")}"
-  losses = "[\{\"company_id\":1,\"amount\":{loss}\}]"
-  scenario = mia.post(
-    "/networks/1/scenarios",
-    "\{\"name\":\"{name}\",\"losses\":{losses},\"failures\":{failures}\}",
-  )
-  id = mia.post("/networks/1/scenarios/{scenario.int_at("id")}/runs", "").int_at("id")
+  added = add_losses(mia, name, [loss], failures)
+  id = mia.post("/networks/1/scenarios/{added}/runs", "").int_at("id")
   (mia.get("/runs/{id}"), mia.get("/runs/{id}/contracts"))
 }
 
@@ -980,7 +991,7 @@ test "a layer applies to what a share leaves, and moving the share changes only 
 test "a later stage sees the loss beyond an exhausted limit, but not what was left unpaid" {
   with_server(() => {
     mia = set_up_programme()
-    (failed, lines) = run_loss(mia, 120, failures: `[{"company_id":2,"pays":0.25}]`)
+    (failed, lines) = run_loss(mia, 120, failures: [Failed { company_id: 2, pays: 0.25 }])
     expect column(lines, "subject") == [120, 84] and column(lines, "paid") == [9, 34]
     expect by_company(failed, "retained") == [77, 9, 34]
     expect stages_of(failed, 1) == [[1, 120, 36, 9, 27, 0], [2, 84, 34, 34, 0, 0]]
@@ -1216,16 +1227,8 @@ fn sizes_of(made: Reply) -> List<Money> {
   })
 }
 
-// Adds a scenario with a loss for each of the first companies, and returns its id.
-fn add_losses(mia: TestClient, name: Str, amounts: [Money], failures: Str = "[]") -> Int {
-  losses =
-    List.filled_by(amounts.size, at => "\{\"company_id\":{at + 1},\"amount\":{amounts[at]}\}")
-  body = "\{\"name\":\"{name}\",\"losses\":[{losses.join(",")}],\"failures\":{failures}\}"
-  mia.post("/networks/1/scenarios", body).int_at("id")
-}
-
-fn run_at(client: TestClient, scenario: Int, total: Str) -> Reply {
-  client.post("/networks/1/scenarios/{scenario}/runs?total={total}", "")
+fn run_at(client: TestClient, id: Int, total: Str) -> Reply {
+  client.post("/networks/1/scenarios/{id}/runs?total={total}", "")
 }
 
 fn report_of(made: Reply) -> Reply { admin().get("/runs/{made.int_at("id")}") }
@@ -1270,7 +1273,7 @@ test "a scenario runs at a larger or a smaller total, and stays as it was" {
 test "a total scales no failure, and gives nothing to a company whose loss is 0" {
   with_server(() => {
     mia = set_up_programme()
-    failures = `[{"company_id":2,"pays":0.25}]`
+    failures = [Failed { company_id: 2, pays: 0.25 }]
     _ = add_losses(mia, "By hand", [300, 100, 0], failures)
     made = run_at(mia, add_losses(mia, "Flood", [120, 40, 0], failures), "400")
     expect lines_of(made).contains(`"claimed":90.00,"paid":22.50`)
@@ -1586,17 +1589,15 @@ test "pages show each run once, with ties by the higher id, while more runs are 
 // Enters a world as network 2, whose companies follow network 1's three.
 fn enter_world(mia: TestClient, world: model.World) {
   _ = mia.post("/networks", named("Generated"))
-  var losses = List<Text>(), failures = List<Text>()
+  var losses = List<Lost>(), failures = List<Failed>()
   for at, cents in world.losses {
     expect mia.post("/networks/2/companies", named("Company {at}")).int_at("id") == at + 4
-    losses.push("\{\"company_id\":{at + 4},\"amount\":{Money.units(cents)}\}")
+    losses.push(Lost { company_id: at + 4, amount: Money.units(cents) })
     pays = Fraction.units(world.pays[at])
-    if pays < 1 { failures.push("\{\"company_id\":{at + 4},\"pays\":{pays}\}") }
+    if pays < 1 { failures.push(Failed { company_id: at + 4, pays }) }
   }
 
-  scenario =
-    "\{\"name\":\"Any\",\"losses\":[{losses.join(",")}],\"failures\":[{failures.join(",")}]\}"
-  expect mia.post("/networks/2/scenarios", scenario).int_at("id") == 2
+  expect mia.post("/networks/2/scenarios", scenario("Any", losses, failures)).int_at("id") == 2
 
   var held = List<model.Deal>()
   for at, deal in world.deals {
@@ -1898,7 +1899,7 @@ test "one company can buy all of a network's contracts" {
     expect refusal([insert_layers(1999)]) is none
     expect is_refused(cede(mia, "Top", 1, 3, `"threshold":2099.99,"limit":500`), 409, "overlap")
     expect cede(mia, "Top", 1, 3, `"threshold":2100,"limit":500`).status() == 201
-    _ = mia.post("/networks/1/scenarios", storm.replace("100", "3000"))
+    _ = add_losses(mia, "Storm", [3000], [Failed { company_id: 3, pays: 0.4 }])
     report = mia.get("/runs/{run(mia).int_at("id")}")
     expect report.json_at("companies.0.retained") == "1999.00"
     expect report.json_at("companies.1.retained") == "801.00"
@@ -2039,13 +2040,10 @@ fn set_up_team(name: Str) -> Customer {
     "{network}/contracts/{modeler.post("{network}/contracts", terms).int_at("id")}",
     terms,
   )
-  losses = ids[..2].map(id => json.object().put("company_id", id).put("amount", 100).finish())
-  failures = ids[..2].map(id => json.object().put("company_id", id).put("pays", 0).finish())
-  scenario = modeler.post(
-    "{network}/scenarios",
-    "\{\"name\":\"{name}\",\"losses\":[{losses.join(",")}],\"failures\":[{failures.join(",")}]\}",
-  )
-  _ = modeler.post("{network}/scenarios/{scenario.int_at("id")}/runs", "")
+  losses = ids[..2].map(id => Lost { company_id: id, amount: 100 })
+  failures = ids[..2].map(id => Failed { company_id: id, pays: 0 })
+  added = modeler.post("{network}/scenarios", scenario(name, losses, failures))
+  _ = modeler.post("{network}/scenarios/{added.int_at("id")}/runs", "")
 
   Customer {
     people: [modeler, officer],
