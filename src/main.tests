@@ -32,9 +32,11 @@ fn admin() -> TestClient { with_token("admin", admin_token) }
 
 fn named(name: Str) -> Text { json.object().put("name", name).finish() }
 
-fn open_account(name: Str, role: Str) -> Reply {
-  admin().post("/accounts", json.object().put("name", name).put("role", role).finish())
+fn account(name: Str, role: Str) -> Text {
+  json.object().put("name", name).put("role", role).finish()
 }
+
+fn open_account(name: Str, role: Str) -> Reply { admin().post("/accounts", account(name, role)) }
 
 fn add_account(name: Str, role: Str) -> TestClient {
   id = open_account(name, role).int_at("id")
@@ -406,6 +408,52 @@ test "a scenario needs a loss, and names each company of its network at most onc
 
 // ## Names
 
+// Each thing that has a name, where it's added, and whether a PUT can rename it.
+table Named | path: Str               | is_editable: Bool {
+  account   | "/accounts"             | false
+  network   | "/networks"             | false
+  company   | "/networks/1/companies" | true
+  contract  | "/networks/1/contracts" | true
+  scenario  | "/networks/1/scenarios" | false
+}
+
+fn editable_kinds() -> List<Named> { Named.all.filter(kind => kind.is_editable) }
+
+// A body that's sound, if the name is.
+fn Named.body(self, name: Str) -> Text {
+  match self {
+    :account => account(name, "modeler")
+    :network | :company => named(name)
+    :contract => contract(name, 2, 3, `"share":0.1,"threshold":0,"limit":5`)
+    :scenario => storm(name)
+  }
+}
+
+// The modeler, unless the route needs an admin.
+fn Named.caller(self, modeler: TestClient) -> TestClient {
+  if self is :account { admin() } else { copy modeler }
+}
+
+fn Named.add(self, modeler: TestClient, name: Str) -> Reply {
+  @caller(modeler).post(@path, @body(name))
+}
+
+fn Named.rename(self, modeler: TestClient, id: Int, name: Str) -> Reply {
+  modeler.put("{@path}/{id}", @body(name))
+}
+
+// This finds each route by itself, so one that's added later can't be left out of the tests below.
+test "each route that adds something with a name is listed in Named" {
+  with_server(() => {
+    _ = set_up_circle()
+    paths = scenes.served_routes()
+      .filter(((method, _)) => method == "POST")
+      .map(((_, pattern)) => pattern.replace(":network", "1").replace(":id", "1"))
+      .filter(path => admin().post(path, named("")).contains("1 to 100 characters"))
+    expect paths.sorted() == Named.all.map(kind => Text(kind.path)).sorted()
+  })
+}
+
 // Each row has ways to encode one letter, which Unicode defines as the same text.
 const encodings: List<List<Text>> = [
   ["u"],
@@ -434,76 +482,32 @@ test "a name is taken just when the same text has been entered, however it's enc
     var other_letters = copy letters
     other_letters[0] = (letters[0] + 1 + rng.below(encodings.size - 1)) % encodings.size
 
-    // Each has a path, a body in which NAME stands for the name, and perhaps a row to rename.
-    kinds: List<(Str, Text, Int?)> = [
-      ("/accounts", `{"name":"NAME","role":"modeler"}`, none),
-      ("/networks", named("NAME"), none),
-      ("/networks/1/companies", named("NAME"), 2),
-      ("/networks/1/contracts", contract("NAME", 2, 3, `"share":0.1,"limit":5`), 2),
-      ("/networks/1/scenarios", storm("NAME"), none),
-    ]
-
-    for (path, body, row) in kinds {
-      by = caller_of(path, mia)
-      expect by.post(path, body.replace("NAME", encode(letters, edit rng))).status() == 201
-      expect by.post(path, body.replace("NAME", encode(other_letters, edit rng))).status() == 201
-      again = body.replace("NAME", encode(letters, edit rng))
-      expect is_refused(by.post(path, again), 409, "name_taken")
-      if row is some(id) {
-        expect is_refused(mia.put("{path}/{id}", again), 409, "name_taken")
+    for kind in Named.all {
+      expect kind.add(mia, encode(letters, edit rng)).status() == 201
+      expect kind.add(mia, encode(other_letters, edit rng)).status() == 201
+      again = encode(letters, edit rng)
+      expect is_refused(kind.add(mia, again), 409, "name_taken")
+      if kind.is_editable {
+        expect is_refused(kind.rename(mia, 2, again), 409, "name_taken")
       }
     }
-  })
-}
-
-// Each has a path, and a body in which NAME stands for the name.
-fn editable_kinds() -> List<(Text, Text)> {
-  [
-    ("/networks/1/companies", named("NAME")),
-    ("/networks/1/contracts", contract("NAME", 2, 3, `"share":0.1,"threshold":0,"limit":5`)),
-  ]
-}
-
-fn unique_kinds() -> List<(Text, Text)> {
-  var kinds = editable_kinds()
-  kinds.push(("/networks", named("NAME")))
-  kinds.push(("/networks/1/scenarios", storm("NAME")))
-  kinds.push(("/accounts", `{"name":"NAME","role":"modeler"}`))
-  kinds
-}
-
-// The modeler, unless the path needs an admin.
-fn caller_of(path: Str, modeler: TestClient) -> TestClient {
-  if path == "/accounts" { admin() } else { copy modeler }
-}
-
-// This finds each route by itself, so one that's added later can't be left out of the tests below.
-test "each route that adds something with a name is one of the unique kinds" {
-  with_server(() => {
-    _ = set_up_circle()
-    paths = scenes.served_routes()
-      .filter(((method, _)) => method == "POST")
-      .map(((_, pattern)) => pattern.replace(":network", "1").replace(":id", "1"))
-      .filter(path => admin().post(path, named("")).contains("1 to 100 characters"))
-    expect paths.sorted() == unique_kinds().map(((path, _)) => copy path).sorted()
   })
 }
 
 test "a name is taken in any case, but accents and punctuation count" {
   with_server(() => {
     mia = set_up_network()
-    for (path, body) in unique_kinds() {
-      caller = caller_of(path, mia)
+    for kind in Named.all {
       for name in ["Zürich Re", "Zurich Re", "Zürich-Re", "Gießen"] {
-        added = caller.post(path, body.replace("NAME", name))
-        expect added.status() == 201 and caller.get(path).contains(json.quote(name))
+        added = kind.add(mia, name)
+        expect added.status() == 201 and kind.caller(mia).get(kind.path).contains(json.quote(name))
 
         // A new account's reply has only its id.
-        if path != "/accounts" { expect added.text_at("name") == name }
+        if kind is not :account { expect added.text_at("name") == name }
       }
 
       for name in ["zürich re", "ZU\u{308}RICH RE", "GIESSEN"] {
-        expect is_refused(caller.post(path, body.replace("NAME", name)), 409, "name_taken")
+        expect is_refused(kind.add(mia, name), 409, "name_taken")
       }
     }
 
@@ -537,10 +541,9 @@ test "of modelers who enter one name at once in different cases, just one gets i
   set_time_limit(120s)
   with_server(() => {
     modelers = [set_up_network(), add_account("max", "modeler"), add_account("meg", "modeler")]
-    (path, body) = each(unique_kinds())
+    kind = each(Named.all)
     replies = simulate(only: [], () => tasks.map_index(3, at => {
-      sent = body.replace("NAME", ["Gießen", "GIESSEN", "Gießen"][at])
-      caller_of(path, modelers[at]).post(path, sent)
+      kind.add(modelers[at], ["Gießen", "GIESSEN", "Gießen"][at])
     }))
 
     expect replies.count(reply => reply.status() == 201) == 1
@@ -552,10 +555,10 @@ test "of modelers who rename to one name at once, or enter it, just one gets it"
   set_time_limit(120s)
   with_server(() => {
     modelers = [set_up_circle(), add_account("max", "modeler"), add_account("meg", "modeler")]
-    (path, body) = each(editable_kinds())
+    kind = each(editable_kinds())
     replies = simulate(only: [], () => tasks.map_index(3, at => {
-      sent = body.replace("NAME", ["Gießen", "GIESSEN", "giessen"][at])
-      if at == 0 { modelers[at].post(path, sent) } else { modelers[at].put("{path}/{at}", sent) }
+      name = ["Gießen", "GIESSEN", "giessen"][at]
+      if at == 0 { kind.add(modelers[at], name) } else { kind.rename(modelers[at], at, name) }
     }))
 
     expect replies.count(reply => reply.status() < 300) == 1
@@ -566,17 +569,6 @@ test "of modelers who rename to one name at once, or enter it, just one gets it"
 test "a name with odd spacing or an invisible character is refused, with the reason" {
   with_server(() => {
     _ = set_up_circle()
-    terms = contract("NAME", 2, 3, `"share":0.1,"limit":5`)
-    writes: List<(Str, Str, Text)> = [
-      ("POST", "/accounts", `{"name":"NAME","role":"modeler"}`),
-      ("POST", "/networks", named("NAME")),
-      ("POST", "/networks/1/companies", named("NAME")),
-      ("PUT", "/networks/1/companies/2", named("NAME")),
-      ("POST", "/networks/1/contracts", terms),
-      ("PUT", "/networks/1/contracts/2", terms),
-      ("POST", "/networks/1/scenarios", storm("NAME")),
-    ]
-
     before = saved_names()
     for (name, reason) in [
       ("Alpina\u{a0}Re", "no-break space"),
@@ -589,10 +581,9 @@ test "a name with odd spacing or an invisible character is refused, with the rea
       ("\u{feff}Alpina", "invisible character"),
       ("\u{200b}", "zero-width space"),
     ] {
-      for (method, path, body) in writes {
-        reply = admin().call(method, path, body.replace(`"NAME"`, json.quote(name)))
-        expect is_refused(reply, 400, field: "name", saying: reason)
-      }
+      added = Named.all.map(kind => kind.add(admin(), name))
+      renamed = editable_kinds().map(kind => kind.rename(admin(), 2, name))
+      for reply in added + renamed { expect is_refused(reply, 400, field: "name", saying: reason) }
     }
 
     expect saved_names() == before
@@ -615,13 +606,10 @@ test "an older database's names stay taken, and any that it has twice can be ren
     `
   test_db.run(main, database.Migrations.steps[..15], inserts: [saved], () => {
     for name in ["u\u{308}", "e\u{301}"] {
-      for reply in [
-        admin().post("/networks", named(name)),
-        admin().post("/networks/1/companies", named(name)),
-        admin().post("/networks/1/scenarios", storm(name)),
-        cede(admin(), name, 2, 3, `"share":0.1,"limit":5`),
-      ] {
-        expect is_refused(reply, 409, "name_taken")
+      for kind in Named.all {
+        if kind is not :account {
+          expect is_refused(kind.add(admin(), name), 409, "name_taken")
+        }
       }
     }
 
@@ -647,15 +635,18 @@ test "an older database's look-alike names are listed, run and taken, until they
       expect report.int_at("companies.{at}.stages.size") == [1, 0, 0][at]
     }
 
-    for (path, body) in editable_kinds() {
-      for at, name in names { expect admin().get(path).text_at("items.{at}.name") == name }
-      expect is_refused(admin().post(path, body.replace("NAME", "ALPINA")), 409, "name_taken")
-      expect is_refused(admin().put("{path}/2", body.replace("NAME", "alpina")), 409, "name_taken")
-      expect admin().put("{path}/3", body.replace("NAME", "Boreal\u{200b}")).status() == 400
+    for kind in editable_kinds() {
+      for at, name in names {
+        expect admin().get(kind.path).text_at("items.{at}.name") == name
+      }
 
-      expect admin().put("{path}/2", body.replace("NAME", "Alpina Life")).status() == 200
-      expect admin().put("{path}/3", body.replace("NAME", "Boreal")).status() == 200
-      expect is_refused(admin().post(path, body.replace("NAME", "alpina")), 409, "name_taken")
+      expect is_refused(kind.add(admin(), "ALPINA"), 409, "name_taken")
+      expect is_refused(kind.rename(admin(), 2, "alpina"), 409, "name_taken")
+      expect kind.rename(admin(), 3, "Boreal\u{200b}").status() == 400
+
+      expect kind.rename(admin(), 2, "Alpina Life").status() == 200
+      expect kind.rename(admin(), 3, "Boreal").status() == 200
+      expect is_refused(kind.add(admin(), "alpina"), 409, "name_taken")
     }
   })
 }
