@@ -24,6 +24,21 @@ with Keys, KeyChecks =
 
 fn with_server(scene: fn()) { test_db.run(main, database.Migrations.steps, scene) }
 
+// The databases that earlier versions left, and how many of the migrations each had run. A comment
+// names the first that it hadn't.
+table Older            | steps: Size {
+  before_line_checks   | 15  // check_contract_lines
+  before_name_keys     | 26  // add_network_name_key
+  before_stages        | 31  // add_contract_stage
+  before_totals        | 36  // add_run_scenario_loss
+  before_account_rules | 37  // refuse_first_admin_token
+}
+
+// Starts today's server on an older database that has these rows.
+fn with_older(older: Older, rows: [Sql], scene: fn()) {
+  test_db.run(main, database.Migrations.steps[..older.steps], inserts: rows, scene)
+}
+
 fn with_token(name: Str, token: Str) -> TestClient {
   as_user(name).with_header("authorization", "Bearer {token}")
 }
@@ -177,7 +192,7 @@ const older_accounts: Sql = """
 fn older_client(id: Int) -> TestClient { with_token("account {id}", "{id}".repeat(64)) }
 
 test "a token that an earlier version issued for the first admin has ended, and no other has" {
-  test_db.run(main, database.Migrations.steps[..37], inserts: [older_accounts, older_flood], () => {
+  with_older(:before_account_rules, [older_accounts, older_flood], () => {
     for id in [2, 3] {
       expect by_company(older_client(id).get("/runs/1"), "retained") == [50, 76, 34]
     }
@@ -604,7 +619,7 @@ test "an older database's names stay taken, and any that it has twice can be ren
     insert into scenario (network_id, name) select 1, name from network order by id;
     insert into contract select id, 1, name, 1, 2, 0.1, 0, 5 from network
     `
-  test_db.run(main, database.Migrations.steps[..15], inserts: [saved], () => {
+  with_older(:before_line_checks, [saved], () => {
     for name in ["u\u{308}", "e\u{301}"] {
       for kind in Named.all {
         if kind is not :account {
@@ -626,7 +641,7 @@ test "an older database's look-alike names are listed, run and taken, until they
     insert into scenario (network_id, name) values (1, U&'Old\00a0storm');
     insert into scenario_loss values (1, 1, 1, 30), (1, 1, 2, 20), (1, 1, 3, 10)
     `
-  test_db.run(main, database.Migrations.steps[..26], inserts: [saved], () => {
+  with_older(:before_name_keys, [saved], () => {
     names = ["Alpina", "alpina", "Boreal\u{200b}"]
     report = admin().get("/runs/{run(admin()).int_at("id")}")
     for at, name in names {
@@ -657,7 +672,7 @@ test "an older database's twin networks and scenarios keep their name taken, whi
     insert into company (network_id, name) values (1, 'A'), (1, 'B'), (1, 'C');
     insert into scenario (network_id, name) select 1, name from network order by id
     `
-  test_db.run(main, database.Migrations.steps[..26], inserts: [saved], () => {
+  with_older(:before_name_keys, [saved], () => {
     for path in ["/networks", "/networks/1/scenarios"] {
       expect admin().get(path).json_at("items")
         == `[{"id":1,"name":"Gießen"},{"id":2,"name":"GIESSEN"}]`
@@ -685,7 +700,7 @@ test "older scenarios all get keys, however many there are and whatever other ne
     insert into network (name) values ('2025'), ('2026');
     insert into scenario (network_id, name) select id, 'Storm ' || n from network, generate_series(1, 300) n
     """
-  test_db.run(main, database.Migrations.steps[..26], inserts: [saved], () => {
+  with_older(:before_name_keys, [saved], () => {
     expect test_db.rows("select count(*) from scenario where name_key = lower(name)") == [["600"]]
   })
 }
@@ -708,7 +723,7 @@ test "no two accounts share a name, whatever their roles, and even if the first 
 }
 
 test "an older database's twin accounts keep their names and tokens, and count as taken" {
-  test_db.run(main, database.Migrations.steps[..37], inserts: [older_accounts], () => {
+  with_older(:before_account_rules, [older_accounts], () => {
     expect is_refused(open_account("ROLF", "modeler"), 409, "name_taken")
     expect admin().get("/accounts").json_at("items")
       == `[{"id":1,"name":"admin","role":"admin","has_token":true},`
@@ -1062,7 +1077,7 @@ const older_example: Sql = """
   """
 
 test "older contracts and reports are in stage 1, whatever has become of their companies" {
-  test_db.run(main, database.Migrations.steps[..31], inserts: [older_example], () => {
+  with_older(:before_stages, [older_example], () => {
     listed = admin().get("/networks/1/contracts")
     (report, lines) = (admin().get("/runs/1"), admin().get("/runs/1/contracts"))
     expect column(listed, "stage") == [1, 1, 1] and column(lines, "stage") == [1, 1, 1]
@@ -1442,7 +1457,7 @@ const older_flood: Sql = """
   """
 
 test "an older run shows its loss as its scenario's" {
-  test_db.run(main, database.Migrations.steps[..36], inserts: [older_flood], () => {
+  with_older(:before_totals, [older_flood], () => {
     report = admin().get("/runs/1")
     expect sizes_of(report) == [160, 160]
     expect by_company(report, "loss") == [120, 40, 0]
@@ -1553,7 +1568,7 @@ const older_reports: Sql = """
   """
 
 test "an older report is as of when it was saved, and a new run is listed above it" {
-  test_db.run(main, database.Migrations.steps[..15], inserts: [older_reports], () => {
+  with_older(:before_line_checks, [older_reports], () => {
     expect admin().get("/runs/1").body
       == `{"id":1,"network_id":1,"scenario_id":1,"scenario_name":"Storm","created_by":1,`
         + `"created_at":"2026-05-01T12:00:00.000003Z","as_of":"2026-05-01T12:00:00.000003Z",`
@@ -1568,7 +1583,7 @@ test "an older report is as of when it was saved, and a new run is listed above 
 }
 
 test "pages show each run once, with ties by the higher id, while more runs are made" {
-  test_db.run(main, database.Migrations.steps[..15], inserts: [older_reports], () => {
+  with_older(:before_line_checks, [older_reports], () => {
     _ = run(admin())
     listed = paged_runs(each(1..=4), () => { expect run(admin()).status() == 201 })
     expect listed == [6, 1, 4, 3, 2, 5]
@@ -1908,7 +1923,7 @@ test "a report that was saved before these rules is kept, and closed" {
       (1, 1, 'A', 1, 100, 0, 20, 0, 80, 30, 0), (1, 2, 'B', 0.4, 0, 20, 0, 0, 20, 0, 0);
     insert into run_contract values (1, 1, 'Quota', 'A', 'B', 0.5, 0, 50, 50, 20, 30, 0, true)
     """
-  test_db.run(main, database.Migrations.steps[..15], inserts: [saved], () => {
+  with_older(:before_line_checks, [saved], () => {
     expect admin().get("/runs/1").json_at("companies.0.unpaid") == "30.00"
     late: sql.Statement = "insert into run_company values (1, 9, 'X', 1, 0, 0, 0, 0, 0, 0, 0)"
     expect_breaks("run_company_comes_with_run", [late])
