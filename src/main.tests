@@ -1,32 +1,38 @@
 // These tests run the real server beside an empty database, on a simulated network and clock.
-import json { Json }
+import json
 import keys { FakeKeys }
 import random
 import sql
 import tasks
-import server/access_test { Customer }
+import server/access_test
 import server/db { Schema }
 import server/request_search
-import server/scenarios as scenes { Reply, TestClient, anonymous, as_user, kill, start, wait }
+import server/scenarios as scenes { Reply, TestClient, anonymous, kill, start, wait }
 import server/test_db
 import server/two_worlds
+import ./calls {
+  Failed, Lost, account, add_losses, add_user, admin, cede, contract, edit_layer, edit_share,
+  in_stage, layer_terms, lines_of, named, open_account, report_of, run, run_at, run_loss, scenario,
+  set_up_circle, set_up_network, set_up_programme, set_up_team, share_terms, storm, with_token,
+}
 import ./cover { Cover }
 import ./model
 import ./money { Fraction, Money }
+import ./replies { by_company, column, is_refused, stages_of }
 
 with scenes
 
-const admin_token: Str = "the admin's token for tests"
+pub const admin_token: Str = "the admin's token for tests"
 
 // The test database accepts any client, so its password is empty.
 with Keys, KeyChecks =
   FakeKeys.with_keys([("DATABASE_URL", "".bytes), ("ADMIN_TOKEN", admin_token.bytes)])
 
-fn with_server(scene: fn()) { test_db.run(main, database.Migrations.steps, scene) }
+pub fn with_server(scene: fn()) { test_db.run(main, database.Migrations.steps, scene) }
 
 // The databases that earlier versions left, and how many of the migrations each had run. A comment
 // names the first that it hadn't.
-table Older            | steps: Size {
+pub table Older        | steps: Size {
   before_line_checks   | 15  // check_contract_lines
   before_name_keys     | 26  // add_network_name_key
   before_stages        | 31  // add_contract_stage
@@ -35,48 +41,15 @@ table Older            | steps: Size {
 }
 
 // Starts today's server on an older database that has these rows.
-fn with_older(older: Older, rows: [Sql], scene: fn()) {
+pub fn with_older(older: Older, rows: [Sql], scene: fn()) {
   test_db.run(main, database.Migrations.steps[..older.steps], inserts: rows, scene)
-}
-
-fn with_token(name: Str, token: Str) -> TestClient {
-  as_user(name).with_header("authorization", "Bearer {token}")
-}
-
-fn admin() -> TestClient { with_token("admin", admin_token) }
-
-fn named(name: Str) -> Text { json.object().put("name", name).finish() }
-
-fn account(name: Str, role: Str) -> Text {
-  json.object().put("name", name).put("role", role).finish()
-}
-
-fn open_account(name: Str, role: Str) -> Reply { admin().post("/accounts", account(name, role)) }
-
-fn add_account(name: Str, role: Str) -> TestClient {
-  id = open_account(name, role).int_at("id")
-  with_token(name, admin().post("/accounts/{id}/token", "").text_at("token"))
-}
-
-// Whether the reply is an error with this status, and with any code, field or words that are given.
-fn is_refused(
-  reply: Reply,
-  status: Int,
-  code: Str? = none,
-  field: Str? = none,
-  saying: Str = "",
-) -> Bool {
-  reply.status() == status
-    and (code is none or reply.text_at("code") == code)
-    and (field is none or reply.text_at("field") == field)
-    and reply.text_at("error").contains(saying)
 }
 
 // ## Accounts
 
 test "only an admin hands out tokens, and a token can be replaced or withdrawn" {
   with_server(() => {
-    mia = add_account("mia", "modeler")
+    mia = add_user("mia", "modeler")
     expect mia.get("/networks").status() == 200
     expect mia.get("/accounts").status() == 403
     expect mia.post("/accounts", `{"name":"me","role":"admin"}`).status() == 403
@@ -95,7 +68,7 @@ test "only an admin hands out tokens, and a token can be replaced or withdrawn" 
 
 test "an admin who is losing their token can't hold a request open to get another" {
   with_server(() => {
-    eve = add_account("eve", "admin")
+    eve = add_user("eve", "admin")
     (held, _) = tasks.all(
       () => eve.with_slow_body(2s).post("/accounts/2/token", "\{    \}"),
       () => {
@@ -117,7 +90,7 @@ fn restart_with(token: Str) {
 
 test "the first admin's token can only be changed by its setting" {
   with_server(() => {
-    (eve, mia) = (add_account("eve", "admin"), add_account("mia", "modeler"))
+    (eve, mia) = (add_user("eve", "admin"), add_user("mia", "modeler"))
     for method in ["POST", "DELETE"] {
       for caller in [admin(), eve] {
         reply = caller.call(method, "/accounts/1/token", "")
@@ -206,7 +179,7 @@ test "a token that an earlier version issued for the first admin has ended, and 
 
 test "a risk officer sees the networks that a modeler adds, and can't add one" {
   with_server(() => {
-    (mia, rolf) = (add_account("mia", "modeler"), add_account("rolf", "risk_officer"))
+    (mia, rolf) = (add_user("mia", "modeler"), add_user("rolf", "risk_officer"))
     expect mia.post("/networks", named("2027")).status() == 201
     expect rolf.post("/networks", named("2028")).status() == 403
     expect rolf.get("/networks").json_at("items") == `[{"id":1,"name":"2027"}]`
@@ -226,17 +199,6 @@ test "a network needs a token and a name of its own" {
 }
 
 // ## Companies
-
-// Makes network 1, with companies 1 to 3, and returns its modeler.
-fn set_up_network() -> TestClient {
-  mia = add_account("mia", "modeler")
-  expect mia.post("/networks", named("2027")).int_at("id") == 1
-  for at, name in ["Alpina", "Boreal", "Corsair"] {
-    expect mia.post("/networks/1/companies", named(name)).int_at("id") == at + 1
-  }
-
-  mia
-}
 
 test "a company has a name of its own in its network, and can be renamed or deleted" {
   with_server(() => {
@@ -273,14 +235,6 @@ test "a company is only found through its own network" {
 }
 
 // ## Contracts
-
-fn contract(name: Str, cedent: Int, reinsurer: Int, terms: Str) -> Text {
-  "\{\"name\":{json.quote(name)},\"cedent_id\":{cedent},\"reinsurer_id\":{reinsurer},{terms}\}"
-}
-
-fn cede(client: TestClient, name: Str, cedent: Int, reinsurer: Int, terms: Str) -> Reply {
-  client.post("/networks/1/contracts", contract(name, cedent, reinsurer, terms))
-}
 
 test "a contract covers a share or a slice, and can be replaced or deleted" {
   with_server(() => {
@@ -345,7 +299,7 @@ test "a company can't cede more than all of a slice, by adding a contract or by 
 
 test "modelers who cede the same slice at once can't take more than all of it" {
   with_server(() => {
-    modelers = [set_up_network(), add_account("max", "modeler"), add_account("meg", "modeler")]
+    modelers = [set_up_network(), add_user("max", "modeler"), add_user("meg", "modeler")]
     statuses = simulate(only: [], () => tasks.map_index(3, at => {
       cede(modelers[at], "Quota {at}", 1, 2, `"share":0.4,"limit":100`).status()
     }))
@@ -355,28 +309,6 @@ test "modelers who cede the same slice at once can't take more than all of it" {
 }
 
 // ## Scenarios
-
-pub data Lost is Json { company_id: Int, amount: Money }
-pub data Failed is Json { company_id: Int, pays: Fraction? = none }
-
-fn scenario(name: Str, losses: [Lost], failures: [Failed] = []) -> Text {
-  json.object().put("name", name).put("losses", losses).put("failures", failures).finish()
-}
-
-// A loss for each of the first companies.
-fn losses_of(amounts: [Money]) -> List<Lost> {
-  List.filled_by(amounts.size, at => Lost { company_id: at + 1, amount: amounts[at] })
-}
-
-// Alpina loses 100, and Corsair fails, paying 40% of each claim.
-fn storm(name: Str = "Storm") -> Text {
-  scenario(name, losses_of([100]), [Failed { company_id: 3, pays: 0.4 }])
-}
-
-// Adds a scenario with a loss for each of the first companies, and returns its id.
-fn add_losses(mia: TestClient, name: Str, amounts: [Money], failures: [Failed] = []) -> Int {
-  mia.post("/networks/1/scenarios", scenario(name, losses_of(amounts), failures)).int_at("id")
-}
 
 test "a scenario keeps its losses and failures, and its companies, until it's deleted" {
   with_server(() => {
@@ -555,7 +487,7 @@ test "an edit may change the case of its own name, but not take another's" {
 test "of modelers who enter one name at once in different cases, just one gets it" {
   set_time_limit(120s)
   with_server(() => {
-    modelers = [set_up_network(), add_account("max", "modeler"), add_account("meg", "modeler")]
+    modelers = [set_up_network(), add_user("max", "modeler"), add_user("meg", "modeler")]
     kind = each(Named.all)
     replies = simulate(only: [], () => tasks.map_index(3, at => {
       kind.add(modelers[at], ["Gießen", "GIESSEN", "Gießen"][at])
@@ -569,7 +501,7 @@ test "of modelers who enter one name at once in different cases, just one gets i
 test "of modelers who rename to one name at once, or enter it, just one gets it" {
   set_time_limit(120s)
   with_server(() => {
-    modelers = [set_up_circle(), add_account("max", "modeler"), add_account("meg", "modeler")]
+    modelers = [set_up_circle(), add_user("max", "modeler"), add_user("meg", "modeler")]
     kind = each(editable_kinds())
     replies = simulate(only: [], () => tasks.map_index(3, at => {
       name = ["Gießen", "GIESSEN", "giessen"][at]
@@ -742,21 +674,9 @@ test "an older database's twin accounts keep their names and tokens, and count a
 
 // ## Runs
 
-// Alpina's layer goes to Boreal, which passes half to Corsair, which passes half back to Alpina.
-fn set_up_circle() -> TestClient {
-  mia = set_up_network()
-  expect cede(mia, "Layer", 1, 2, `"threshold":20,"limit":80`).status() == 201
-  expect cede(mia, "Retro", 2, 3, `"share":0.5,"limit":500`).status() == 201
-  expect cede(mia, "Back", 3, 1, `"share":0.5,"limit":500`).status() == 201
-  expect mia.post("/networks/1/scenarios", storm()).status() == 201
-  mia
-}
-
-fn run(client: TestClient) -> Reply { client.post("/networks/1/scenarios/1/runs", "") }
-
 test "a risk officer sees final burdens, exhausted contracts and what came back" {
   with_server(() => {
-    (mia, rolf) = (set_up_circle(), add_account("rolf", "risk_officer"))
+    (mia, rolf) = (set_up_circle(), add_user("rolf", "risk_officer"))
     expect run(rolf).status() == 403 and rolf.get("/runs/1").status() == 404
     expect mia.post("/networks/2/scenarios/1/runs", "").status() == 404
 
@@ -853,27 +773,6 @@ test "a report outlasts changes to its network, and a restart" {
 
 // ## Stages
 
-const share_terms: Str = `"share":0.3,"limit":1000`
-const layer_terms: Str = `"threshold":50,"limit":100`
-
-fn in_stage(stage: Int, terms: Str) -> Text { "\"stage\":{stage},{terms}" }
-
-// Alpina cedes a share to Boreal, and has a layer with Corsair on what's left.
-fn set_up_programme() -> TestClient {
-  mia = set_up_network()
-  expect cede(mia, "Share", 1, 2, share_terms).int_at("stage") == 1
-  expect cede(mia, "Layer", 1, 3, in_stage(2, layer_terms)).int_at("stage") == 2
-  mia
-}
-
-fn edit_share(client: TestClient, terms: Str) -> Reply {
-  client.put("/networks/1/contracts/1", contract("Share", 1, 2, terms))
-}
-
-fn edit_layer(client: TestClient, terms: Str) -> Reply {
-  client.put("/networks/1/contracts/2", contract("Layer", 1, 3, terms))
-}
-
 test "contracts overlap only within a stage, whether they're added or moved" {
   with_server(() => {
     mia = set_up_programme()
@@ -909,7 +808,7 @@ test "a stage is a whole number from 1 to 9" {
 test "of modelers who fill one stage at once, by moving a contract or adding one, just one does" {
   set_time_limit(120s)
   with_server(() => {
-    modelers = [set_up_programme(), add_account("max", "modeler"), add_account("meg", "modeler")]
+    modelers = [set_up_programme(), add_user("max", "modeler"), add_user("meg", "modeler")]
     replies = simulate(only: [], () => tasks.map_index(3, at => match at {
       0 => edit_share(modelers[at], in_stage(5, share_terms))
       1 => edit_layer(modelers[at], in_stage(5, layer_terms))
@@ -918,46 +817,6 @@ test "of modelers who fill one stage at once, by moving a contract or adding one
 
     expect replies.count(reply => reply.status() < 300) == 1
     expect replies.count(reply => is_refused(reply, 409, "overlap", saying: "in stage 5 ")) == 2
-  })
-}
-
-// Runs a new scenario in which only Alpina has a loss, and returns its report and contracts' lines.
-fn run_loss(mia: TestClient, loss: Money, failures: [Failed] = []) -> (Reply, Reply) {
-  name = "Loss {mia.get("/networks/1/scenarios").int_at("items.size")}"
-  added = add_losses(mia, name, [loss], failures)
-  id = mia.post("/networks/1/scenarios/{added}/runs", "").int_at("id")
-  (mia.get("/runs/{id}"), mia.get("/runs/{id}/contracts"))
-}
-
-// One figure of each contract's line.
-fn column(lines: Reply, name: Str) -> List<Money> {
-  List.filled_by(
-    lines.int_at("items.size"),
-    at => json.decode<Money>(lines.json_at("items.{at}.{name}")),
-  )
-}
-
-// The path of a company's line in a report.
-fn line_of(report: Reply, company: Int) -> Text {
-  var rank = 0
-  while report.int_at("companies.{rank}.company_id") != company { rank += 1 }
-  "companies.{rank}"
-}
-
-// One figure of each company's line, in the order that they were entered.
-fn by_company(report: Reply, name: Str) -> List<Money> {
-  List.filled_by(
-    report.int_at("companies.size"),
-    at => json.decode<Money>(report.json_at("{line_of(report, at + 1)}.{name}")),
-  )
-}
-
-// Each of a company's stages, as its number, subject, claimed, paid, unpaid and unsettled.
-fn stages_of(report: Reply, company: Int) -> List<List<Money>> {
-  path = "{line_of(report, company)}.stages"
-  names = ["stage", "subject", "claimed", "paid", "unpaid", "unsettled"]
-  List.filled_by(report.int_at("{path}.size"), at => {
-    names.map(name => json.decode<Money>(report.json_at("{path}.{at}.{name}")))
   })
 }
 
@@ -1233,14 +1092,6 @@ fn sizes_of(made: Reply) -> List<Money> {
   })
 }
 
-fn run_at(client: TestClient, id: Int, total: Str) -> Reply {
-  client.post("/networks/1/scenarios/{id}/runs?total={total}", "")
-}
-
-fn report_of(made: Reply) -> Reply { admin().get("/runs/{made.int_at("id")}") }
-
-fn lines_of(made: Reply) -> Reply { admin().get("/runs/{made.int_at("id")}/contracts") }
-
 fn expect_same_lines(made: Reply, other: Reply) {
   expect report_of(made).json_at("companies") == report_of(other).json_at("companies")
   expect lines_of(made).body == lines_of(other).body
@@ -1314,7 +1165,7 @@ test "a total has to be an amount above 0, and needs a loss to spread it over" {
     refused = run_at(mia, calm, "400")
     expect is_refused(refused, 409, "no_loss")
     expect run_at(mia, 9, "400").status() == 404
-    expect run_at(add_account("rolf", "risk_officer"), flood, "400").status() == 403
+    expect run_at(add_user("rolf", "risk_officer"), flood, "400").status() == 403
     expect mia.get("/networks/1/runs").int_at("items.size") == 0
     expect sizes_of(run(mia)) == [0, 0]
   })
@@ -1324,7 +1175,7 @@ const only_total: Str = "A run takes only ?total="
 
 test "a total in the wrong place is refused, and isn't ignored" {
   with_server(() => {
-    (mia, rolf) = (set_up_programme(), add_account("rolf", "risk_officer"))
+    (mia, rolf) = (set_up_programme(), add_user("rolf", "risk_officer"))
     path = "/networks/1/scenarios/{add_losses(mia, "Flood", [120, 40])}/runs"
     for (query, body) in [
       ("", `{"total": 400}`),
@@ -2033,32 +1884,6 @@ test "a crash leaves a whole report or none" {
   })
 }
 
-fn set_up_team(name: Str) -> Customer {
-  modeler = add_account("{name} modeler", "modeler")
-  officer = add_account("{name} officer", "risk_officer")
-  network = "/networks/{modeler.post("/networks", named(name)).int_at("id")}"
-  ids = ["a", "b", "spare"].map(each => {
-    modeler.post("{network}/companies", named("{name} {each}")).int_at("id")
-  })
-
-  terms = contract(name, ids[0], ids[1], `"share":0.1,"limit":5`)
-  _ = modeler.put(
-    "{network}/contracts/{modeler.post("{network}/contracts", terms).int_at("id")}",
-    terms,
-  )
-  losses = ids[..2].map(id => Lost { company_id: id, amount: 100 })
-  failures = ids[..2].map(id => Failed { company_id: id, pays: 0 })
-  added = modeler.post("{network}/scenarios", scenario(name, losses, failures))
-  _ = modeler.post("{network}/scenarios/{added.int_at("id")}/runs", "")
-
-  Customer {
-    people: [modeler, officer],
-    staff: [admin()],
-    staff_only: ["/accounts/*"],
-    refused: [(officer, "POST PUT PATCH DELETE /*")],
-  }
-}
-
 // This finds each route by itself, including any that are added later.
 test "each route needs a token, and refuses a risk officer's writes" {
   set_time_limit(5m)
@@ -2070,7 +1895,7 @@ test "no route serves a request whose token ends while it's arriving" {
   set_time_limit(120s)
   with_server(() => {
     _ = run(set_up_circle())
-    eve = add_account("eve", "admin").with_slow_body(2s)
+    eve = add_user("eve", "admin").with_slow_body(2s)
     routes = scenes.served_routes().filter(((_, pattern)) => pattern != "/healthz")
     expect routes.size >= 22
 
@@ -2104,7 +1929,7 @@ fn try_edit(outsiders: [TestClient]) {
 test "without a working token, nobody can tell that a scenario was run" {
   set_time_limit(5m)
   two_worlds.run(with_server, worlds => {
-    (mia, leaver) = (set_up_circle(), add_account("max", "modeler"))
+    (mia, leaver) = (set_up_circle(), add_user("max", "modeler"))
     expect admin().delete("/accounts/3/token").status() == 204
     _ = worlds.secretly(owner: mia, outsiders: [leaver, anonymous()], () => run(mia))
     try_edit([leaver, anonymous()])
@@ -2114,7 +1939,7 @@ test "without a working token, nobody can tell that a scenario was run" {
 test "only an admin can tell who has an account" {
   set_time_limit(5m)
   two_worlds.run(with_server, worlds => {
-    (mia, rolf) = (set_up_circle(), add_account("rolf", "risk_officer"))
+    (mia, rolf) = (set_up_circle(), add_user("rolf", "risk_officer"))
     _ = worlds.secretly(owner: admin(), outsiders: [mia, rolf], () => {
       admin().post("/accounts", `{"name":"Auditor","role":"risk_officer"}`)
     })
