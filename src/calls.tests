@@ -86,6 +86,28 @@ pub fn run_loss(mia: TestClient, loss: Money, failures: [Failed] = []) -> (Reply
   (mia.get("/runs/{id}"), mia.get("/runs/{id}/contracts"))
 }
 
+// A run's `loss` and `scenario_loss`, which have to be the same wherever it's shown.
+pub fn sizes_of(made: Reply) -> List<Money> {
+  listed = admin().get("/networks/1/runs")
+  report = report_of(made)
+  ["loss", "scenario_loss"].map(name => {
+    expect listed.json_at("items.0.{name}") == made.json_at(name)
+    expect report.json_at(name) == made.json_at(name)
+    json.decode<Money>(made.json_at(name))
+  })
+}
+
+// Reads network 1's runs a page at a time, and calls `between` before each page but the first.
+pub fn paged_runs(limit: Int, between: fn()) -> List<Int> {
+  var ids = List<Int>(), after = ""
+  loop {
+    page = admin().get("/networks/1/runs?limit={limit}&after={after}")
+    for at in 0..page.int_at("items.size") { ids.push(page.int_at("items.{at}.id")) }
+    after = json.parse(page.body).at("next").opt_text() else return ids
+    between()
+  }
+}
+
 // ## Networks to start from
 
 // Makes network 1, with companies 1 to 3, and returns its modeler.

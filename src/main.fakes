@@ -1,6 +1,7 @@
 // Runs the real server for a test, beside its own database, on a simulated network and clock. A
 // file of such tests says `with main`.
 import keys { FakeKeys }
+import sql
 import server/db { Schema }
 import server/scenarios as scenes
 import server/test_db
