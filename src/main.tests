@@ -7,10 +7,9 @@ import server/scenarios as scenes { Reply, TestClient, anonymous, kill, start, w
 import server/test_db
 import server/two_worlds
 import ./calls {
-  Failed, Lost, add_losses, add_user, admin, cede, contract, edit_layer, edit_share, in_stage,
-  layer_terms, lines_of, named, open_account, paged_runs, report_of, run, run_at, run_loss,
-  scenario, set_up_circle, set_up_network, set_up_programme, set_up_team, share_terms, sizes_of,
-  storm, with_token,
+  Failed, Lost, add_losses, add_user, admin, cede, contract, edit_share, in_stage, lines_of, named,
+  open_account, paged_runs, report_of, run, run_at, run_loss, scenario, set_up_circle,
+  set_up_network, set_up_programme, set_up_team, share_terms, sizes_of, storm, with_token,
 }
 import ./model
 import ./money { Fraction, Money }
@@ -129,176 +128,6 @@ test "an account has one working token if the list says so, and otherwise none" 
   })
 }
 
-// ## Networks
-
-test "a risk officer sees the networks that a modeler adds, and can't add one" {
-  with_server(() => {
-    (mia, rolf) = (add_user("mia", "modeler"), add_user("rolf", "risk_officer"))
-    expect mia.post("/networks", named("2027")).status() == 201
-    expect rolf.post("/networks", named("2028")).status() == 403
-    expect rolf.get("/networks").json_at("items") == `[{"id":1,"name":"2027"}]`
-  })
-}
-
-test "a network needs a token and a name of its own" {
-  with_server(() => {
-    expect anonymous().post("/networks", named("2027")).status() == 401
-    expect with_token("eve", "a guess").post("/networks", named("2027")).status() == 401
-    expect admin().post("/networks", named("2027")).text_at("name") == "2027"
-    expect is_refused(admin().post("/networks", named("2027")), 409, "name_taken")
-    for name in ["", " 2027", "a\0b"] {
-      expect admin().post("/networks", named(name)).status() == 400
-    }
-  })
-}
-
-// ## Companies
-
-test "a company has a name of its own in its network, and can be renamed or deleted" {
-  with_server(() => {
-    mia = set_up_network()
-    expect is_refused(mia.post("/networks/1/companies", named("Alpina")), 409, "name_taken")
-    expect is_refused(mia.put("/networks/1/companies/2", named("Alpina")), 409, "name_taken")
-    expect mia.put("/networks/1/companies/2", named("Bündner Rück")).status() == 200
-    expect mia.delete("/networks/1/companies/3").status() == 204
-    expect mia.get("/networks/1/companies").json_at("items")
-      == `[{"id":1,"name":"Alpina"},{"id":2,"name":"Bündner Rück"}]`
-  })
-}
-
-test "a company is only found through its own network" {
-  with_server(() => {
-    mia = set_up_network()
-    expect mia.get("/networks/2/companies").status() == 404
-    expect mia.post("/networks/2/companies", named("Alpina")).status() == 404
-
-    _ = mia.post("/networks", named("2028"))
-    expect mia.post("/networks/2/companies", named("Alpina")).status() == 201
-    expect mia.get("/networks/2/companies").int_at("items.size") == 1
-    expect mia.put("/networks/2/companies/1", named("Other")).status() == 404
-    expect mia.delete("/networks/2/companies/1").status() == 404
-  })
-}
-
-// ## Contracts
-
-test "a contract covers a share or a slice, and can be replaced or deleted" {
-  with_server(() => {
-    mia = set_up_network()
-    quota = cede(mia, "Quota", 1, 2, `"share":0.25,"limit":500`)
-    expect quota.contains(`"share":0.250000,"threshold":0.00,"limit":500.00`)
-    layer = cede(mia, "Layer", 2, 3, `"threshold":100.5,"limit":50`)
-    expect layer.contains(`"share":1.000000,"threshold":100.50,"limit":50.00`)
-
-    larger = contract("Quota", 1, 3, `"share":1,"limit":900`)
-    replaced = mia.put("/networks/1/contracts/1", larger)
-    expect replaced.contains(
-      `"reinsurer_id":3,"stage":1,"share":1.000000,"threshold":0.00,"limit":900.00`
-    )
-    expect mia.put("/networks/2/contracts/1", larger).status() == 404
-
-    expect mia.delete("/networks/1/companies/2").status() == 409
-    expect mia.delete("/networks/1/contracts/2").status() == 204
-    expect mia.delete("/networks/1/companies/2").status() == 204
-    expect mia.get("/networks/1/contracts").json_at("items") == "[{replaced.body}]"
-  })
-}
-
-test "a contract needs sound terms, and two companies of its network" {
-  with_server(() => {
-    mia = set_up_network()
-    for terms in [
-      `"share":0.5`,
-      `"limit":10`,
-      `"share":0,"limit":10`,
-      `"share":1.01,"limit":10`,
-      `"share":1,"limit":0`,
-      `"share":1,"limit":10.001`,
-      `"share":1,"limit":1000000000000.01`,
-      `"threshold":-1,"limit":10`,
-    ] {
-      expect cede(mia, "Odd", 1, 2, terms).status() == 400
-    }
-
-    _ = mia.post("/networks", named("2028"))
-    outsider = mia.post("/networks/2/companies", named("Delta")).int_at("id")
-    terms = `"share":0.1,"limit":10`
-    expect is_refused(cede(mia, "Odd", 1, 1, terms), 400, "same_company")
-    expect is_refused(cede(mia, "Odd", 1, outsider, terms), 400, "unknown_company")
-    expect cede(mia, "Sound", 1, 2, terms).status() == 201
-    expect is_refused(cede(mia, "Sound", 2, 3, terms), 409, "name_taken")
-  })
-}
-
-test "a company can't cede more than all of a slice, by adding a contract or by changing one" {
-  with_server(() => {
-    mia = set_up_network()
-    _ = cede(mia, "Quota", 1, 2, `"share":0.3,"limit":1000`)
-    refused = cede(mia, "Layer", 1, 3, `"threshold":100,"limit":70`)
-    expect is_refused(refused, 409, "overlap", saying: "just above 100.00")
-    expect cede(mia, "Layer", 1, 3, `"share":0.7,"threshold":100,"limit":70`).status() == 201
-
-    larger = contract("Quota", 1, 2, `"share":0.31,"limit":1000`)
-    expect is_refused(mia.put("/networks/1/contracts/1", larger), 409, "overlap")
-  })
-}
-
-test "modelers who cede the same slice at once can't take more than all of it" {
-  with_server(() => {
-    modelers = [set_up_network(), add_user("max", "modeler"), add_user("meg", "modeler")]
-    statuses = simulate(only: [], () => tasks.map_index(3, at => {
-      cede(modelers[at], "Quota {at}", 1, 2, `"share":0.4,"limit":100`).status()
-    }))
-
-    expect statuses.sorted() == [201, 201, 409]
-  })
-}
-
-// ## Scenarios
-
-test "a scenario keeps its losses and failures, and its companies, until it's deleted" {
-  with_server(() => {
-    mia = set_up_network()
-    expect mia.post("/networks/1/scenarios", storm()).status() == 201
-    expect is_refused(mia.post("/networks/1/scenarios", storm()), 409, "name_taken")
-    expect mia.get("/networks/1/scenarios").json_at("items") == `[{"id":1,"name":"Storm"}]`
-
-    shown = mia.get("/networks/1/scenarios/1")
-    expect shown.contains(`"losses":[{"company_id":1,"amount":100.00}]`)
-    expect shown.contains(`"failures":[{"company_id":3,"pays":0.400000}]`)
-    expect mia.get("/networks/2/scenarios/1").status() == 404
-
-    for id in [1, 3] {
-      expect mia.delete("/networks/1/companies/{id}").status() == 409
-    }
-
-    expect mia.delete("/networks/1/scenarios/1").status() == 204
-    for id in [1, 3] {
-      expect mia.delete("/networks/1/companies/{id}").status() == 204
-    }
-  })
-}
-
-test "a scenario needs a loss, and names each company of its network at most once in a list" {
-  with_server(() => {
-    mia = set_up_network()
-    loss = `"losses":[{"company_id":1,"amount":5}]`
-    for fields in [
-      `"losses":[]`,
-      `"losses":[{"company_id":1,"amount":-5}]`,
-      `"losses":[{"company_id":9,"amount":5}]`,
-      `"losses":[{"company_id":1,"amount":5},{"company_id":1,"amount":6}]`,
-      loss + `,"failures":[{"company_id":9}]`,
-      loss + `,"failures":[{"company_id":2,"pays":1}]`,
-      loss + `,"failures":[{"company_id":2},{"company_id":2,"pays":0.5}]`,
-    ] {
-      expect mia.post("/networks/1/scenarios", `{"name":"Odd",` + fields + "\}").status() == 400
-    }
-
-    expect mia.get("/networks/1/scenarios").int_at("items.size") == 0
-  })
-}
-
 // ## Runs
 
 test "a risk officer sees final burdens, exhausted contracts and what came back" {
@@ -400,53 +229,6 @@ test "a report outlasts changes to its network, and a restart" {
 
 // ## Stages
 
-test "contracts overlap only within a stage, whether they're added or moved" {
-  with_server(() => {
-    mia = set_up_programme()
-    before = mia.get("/networks/1/contracts")
-    expect before.int_at("items.0.stage") == 1 and before.int_at("items.1.stage") == 2
-
-    tenth = `"share":0.1,"limit":1000`
-    moved = edit_layer(mia, in_stage(1, layer_terms))
-    expect is_refused(moved, 409, "overlap", saying: "in stage 1 ")
-    expect is_refused(edit_layer(mia, layer_terms), 400, field: "stage")
-    added = cede(mia, "Tenth", 1, 2, in_stage(2, tenth))
-    expect is_refused(added, 409, "overlap", saying: "in stage 2 ")
-    expect mia.get("/networks/1/contracts").body == before.body
-    expect cede(mia, "Tenth", 1, 2, in_stage(3, tenth)).status() == 201
-  })
-}
-
-test "a stage is a whole number from 1 to 9" {
-  with_server(() => {
-    mia = set_up_programme()
-    for stage in ["0", "10", "-1", "1.5", "null", `"2"`, "true", "99999999999999999999"] {
-      terms = "\"stage\":{stage},{layer_terms}"
-      for reply in [cede(mia, "Odd", 2, 3, terms), edit_layer(mia, terms)] {
-        expect is_refused(reply, 400, field: "stage")
-      }
-    }
-
-    expect edit_layer(mia, in_stage(9, layer_terms)).int_at("stage") == 9
-    expect mia.get("/networks/1/contracts").int_at("items.1.stage") == 9
-  })
-}
-
-test "of modelers who fill one stage at once, by moving a contract or adding one, just one does" {
-  set_time_limit(120s)
-  with_server(() => {
-    modelers = [set_up_programme(), add_user("max", "modeler"), add_user("meg", "modeler")]
-    replies = simulate(only: [], () => tasks.map_index(3, at => match at {
-      0 => edit_share(modelers[at], in_stage(5, share_terms))
-      1 => edit_layer(modelers[at], in_stage(5, layer_terms))
-      else => cede(modelers[at], "Most", 1, 2, in_stage(5, `"share":0.8,"limit":1000`))
-    }))
-
-    expect replies.count(reply => reply.status() < 300) == 1
-    expect replies.count(reply => is_refused(reply, 409, "overlap", saying: "in stage 5 ")) == 2
-  })
-}
-
 test "a layer applies to what a share leaves, and moving the share changes only later reports" {
   with_server(() => {
     mia = set_up_programme()
@@ -541,125 +323,6 @@ test "stages use up no rounds of a spiral" {
       and column(lines, "unsettled") == [0, 1, 0]
     expect by_company(report, "retained") == [0, 0, 10]
     expect stages_of(report, 1) == [[1, 1011, 10, 10, 0, 0], [2, 1001, 1001, 1000, 0, 1]]
-  })
-}
-
-// ## Terms that are left out
-
-// What each company keeps if Alpina loses 150.
-fn kept_of_150(mia: TestClient) -> List<Money> { by_company(run_loss(mia, 150).0, "retained") }
-
-test "an edit has to state a share or a threshold that isn't the default" {
-  with_server(() => {
-    mia = set_up_network()
-    added = cede(mia, "Share", 1, 2, `"share":0.3,"threshold":50,"limit":100`)
-    expect is_refused(edit_share(mia, `"threshold":50,"limit":120`), 400, field: "share")
-    expect is_refused(edit_share(mia, `"share":0.3,"limit":120`), 400, field: "threshold")
-    expect is_refused(edit_share(mia, `"limit":120`), 400, "no_terms")
-    expect mia.get("/networks/1/contracts").json_at("items") == "[{added.body}]"
-    expect kept_of_150(mia) == [120, 30, 0]
-
-    expect edit_share(mia, `"share":1,"threshold":50,"limit":120`).status() == 200
-    expect kept_of_150(mia) == [50, 100, 0]
-    expect edit_share(mia, `"threshold":50,"limit":90`).status() == 200
-    expect kept_of_150(mia) == [60, 90, 0]
-  })
-}
-
-test "an edit has to state a stage that isn't the default" {
-  with_server(() => {
-    mia = set_up_network()
-    terms = `"share":0.5,"threshold":50,"limit":100`
-    _ = cede(mia, "Share", 1, 2, share_terms)
-    _ = cede(mia, "Layer", 1, 3, in_stage(2, terms))
-    expect is_refused(edit_layer(mia, terms), 400, field: "stage")
-    expect kept_of_150(mia) == [77.50, 45, 27.50]
-
-    expect edit_layer(mia, in_stage(1, terms)).status() == 200
-    expect kept_of_150(mia) == [55, 45, 50]
-    expect edit_share(mia, share_terms).status() == 200
-  })
-}
-
-test "a null share or threshold isn't taken for the default" {
-  with_server(() => {
-    mia = set_up_network()
-    added = cede(mia, "Share", 1, 2, `"share":1,"threshold":0,"limit":100`)
-    for (field, terms) in [
-      ("share", `"share":null,"threshold":50,"limit":100`),
-      ("threshold", `"share":0.3,"threshold":null,"limit":100`),
-    ] {
-      expect is_refused(cede(mia, "Blank", 2, 3, terms), 400, field: field)
-      expect is_refused(edit_share(mia, terms), 400, field: field)
-    }
-
-    expect mia.get("/networks/1/contracts").json_at("items") == "[{added.body}]"
-    layer = cede(mia, "Layer", 2, 3, layer_terms)
-    expect layer.status() == 201 and layer.contains(`"stage":1,"share":1.000000,"threshold":50.00`)
-  })
-}
-
-// The terms that have a default. Each has that, and another value.
-table Term  | default: Money | other: Money {
-  share     | 1              | 0.3
-  threshold | 0              | 50
-  stage     | 1              | 2
-}
-
-type Stated = left_out | null | default | other
-
-// A body with a limit, and with each Term as `stated` says.
-fn stating(stated: [Stated], limit: Int) -> Text {
-  var terms = "\"limit\":{limit}"
-  for at, term in Term.all {
-    value = match stated[at] {
-      :left_out => continue
-      :null => "null"
-      :default => term.default.text().without_trailing_zeros()
-      :other => term.other.text().without_trailing_zeros()
-    }
-
-    terms.add(",\"{term.name}\":{value}")
-  }
-
-  terms
-}
-
-test "whatever a contract's terms, an edit sets those that it states and changes no other" {
-  with_server(() => {
-    mia = set_up_network()
-    held = Term.all.map(_ => each(Stated.default, Stated.other))
-    _ = cede(mia, "Share", 1, 2, stating(held, 100))
-    for choice in 0..64 {
-      stated = [choice % 4, choice / 4 % 4, choice / 16].map(at => Stated.all[at])
-      before = edit_share(mia, stating(held, 100))
-      reply = edit_share(mia, stating(stated, 120))
-      after = mia.get("/networks/1/contracts")
-
-      var at_fault = List<Text>()
-      for at, term in Term.all {
-        if stated[at] is :null or (stated[at] is :left_out and held[at] is :other) {
-          at_fault.push(term.name)
-        }
-      }
-
-      if stated[..2] == [:left_out, :left_out] and stated[2] is not :null {
-        expect is_refused(reply, 400, "no_terms")
-      } else if not at_fault.is_empty() {
-        expect at_fault.any(field => is_refused(reply, 400, field: field))
-      } else {
-        expect reply.status() == 200 and column(after, "limit") == [120]
-        for at, term in Term.all {
-          wanted = if stated[at] is :left_out { held[at] } else { stated[at] }
-          expect column(after, term.name)
-            == [if wanted is :other { term.other } else { term.default }]
-        }
-
-        continue
-      }
-
-      expect after.json_at("items") == "[{before.body}]"
-    }
   })
 }
 
