@@ -1,4 +1,4 @@
-import ./calls { named, set_up_network }
+import ./calls { add_user, named, set_up_network }
 import ./main { with_server }
 import ./replies { is_refused }
 
@@ -27,5 +27,17 @@ test "a company is only found through its own network" {
     expect mia.get("/networks/2/companies").int_at("items.size") == 1
     expect mia.put("/networks/2/companies/1", named("Other")).status() == 404
     expect mia.delete("/networks/2/companies/1").status() == 404
+  })
+}
+
+test "a full network tells of a taken name first, and its companies can still be renamed" {
+  with_server(() => {
+    (mia, path) = (add_user("mia", "modeler"), "/networks/1/companies")
+    _ = mia.post("/networks", named("2027"))
+    for at in 0..200 { expect mia.post(path, named("C{at}")).status() == 201 }
+
+    expect is_refused(mia.post(path, named("c7")), 409, "name_taken")
+    expect is_refused(mia.post(path, named("Extra")), 409, "network_full")
+    expect mia.put("{path}/1", named("Extra")).status() == 200
   })
 }

@@ -1,5 +1,5 @@
 import tasks
-import server/scenarios { TestClient }
+import server/scenarios { Reply, TestClient }
 import ./calls {
   add_user, cede, contract, edit_layer, edit_share, in_stage, layer_terms, named, run_loss,
   set_up_network, set_up_programme, share_terms,
@@ -247,5 +247,46 @@ test "whatever a contract's terms, an edit sets those that it states and changes
 
       expect after.json_at("items") == "[{before.body}]"
     }
+  })
+}
+
+// ## The order of refusals
+
+test "a new contract with many faults is told of them in a fixed order" {
+  with_server(() => {
+    mia = set_up_network()
+    expect cede(mia, "Share", 1, 2, `"share":0.6,"limit":100`).status() == 201
+
+    half = `"share":0.5,"limit":100`
+    expect is_refused(cede(mia, "SHARE", 9, 9, `"limit":100`), 400, "no_terms")
+    expect is_refused(cede(mia, "SHARE", 9, 9, half), 400, "same_company")
+    expect is_refused(cede(mia, "SHARE", 1, 9, half), 400, "unknown_company")
+    expect is_refused(cede(mia, "SHARE", 1, 3, half), 409, "name_taken")
+    expect is_refused(cede(mia, "Extra", 1, 3, half), 409, "overlap")
+    expect cede(mia, "Extra", 1, 3, `"share":0.4,"limit":100`).status() == 201
+  })
+}
+
+// Sends an edit of the second contract, with Alpina as its cedent.
+fn edit_second(client: TestClient, name: Str, reinsurer: Int, terms: Str) -> Reply {
+  client.put("/networks/1/contracts/2", contract(name, 1, reinsurer, terms))
+}
+
+test "an edit with many faults is told of them in a fixed order" {
+  with_server(() => {
+    mia = set_up_network()
+    (bare, above) = (`"limit":100`, `"threshold":50,"limit":100`)
+    half = `"share":0.5,"threshold":50,"limit":100`
+    expect cede(mia, "Share", 1, 2, `"share":0.6,"limit":100`).status() == 201
+    expect cede(mia, "Layer", 1, 3, in_stage(2, half)).status() == 201
+
+    expect mia.put("/networks/1/contracts/9", contract("SHARE", 1, 1, bare)).status() == 404
+    expect is_refused(edit_second(mia, "SHARE", 1, bare), 400, "no_terms")
+    expect is_refused(edit_second(mia, "SHARE", 1, above), 400, field: "share")
+    expect is_refused(edit_second(mia, "SHARE", 1, half), 400, field: "stage")
+    expect is_refused(edit_second(mia, "SHARE", 1, in_stage(1, half)), 400, "same_company")
+    expect is_refused(edit_second(mia, "SHARE", 3, in_stage(1, half)), 409, "name_taken")
+    expect is_refused(edit_second(mia, "Layer", 3, in_stage(1, half)), 409, "overlap")
+    expect edit_second(mia, "Layer", 3, in_stage(2, half)).status() == 200
   })
 }

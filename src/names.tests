@@ -86,6 +86,38 @@ test "a name is taken in any case, but accents and punctuation count" {
   })
 }
 
+table taken_message(kind: Named) -> Str {
+  :account  => "An account has that name."
+  :network  => "A network has that name."
+  :company  => "A company in this network has that name."
+  :contract => "A contract in this network has that name."
+  :scenario => "A scenario in this network has that name."
+}
+
+test "a name is only taken among things of one kind, and deleting one frees it" {
+  with_server(() => {
+    mia = set_up_network()
+    ids = Named.all.map(kind => {
+      added = kind.add(mia, "Delta")
+      expect added.status() == 201
+      added.int_at("id")
+    })
+
+    for kind in Named.all {
+      refused = kind.add(mia, "DELTA")
+      expect is_refused(refused, 409, "name_taken")
+      expect refused.text_at("error") == taken_message(kind)
+    }
+
+    deleted = [Named.company, :contract, :scenario]
+    for kind in deleted {
+      expect mia.delete("{kind.path}/{ids[Int(kind)]}").status() == 204
+    }
+
+    for kind in deleted { expect kind.add(mia, "DELTA").status() == 201 }
+  })
+}
+
 test "an edit may change the case of its own name, but not take another's" {
   with_server(() => {
     mia = set_up_circle()

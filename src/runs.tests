@@ -136,6 +136,18 @@ test "a total in the wrong place is refused, and isn't ignored" {
   })
 }
 
+test "a run is told of a stray parameter, then a bad total, and then an unknown scenario" {
+  with_server(() => {
+    mia = set_up_circle()
+    expect is_refused(run_at(mia, 9, "abc&x=1"), 400, saying: total_hint)
+    expect is_refused(run_at(mia, 9, "abc"), 400, field: "total")
+    expect run_at(mia, 9, "400").status() == 404
+
+    expect mia.post("/networks/1/scenarios/1/runs", "\{{" ".repeat(70_000)}\}").status() == 413
+    expect mia.get("/networks/1/runs").int_at("items.size") == 0
+  })
+}
+
 // Each has a query, and the loss that it asks Flood to be run at, if it says nothing else.
 const run_queries: List<(Text, Money?)> = [
   ("", 160),

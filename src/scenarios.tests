@@ -1,4 +1,4 @@
-import ./calls { set_up_network, storm }
+import ./calls { Lost, losses_of, scenario, set_up_network, storm }
 import ./main { with_server }
 import ./replies { is_refused }
 
@@ -44,5 +44,21 @@ test "a scenario needs a loss, and names each company of its network at most onc
     }
 
     expect mia.get("/networks/1/scenarios").int_at("items.size") == 0
+  })
+}
+
+test "a scenario is told of a repeated company, then an unknown one, and then a taken name" {
+  with_server(() => {
+    (mia, path) = (set_up_network(), "/networks/1/scenarios")
+    expect mia.post(path, storm()).status() == 201
+
+    unknown = Lost { company_id: 9, amount: 5 }
+    expect is_refused(
+      mia.post(path, scenario("STORM", [unknown, unknown])),
+      400,
+      "repeated_company",
+    )
+    expect is_refused(mia.post(path, scenario("STORM", [unknown])), 400, "unknown_company")
+    expect is_refused(mia.post(path, scenario("STORM", losses_of([5]))), 409, "name_taken")
   })
 }
