@@ -1,7 +1,8 @@
 import server/scenarios as scenes { Reply, TestClient, kill, start }
 import ./calls {
-  Failed, Lost, add_losses, add_user, cede, contract, edit_share, in_stage, named, run, run_loss,
-  scenario, set_up_circle, set_up_network, set_up_programme, share_terms, storm,
+  Failed, Lost, add_losses, add_user, cede, contract, edit_share, in_stage, lines_of, named,
+  report_of, run, run_loss, scenario, set_up_circle, set_up_network, set_up_programme, share_terms,
+  storm,
 }
 import ./main { with_server }
 import ./model
@@ -161,6 +162,36 @@ test "a later stage sees the loss beyond an exhausted limit, but not what was le
     expect column(limited_lines, "subject") == [120, 100]
       and column(limited_lines, "paid") == [20, 50]
     expect by_company(limited, "retained") == [50, 20, 50]
+  })
+}
+
+test "a failed company pays nothing by default, and equal burdens are listed as they were entered" {
+  with_server(() => {
+    mia = add_user("mia", "modeler")
+    _ = mia.post("/networks", named("2027"))
+    for name in ["Corsair", "Boreal", "Alpina"] {
+      _ = mia.post("/networks/1/companies", named(name))
+    }
+
+    (corsair, boreal, alpina) = (1, 2, 3)
+    _ = cede(mia, "Share", alpina, boreal, `"share":0.5,"limit":30`)
+    _ = cede(mia, "Layer", alpina, corsair, in_stage(2, `"threshold":20,"limit":50`))
+    loss = Lost { company_id: alpina, amount: 100 }
+    body = scenario("Storm", [loss], [Failed { company_id: boreal }])
+    expect not body.contains("pays") and mia.post("/networks/1/scenarios", body).status() == 201
+
+    made = run(mia)
+    (report, lines) = (report_of(made), lines_of(made))
+    expect column(lines, "subject") == [100, 70]
+    expect column(lines, "claimed") == [30, 50] and column(lines, "paid") == [0, 50]
+    expect report.json_at("exhausted_contracts") == lines.json_at("items")
+
+    expect report.json_at("companies.2.pays") == "0.000000"
+    expect by_company(report, "retained") == [50, 0, 50]
+    expect by_company(report, "unpaid") == [0, 0, 30]
+    for rank, name in ["Corsair", "Alpina", "Boreal"] {
+      expect report.text_at("companies.{rank}.name") == name
+    }
   })
 }
 

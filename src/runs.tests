@@ -2,8 +2,8 @@ import tasks
 import server/scenarios as scenes { Reply, TestClient, anonymous, wait }
 import server/test_db
 import ./calls {
-  Failed, add_losses, add_user, admin, contract, lines_of, named, paged_runs, report_of, run,
-  run_at, set_up_circle, set_up_programme, sizes_of,
+  Failed, add_losses, add_user, admin, cede, contract, lines_of, named, paged_runs, report_of, run,
+  run_at, set_up_circle, set_up_network, set_up_programme, sizes_of,
 }
 import ./main { with_server }
 import ./money { Money }
@@ -84,6 +84,48 @@ test "an odd cent goes to the same company, in whatever order they were entered"
     report = report_of(run_at(admin(), add_losses(admin(), "Even", [5, 5, 5]), "100"))
     expect report.text_at("companies.0.name") == "A"
       and report.json_at("companies.0.loss") == "33.34"
+  })
+}
+
+test "renaming a company can move an odd cent, but only in later runs" {
+  with_server(() => {
+    mia = set_up_network()
+    _ = cede(mia, "All", 1, 2, `"share":1,"limit":1000`)
+    even = add_losses(mia, "Even", [1, 1, 1])
+    first = run_at(mia, even, "100")
+    (report, lines) = (report_of(first), lines_of(first))
+    expect by_company(report, "loss") == [33.34, 33.33, 33.33]
+    expect column(lines, "claimed") == [33.34]
+    expect by_company(report, "retained") == [0, 66.67, 33.33]
+
+    expect mia.put("/networks/1/companies/1", named("Zermatt")).status() == 200
+    second = run_at(mia, even, "100")
+    expect by_company(report_of(second), "loss") == [33.33, 33.34, 33.33]
+    expect column(lines_of(second), "claimed") == [33.33]
+    expect by_company(report_of(second), "retained") == [0, 66.67, 33.33]
+    expect report_of(first).body == report.body and lines_of(first).body == lines.body
+  })
+}
+
+test "a loss in a circle is unsettled until it's large enough to exhaust a contract in time" {
+  with_server(() => {
+    mia = set_up_network()
+    _ = cede(mia, "There", 1, 2, `"share":1,"limit":1000000`)
+    _ = cede(mia, "Back", 2, 1, `"share":1,"limit":2000000`)
+    alone = add_losses(mia, "Alone", [1])
+
+    circling = report_of(run_at(mia, alone, "999"))
+    expect by_company(circling, "retained") == [0, 0, 0]
+    expect circling.json_at("unsettled") == "999.00"
+    expect circling.int_at("exhausted_contracts.size") == 0
+    expect by_company(circling, "returned")[0] == 999_000
+
+    landed = report_of(run_at(mia, alone, "1000"))
+    expect by_company(landed, "retained") == [1000, 0, 0]
+    expect landed.json_at("unsettled") == "0.00"
+    expect landed.int_at("exhausted_contracts.size") == 1
+    expect landed.text_at("exhausted_contracts.0.name") == "There"
+    expect by_company(landed, "returned")[0] == 1_000_000
   })
 }
 
