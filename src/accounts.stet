@@ -6,8 +6,9 @@ import server/auth
 import server/db { Page, Tx }
 import server/http { Created }
 import server/verbs { Verbs }
-import ./access { Admin, Bearer, Role, admin_id }
+import ./access { Accounts, Admin, Bearer, Role, admin_id }
 import ./inputs { Name, Paging }
+import ./names
 
 pub fn add_routes(edit router: http.Router<Bearer>) {
   // Each of these asks for an admin.
@@ -26,18 +27,10 @@ data Added is Json, Row { id: Int }
 
 fn add_account(admin: Admin, edit tx: Tx, new: NewAccount) -> Created<Added> {
   rows = access.accounts(admin)
-  keyless_names = tx.all<Text>("select name from {rows} where name_key is null")
-  if new.name.is_among(keyless_names) { fail name_taken() }
-
-  added = tx.execute_one<Added>("""
+  Created(names.add_with_key<Accounts, Added>(edit tx, :account, new.name, rows, """
     insert into {rows} (name, name_key, role) values ({new.name}, {new.name.key()}, {new.role})
     on conflict do nothing returning id
-    """)
-  Created(added else fail name_taken())
-}
-
-fn name_taken() -> error.Error {
-  error.conflict("An account has that name.", code: "name_taken")
+    """))
 }
 
 data Account is Json, Row { id: Int, name: Text, role: Role, has_token: Bool }

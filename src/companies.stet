@@ -9,6 +9,7 @@ import server/row_ids { Id }
 import server/verbs { Verbs }
 import ./access { Bearer, Companies, Modeler, Reader }
 import ./inputs { Name, Paging }
+import ./names
 import ./networks
 
 pub fn add_routes(edit router: http.Router<Bearer>) {
@@ -39,7 +40,7 @@ pub fn check_known(edit tx: Tx, reader: Reader, network: Int, ids: [Int]) {
 fn add_company(modeler: Modeler, edit tx: Tx, network: Int, new: NewCompany) -> Created<Company> {
   networks.check_exists(edit tx, modeler.caller, network)
   existing = all_in(edit tx, modeler.caller, network)
-  if new.name.is_among(existing.map(company => company.name)) { fail name_taken() }
+  names.check_free(:company, new.name, existing.map(company => company.name))
   if existing.size >= max_companies {
     fail error.conflict("A network holds up to {max_companies} companies.", code: "network_full")
   }
@@ -48,10 +49,6 @@ fn add_company(modeler: Modeler, edit tx: Tx, network: Int, new: NewCompany) -> 
     insert into {access.companies_to_edit(modeler, network)} (network_id, name)
     values ({network}, {new.name}) returning id, name
     """)))
-}
-
-fn name_taken() -> error.Error {
-  error.conflict("A company in this network has that name.", code: "name_taken")
 }
 
 fn list_companies(reader: Reader, edit tx: Tx, network: Int, paging: Paging) -> Page<Company> {
@@ -68,9 +65,7 @@ fn rename_company(
 ) -> Company {
   rows = access.companies_to_edit(modeler, network)
   company = error.found(tx.find<Company>(rows, id))
-  if new.name.is_among(tx.all<Text>("select name from {rows} where id <> {id}")) {
-    fail name_taken()
-  }
+  names.check_free(:company, new.name, tx.all<Text>("select name from {rows} where id <> {id}"))
 
   renamed = Company { ..company, name: Text(new.name) }
   tx.save(rows, company, renamed)

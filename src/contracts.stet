@@ -13,6 +13,7 @@ import ./cover { Cover, Limit, Share }
 import ./inputs { Name, Paging }
 import ./market { Stage, max_contracts }
 import ./money { Amount }
+import ./names
 import ./networks
 
 pub fn add_routes(edit router: http.Router<Bearer>) {
@@ -93,11 +94,7 @@ fn add_contract(
       {terms.cover.share}, {terms.cover.threshold}, {terms.cover.limit})
     on conflict (network_id, name) do nothing returning *
     """)
-  Created(added else fail name_taken())
-}
-
-fn name_taken() -> error.Error {
-  error.conflict("A contract in this network has that name.", code: "name_taken")
+  Created(added else fail names.taken(:contract))
 }
 
 fn replace_contract(
@@ -159,7 +156,7 @@ fn check_fits(
 
   companies.check_known(edit tx, reader, network, [new.cedent_id, new.reinsurer_id])
   others = access.contracts(reader, network).where("id is distinct from {replaces}")
-  if new.name.is_among(tx.all<Text>("select name from {others}")) { fail name_taken() }
+  names.check_free(:contract, new.name, tx.all<Text>("select name from {others}"))
 
   held = tx.all<Contract>(
     "select * from {others} where cedent_id = {new.cedent_id} and stage = {terms.stage}"

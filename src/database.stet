@@ -259,8 +259,8 @@ pub Migrations is db.Schema {
             and other.id <> scenario.id and normalize(other.name) = normalize(scenario.name))
         """,
     ).ignorable(),
-    // There can be any number of networks and scenarios, so an index keeps their names apart.
-    // Postgres can't work out a `Name.key`, so src/name_keys.stet fills in those of older rows.
+    // src/names.stet says why only some tables have a `name_key`, and src/name_keys.stet fills in
+    // those of older rows.
     db.step("add_network_name_key", "alter table network add column name_key text unique")
       .ignorable(),
     db.step(

@@ -5,36 +5,31 @@ import unicode
 import server/db
 import ./access
 
-// Of names that are twins, only the first gets the key.
 pub fn fill_in() {
-  accounts = access.accounts_at_startup()
-  fill("select id, name from {accounts} where name_key is null", (id, key) => """
-    update {accounts} set name_key = {key} where id = {id} and not exists (
-      select 1 from {accounts} twin where twin.name_key = {key})
-    """)
-
-  networks = access.networks_at_startup()
-  fill("select id, name from {networks} where name_key is null", (id, key) => """
-    update {networks} set name_key = {key} where id = {id} and not exists (
-      select 1 from {networks} twin where twin.name_key = {key})
-    """)
-
-  scenarios = access.scenarios_at_startup()
-  fill("select id, name from {scenarios} where name_key is null", (id, key) => """
-    update {scenarios} set name_key = {key} where id = {id} and not exists (
-      select 1 from {scenarios} twin
-      where twin.network_id = scenario.network_id and twin.name_key = {key})
-    """)
+  fill(access.accounts_at_startup(), twin_scope: "true")
+  fill(access.networks_at_startup(), twin_scope: "true")
+  fill(access.scenarios_at_startup(), twin_scope: "twin.network_id = scenario.network_id")
 }
 
 data Named is Row { id: Int, name: Text }
 
-fn fill(keyless: sql.Rows<Named>, set_key: fn(Int, Str) -> sql.Statement) {
+// Of names that are twins, only the first gets the key. `twin_scope` says which rows can be a row's
+// twin, and has to match the table's unique index.
+fn fill<T: sql.Named>(rows: sql.Writable<T, sql.Everyone>, twin_scope: sql.Fragment<T>) {
   var after = 0
   loop {
-    batch = db.all<Named>("select * from {keyless} where id > {after} order by id limit 500")
+    batch = db.all<Named>(
+      "select id, name from {rows} where name_key is null and id > {after} order by id limit 500"
+    )
     after = batch.last()?.id else return
-    updates = batch.map(named => set_key(named.id, unicode.name_key(named.name)))
-    db.transaction(tx => for update in updates { tx.execute(update) })
+    db.transaction(
+      tx => for named in batch {
+        key = unicode.name_key(named.name)
+        tx.execute("""
+          update {rows} set name_key = {key} where id = {named.id} and not exists (
+            select 1 from {rows} twin where {twin_scope} and twin.name_key = {key})
+          """)
+      }
+    )
   }
 }

@@ -8,6 +8,7 @@ import server/row_ids { Id }
 import server/verbs { Verbs }
 import ./access { Bearer, Modeler, Networks, Reader }
 import ./inputs { Name, Paging }
+import ./names
 
 pub fn add_routes(edit router: http.Router<Bearer>) {
   router.change("POST /networks", add_network)
@@ -19,18 +20,10 @@ data NewNetwork is Json { name: Name }
 
 fn add_network(modeler: Modeler, edit tx: Tx, new: NewNetwork) -> Created<Network> {
   rows = access.networks_to_edit(modeler)
-  keyless_names = tx.all<Text>("select name from {rows} where name_key is null")
-  if new.name.is_among(keyless_names) { fail name_taken() }
-
-  added = tx.execute_one<Network>("""
+  Created(names.add_with_key<Networks, Network>(edit tx, :network, new.name, rows, """
     insert into {rows} (name, name_key) values ({new.name}, {new.name.key()})
     on conflict do nothing returning *
-    """)
-  Created(added else fail name_taken())
-}
-
-fn name_taken() -> error.Error {
-  error.conflict("A network has that name.", code: "name_taken")
+    """))
 }
 
 fn list_networks(reader: Reader, edit tx: Tx, paging: Paging) -> Page<Network> {

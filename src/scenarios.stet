@@ -10,6 +10,7 @@ import ./access { Bearer, Modeler, Reader, Scenarios }
 import ./companies
 import ./inputs { Name, Paging }
 import ./money { Amount, Fraction }
+import ./names
 import ./networks
 
 pub fn add_routes(edit router: http.Router<Bearer>) {
@@ -53,14 +54,10 @@ fn add_scenario(
   check_companies(edit tx, modeler.caller, network, new.failures.map(failure => failure.company_id))
 
   rows = access.scenarios_to_edit(modeler, network)
-  keyless_names = tx.all<Text>("select name from {rows} where name_key is null")
-  if new.name.is_among(keyless_names) { fail name_taken() }
-
-  id = tx.execute_one<Int>("""
+  id = names.add_with_key<Scenarios, Int>(edit tx, :scenario, new.name, rows, """
     insert into {rows} (network_id, name, name_key)
     values ({network}, {new.name}, {new.name.key()}) on conflict do nothing returning id
     """)
-    else fail name_taken()
 
   _ = tx.insert_all(
     access.losses_to_edit(modeler),
@@ -71,10 +68,6 @@ fn add_scenario(
     new.failures.map(failure => FailureRow { network_id: network, scenario_id: id, failure }),
   )
   Created(find(modeler.caller, edit tx, network, id))
-}
-
-fn name_taken() -> error.Error {
-  error.conflict("A scenario in this network has that name.", code: "name_taken")
 }
 
 fn check_companies(edit tx: Tx, reader: Reader, network: Int, ids: [Int]) {
