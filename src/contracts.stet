@@ -44,7 +44,8 @@ pub fn all_in(edit tx: Tx, reader: Reader, network: Int) -> List<Contract> {
   tx.all<Contract>("select * from {access.contracts(reader, network)} order by id")
 }
 
-data NewContract {
+// What's sent to add a contract or to edit one. A term that's left out takes its default.
+data ContractBody {
   name: Name,
   cedent_id: Int,
   reinsurer_id: Int,
@@ -55,27 +56,41 @@ data NewContract {
 }
 
 // A null is refused, and isn't taken for a term that was left out.
-NewContract is Json { null_is_none = false }
+ContractBody is Json { null_is_none = false }
 
-data Terms { stage: Stage, cover: Cover }
+const default_stage: Stage = 1
+const default_share: Share = 1
+const default_threshold: Amount = 0
 
-// Fills in the default of each term that was left out.
-fn NewContract.terms(self) -> Terms {
-  if @share is none and @threshold is none {
+fn ContractBody.stage_or_default(self) -> Stage { @stage else default_stage }
+
+fn ContractBody.cover(self) -> Cover {
+  Cover {
+    share: @share else default_share,
+    threshold: @threshold else default_threshold,
+    limit: @limit,
+  }
+}
+
+fn check_has_terms(body: ContractBody) {
+  if body.share is none and body.threshold is none {
     fail error.bad_request("A contract needs a share, a threshold or both.", code: "no_terms")
   }
+}
 
-  Terms {
-    stage: @stage else 1,
-    cover: Cover { share: @share else 1, threshold: @threshold else 0, limit: @limit },
-  }
+// The first term that an edit would reset to its default by leaving it out.
+fn ContractBody.missing_term(self, saved: Contract) -> Literal? {
+  if @share is none and saved.share != default_share { return "share" }
+  if @threshold is none and saved.threshold != default_threshold { return "threshold" }
+  if @stage is none and saved.stage != default_stage { return "stage" }
+  none
 }
 
 fn add_contract(
   modeler: Modeler,
   edit tx: Tx,
   network: Int,
-  new: NewContract,
+  body: ContractBody,
 ) -> Created<Contract> {
   networks.check_exists(edit tx, modeler.caller, network)
   rows = access.contracts_to_edit(modeler, network)
@@ -83,15 +98,16 @@ fn add_contract(
     fail error.conflict("A network holds up to {max_contracts} contracts.", code: "network_full")
   }
 
-  terms = new.terms()
-  check_fits(edit tx, modeler.caller, network, new, terms, replaces: none)
+  check_has_terms(body)
+  check_fits(edit tx, modeler.caller, network, body, replaces: none)
+  terms = body.cover()
 
   // Without `on conflict`, the loser of a race for the very same name could get another error.
   added = tx.execute_one<Contract>("""
     insert into {rows}
       (network_id, name, cedent_id, reinsurer_id, stage, share, threshold, max_payment)
-    values ({network}, {new.name}, {new.cedent_id}, {new.reinsurer_id}, {terms.stage},
-      {terms.cover.share}, {terms.cover.threshold}, {terms.cover.limit})
+    values ({network}, {body.name}, {body.cedent_id}, {body.reinsurer_id}, {body.stage_or_default()},
+      {terms.share}, {terms.threshold}, {terms.limit})
     on conflict (network_id, name) do nothing returning *
     """)
   Created(added else fail names.taken(:contract))
@@ -102,35 +118,31 @@ fn replace_contract(
   edit tx: Tx,
   network: Int,
   id: Int,
-  new: NewContract,
+  body: ContractBody,
 ) -> Contract {
   // An edit saves each term as it states it, or else as it was.
   claim before Tx.save<Contracts, sql.Everyone, Contract>(_, _, saved, edited) {
-    edited.share == (new.share else saved.share)
-      and edited.threshold == (new.threshold else saved.threshold)
-      and edited.stage == (new.stage else saved.stage)
+    edited.share == (body.share else saved.share)
+      and edited.threshold == (body.threshold else saved.threshold)
+      and edited.stage == (body.stage else saved.stage)
   }
 
   rows = access.contracts_to_edit(modeler, network)
   before = error.found(tx.find<Contract>(rows, id))
-  terms = new.terms()
-  if new.share is none and terms.cover.share != before.share { fail needed("share") }
-  if new.threshold is none and terms.cover.threshold != before.threshold {
-    fail needed("threshold")
-  }
+  check_has_terms(body)
+  if body.missing_term(before) is some(field) { fail needed(field) }
+  check_fits(edit tx, modeler.caller, network, body, replaces: id)
 
-  if new.stage is none and terms.stage != before.stage { fail needed("stage") }
-
-  check_fits(edit tx, modeler.caller, network, new, terms, replaces: id)
+  terms = body.cover()
   after = Contract {
     id: before.id,
-    name: Text(new.name),
-    cedent_id: new.cedent_id,
-    reinsurer_id: new.reinsurer_id,
-    stage: terms.stage,
-    share: terms.cover.share,
-    threshold: terms.cover.threshold,
-    limit: terms.cover.limit,
+    name: Text(body.name),
+    cedent_id: body.cedent_id,
+    reinsurer_id: body.reinsurer_id,
+    stage: body.stage_or_default(),
+    share: terms.share,
+    threshold: terms.threshold,
+    limit: terms.limit,
   }
 
   tx.save(rows, before, after)
@@ -142,28 +154,22 @@ fn needed(field: Str) -> error.Error {
 }
 
 // Fails if a contract can't stand beside the network's other contracts.
-fn check_fits(
-  edit tx: Tx,
-  reader: Reader,
-  network: Int,
-  new: NewContract,
-  terms: Terms,
-  replaces: Int?,
-) {
-  if new.cedent_id == new.reinsurer_id {
+fn check_fits(edit tx: Tx, reader: Reader, network: Int, body: ContractBody, replaces: Int?) {
+  if body.cedent_id == body.reinsurer_id {
     fail error.bad_request("A company can't reinsure itself.", code: "same_company")
   }
 
-  companies.check_known(edit tx, reader, network, [new.cedent_id, new.reinsurer_id])
+  companies.check_known(edit tx, reader, network, [body.cedent_id, body.reinsurer_id])
   others = access.contracts(reader, network).where("id is distinct from {replaces}")
-  names.check_free(:contract, new.name, tx.all<Text>("select name from {others}"))
+  names.check_free(:contract, body.name, tx.all<Text>("select name from {others}"))
 
+  stage = body.stage_or_default()
   held = tx.all<Contract>(
-    "select * from {others} where cedent_id = {new.cedent_id} and stage = {terms.stage}"
+    "select * from {others} where cedent_id = {body.cedent_id} and stage = {stage}"
   )
-  if cover.find_overlap(held.map(contract => contract.cover()) + [terms.cover]) is some(loss) {
+  if cover.find_overlap(held.map(contract => contract.cover()) + [body.cover()]) is some(loss) {
     fail error.conflict(
-      "The cedent's contracts in stage {terms.stage} would cover more than 100% of that stage's subject just above {loss}.",
+      "The cedent's contracts in stage {stage} would cover more than 100% of that stage's subject just above {loss}.",
       code: "overlap",
     )
   }
