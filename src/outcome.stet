@@ -28,7 +28,7 @@ pub data Burden is Json, Row {
   unsettled: Money,  // what others were still due to pay it
   retained: Money,   // its final burden
   unpaid: Money,     // the part of that burden which failed reinsurers owed it
-  returned: Money,   // the part of `assumed` that it had passed on itself
+  returned: Money,   // how much less it would have assumed had it ceded nothing, up to `recovered`
 }
 
 // Each list is in the market's order.
@@ -356,55 +356,42 @@ spec fn is_claimed_once(contracts: [Contract], recoveries: [Recovery], at: Int) 
   }
 }
 
-spec fn claimed_in(contracts: [Contract], recoveries: [Recovery], company: Int, stage: Int) -> Int {
+// One figure of the lines of the contracts that are picked, added up in cents.
+spec fn total_of(
+  contracts: [Contract],
+  recoveries: [Recovery],
+  is_picked: fn(Contract) -> Bool,
+  figure: fn(Recovery) -> Money,
+) -> Int {
   count = min(contracts.size, recoveries.size)
   range_list(0, count).sum(at => {
-    if 0 <= at < count and contracts[at].cedent == company and contracts[at].stage == stage {
-      recoveries[at].claimed.units
-    } else {
-      0
-    }
+    if 0 <= at < count and is_picked(contracts[at]) { figure(recoveries[at]).units } else { 0 }
   })
+}
+
+spec fn claimed_in(contracts: [Contract], recoveries: [Recovery], company: Int, stage: Int) -> Int {
+  total_of(
+    contracts,
+    recoveries,
+    each => each.cedent == company and each.stage == stage,
+    line => line.claimed,
+  )
 }
 
 spec fn paid_out(contracts: [Contract], recoveries: [Recovery], company: Int) -> Int {
-  count = min(contracts.size, recoveries.size)
-  range_list(0, count).sum(at => {
-    if 0 <= at < count and contracts[at].reinsurer == company {
-      recoveries[at].paid.units
-    } else {
-      0
-    }
-  })
+  total_of(contracts, recoveries, each => each.reinsurer == company, line => line.paid)
 }
 
 spec fn recovered_by(contracts: [Contract], recoveries: [Recovery], company: Int) -> Int {
-  count = min(contracts.size, recoveries.size)
-  range_list(0, count).sum(at => {
-    if 0 <= at < count and contracts[at].cedent == company { recoveries[at].paid.units } else { 0 }
-  })
+  total_of(contracts, recoveries, each => each.cedent == company, line => line.paid)
 }
 
 spec fn due_to(contracts: [Contract], recoveries: [Recovery], company: Int) -> Int {
-  count = min(contracts.size, recoveries.size)
-  range_list(0, count).sum(at => {
-    if 0 <= at < count and contracts[at].cedent == company {
-      recoveries[at].unsettled.units
-    } else {
-      0
-    }
-  })
+  total_of(contracts, recoveries, each => each.cedent == company, line => line.unsettled)
 }
 
 spec fn unpaid_to(contracts: [Contract], recoveries: [Recovery], company: Int) -> Int {
-  count = min(contracts.size, recoveries.size)
-  range_list(0, count).sum(at => {
-    if 0 <= at < count and contracts[at].cedent == company {
-      recoveries[at].unpaid.units
-    } else {
-      0
-    }
-  })
+  total_of(contracts, recoveries, each => each.cedent == company, line => line.unpaid)
 }
 
 spec fn keeps_what_is_unpaid(
