@@ -308,6 +308,18 @@ pub spec fn lost_after(
   })
 }
 
+// What a contract pays on all that its cedent has lost after this many rounds. It has been paid by
+// the end of the next one.
+pub spec fn payable_after(
+  companies: [Company],
+  contracts: [Contract],
+  rounds: Int,
+  contract: Contract,
+) -> Int {
+  lost = lost_after(companies, contracts, rounds, contract.cedent)
+  contract.cents_payable(companies, contracts, lost)
+}
+
 pub spec fn Market.is_after(self, rounds: Int, losses: [Money]) -> Bool {
   losses.size == @companies.size and every company, loss in losses {
     loss.units == lost_after(@companies, @contracts, rounds, company)

@@ -4,7 +4,7 @@ import sql { Row }
 import ./cover { Cover }
 import ./market {
   Company, Contract, Losses, Market, ceded_by_others, cents_at, covers_held, lost_after,
-  lowest_stage_sees_all, stage_claim, stage_fits, subject_in, total_claim,
+  lowest_stage_sees_all, payable_after, stage_claim, stage_fits, subject_in, total_claim,
 }
 import ./money { Money, whole }
 
@@ -118,7 +118,8 @@ pub fn settle(market: Market, max_rounds: Size) -> Outcome {
   }
 
   claim every at, contract in market.contracts {
-    result.recoveries[at].paid.units == payable_after(market, max_rounds - 1, contract)
+    result.recoveries[at].paid.units
+      == payable_after(market.companies, market.contracts, max_rounds - 1, contract)
   }
 
   // An amount is unsettled only if the rounds ran out, with a payment in every one of them.
@@ -404,11 +405,6 @@ spec fn keeps_what_is_unpaid(
   unpaid = unpaid_to(contracts, recoveries, company)
   burden.unpaid.units == unpaid
     and burden.retained.units == gross - total_claim(contracts, company, gross) + unpaid
-}
-
-spec fn payable_after(market: Market, rounds: Int, contract: Contract) -> Int {
-  lost = lost_after(market.companies, market.contracts, rounds, contract.cedent)
-  contract.cents_payable(market.companies, market.contracts, lost)
 }
 
 spec fn is_reordering(first: [Company], second: [Company], places: [Size]) -> Bool {

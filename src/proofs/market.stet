@@ -181,17 +181,6 @@ pub proof fn Market.chains_come_to_rest(self, tiers: [Size], round: Int) {
   if round > 0 { @chains_come_to_rest(tiers, round - 1) }
 }
 
-// All that has been paid under a contract by the end of this round.
-spec fn paid_in(
-  companies: [Company],
-  contracts: [Contract],
-  round: Int,
-  contract: Contract,
-) -> Int {
-  lost = lost_after(companies, contracts, round - 1, contract.cedent)
-  contract.cents_payable(companies, contracts, lost)
-}
-
 // Larger losses at the start leave nobody with less in any round.
 pub proof fn Market.worse_stays_worse(self, worse: Market, rounds: Int) {
   require @loses_no_more_than(worse), rounds >= -1
@@ -203,8 +192,8 @@ pub proof fn Market.worse_stays_worse(self, worse: Market, rounds: Int) {
   if rounds >= 0 {
     @worse_stays_worse(worse, rounds - 1)
     prove every contract in @contracts {
-      paid_in(@companies, @contracts, rounds, contract)
-        <= paid_in(worse.companies, worse.contracts, rounds, contract)
+      payable_after(@companies, @contracts, rounds - 1, contract)
+        <= payable_after(worse.companies, worse.contracts, rounds - 1, contract)
     } by {
       @claim_only_grows(
         contract,
@@ -225,7 +214,7 @@ pub proof fn Market.rounds_lose_least(self, other: [Money], rounds: Int) {
   if rounds >= 0 {
     @rounds_lose_least(other, rounds - 1)
     prove every contract in @contracts {
-      paid_in(@companies, @contracts, rounds, contract) <= @cents_paid(contract, other)
+      payable_after(@companies, @contracts, rounds - 1, contract) <= @cents_paid(contract, other)
     } by {
       lost = lost_after(@companies, @contracts, rounds - 1, contract.cedent)
       @claim_only_grows(contract, lost, cents_at(other, contract.cedent))
@@ -246,8 +235,8 @@ pub proof fn Market.ceding_only_adds(self, sender: Int, rounds: Int) {
     others = ceded_by_others(@contracts, sender)
     prove every contract in @contracts {
       if contract.cedent != sender {
-        paid_in(@companies, others, rounds, contract)
-          <= paid_in(@companies, @contracts, rounds, contract)
+        payable_after(@companies, others, rounds - 1, contract)
+          <= payable_after(@companies, @contracts, rounds - 1, contract)
       }
     } by {
       lost = lost_after(@companies, others, rounds - 1, contract.cedent)
@@ -276,8 +265,8 @@ pub proof fn Market.ceding_only_reaches(self, sender: Int, reached: [Int], round
     others = ceded_by_others(@contracts, sender)
     prove every contract in @contracts {
       if not reached.has(contract.reinsurer) {
-        paid_in(@companies, others, rounds, contract)
-          == paid_in(@companies, @contracts, rounds, contract)
+        payable_after(@companies, others, rounds - 1, contract)
+          == payable_after(@companies, @contracts, rounds - 1, contract)
       }
     } by {
       lost = lost_after(@companies, others, rounds - 1, contract.cedent)

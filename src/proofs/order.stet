@@ -3,7 +3,7 @@ part of outcome
 
 spec fn receivable_after(market: Market, rounds: Int, company: Int) -> Int {
   market.contracts.sum(contract => if contract.cedent == company {
-    payable_after(market, rounds, contract)
+    payable_after(market.companies, market.contracts, rounds, contract)
   } else {
     0
   })
@@ -26,12 +26,13 @@ spec fn claims_after(market: Market, rounds: Int, company: Int) -> Int {
 
 spec fn are_lines_after(market: Market, rounds: Int, recoveries: [Recovery]) -> Bool {
   recoveries.size == market.contracts.size and every at, contract in market.contracts {
-    recoveries[at].claimed.units == claimed_after(market, rounds, contract)
-      and recoveries[at].paid.units == payable_after(market, rounds - 1, contract)
-      and recoveries[at].unsettled.units
-        == payable_after(market, rounds, contract) - payable_after(market, rounds - 1, contract)
-      and recoveries[at].unpaid.units
-        == claimed_after(market, rounds, contract) - payable_after(market, rounds, contract)
+    claimed = claimed_after(market, rounds, contract)
+    payable = payable_after(market.companies, market.contracts, rounds, contract)
+    paid = payable_after(market.companies, market.contracts, rounds - 1, contract)
+    recoveries[at].claimed.units == claimed
+      and recoveries[at].paid.units == paid
+      and recoveries[at].unsettled.units == payable - paid
+      and recoveries[at].unpaid.units == claimed - payable
       and recoveries[at].is_exhausted == (recoveries[at].claimed == contract.cover.limit)
   }
 }
@@ -78,6 +79,7 @@ proof fn same_sum(
   permutation_sum(contracts.map(contract => moved(contract, places)), others, other_term)
 }
 
+// Whether `others` are the same contracts in any order, with each company moved to its own place.
 spec fn is_renumbering(contracts: [Contract], others: [Contract], places: [Size]) -> Bool {
   is_permutation(contracts.map(contract => moved(contract, places)), others)
     and contracts.all(
@@ -160,11 +162,7 @@ proof fn same_losses(
   rounds: Int,
 ) {
   require rounds >= -1, is_reordering(companies, other_companies, places)
-  require is_permutation(contracts.map(contract => moved(contract, places)), other_contracts)
-  require every contract in contracts {
-    contract.cedent < places.size and contract.reinsurer < places.size
-  }
-
+  require is_renumbering(contracts, other_contracts, places)
   claim every company, place in places {
     lost_after(companies, contracts, rounds, company)
       == lost_after(other_companies, other_contracts, rounds, place)
@@ -182,20 +180,12 @@ proof fn same_losses(
         other_contracts,
         places,
         contract => if contract.reinsurer == company {
-          contract.cents_payable(
-            companies,
-            contracts,
-            lost_after(companies, contracts, rounds - 1, contract.cedent),
-          )
+          payable_after(companies, contracts, rounds - 1, contract)
         } else {
           0
         },
         contract => if contract.reinsurer == place {
-          contract.cents_payable(
-            other_companies,
-            other_contracts,
-            lost_after(other_companies, other_contracts, rounds - 1, contract.cedent),
-          )
+          payable_after(other_companies, other_contracts, rounds - 1, contract)
         } else {
           0
         },
@@ -208,7 +198,7 @@ proof fn same_totals(first: Market, second: Market, places: [Size], rounds: Int,
   require rounds >= -1,
     0 <= company < places.size,
     is_reordering(first.companies, second.companies, places)
-  require is_permutation(first.contracts.map(contract => moved(contract, places)), second.contracts)
+  require is_renumbering(first.contracts, second.contracts, places)
   claim lost_after(first.companies, first.contracts, rounds, company)
     == lost_after(second.companies, second.contracts, rounds, places[company])
   claim receivable_after(first, rounds, company)
@@ -224,8 +214,16 @@ proof fn same_totals(first: Market, second: Market, places: [Size], rounds: Int,
     first.contracts,
     second.contracts,
     places,
-    contract => if contract.cedent == company { payable_after(first, rounds, contract) } else { 0 },
-    contract => if contract.cedent == place { payable_after(second, rounds, contract) } else { 0 },
+    contract => if contract.cedent == company {
+      payable_after(first.companies, first.contracts, rounds, contract)
+    } else {
+      0
+    },
+    contract => if contract.cedent == place {
+      payable_after(second.companies, second.contracts, rounds, contract)
+    } else {
+      0
+    },
   )
   same_sum(
     first.contracts,
@@ -240,7 +238,7 @@ proof fn same_spared(first: Market, second: Market, places: [Size], rounds: Int,
   require rounds >= -1,
     0 <= company < places.size,
     is_reordering(first.companies, second.companies, places)
-  require is_permutation(first.contracts.map(contract => moved(contract, places)), second.contracts)
+  require is_renumbering(first.contracts, second.contracts, places)
   claim first.cents_spared(rounds, company) == second.cents_spared(rounds, places[company])
 
   same_losses(first.companies, first.contracts, second.companies, second.contracts, places, rounds)
