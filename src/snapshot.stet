@@ -83,11 +83,11 @@ pub fn Snapshot.draft(self) -> Draft {
   // The figures are those of the saved network after 2,000 rounds, so all of `settle`'s claims
   // hold.
   claim every at, line in result.companies {
-    line.burden.value == outcome.settle(@market(), 2000).burdens[at]
+    line.burden.value == outcome.settle(@market(), promised_rounds).burdens[at]
   }
 
   claim every at, line in result.contracts {
-    line.recovery.value == outcome.settle(@market(), 2000).recoveries[at]
+    line.recovery.value == outcome.settle(@market(), promised_rounds).recoveries[at]
   }
 
   // Each company's line has its name, and the loss and failure that the scenario gives its id.
@@ -201,7 +201,7 @@ pub proof fn larger_total_lowers_no_claim(saved: Snapshot, smaller: Total, large
   if saved.resized(smaller) returns mild and saved.resized(larger) returns severe {
     spread.larger_total_lowers_no_part(smaller, larger, saved.stakes())
     larger_losses_carry_over(mild, severe, mild.market(), severe.market())
-    outcome.larger_loss_lowers_no_claim(mild.market(), severe.market(), 2000)
+    outcome.larger_loss_lowers_no_claim(mild.market(), severe.market(), promised_rounds)
   }
 }
 
@@ -232,9 +232,15 @@ fn Snapshot.stakes(self) -> List<Stake> {
 
 // ## Terms for the claims
 
+// These repeat `max_rounds`, `market.max_contracts` and `market.max_stage` on purpose. They're what
+// README.md promises and what the database allows, so the proofs fail if the code falls short.
+const promised_rounds = 2000
+const most_saved_contracts = 2000
+const highest_saved_stage = 9
+
 // What the database's keys and rules make true of every snapshot.
 spec fn Snapshot.is_sound(self) -> Bool {
-  @contracts.size <= 2000
+  @contracts.size <= most_saved_contracts
     and (every j, later in @companies {
       every i in 0..j { @companies[i].id.value != later.id.value }
     })
@@ -250,7 +256,9 @@ spec fn Snapshot.is_sound(self) -> Bool {
       contract => @has_company(contract.cedent_id) and @has_company(contract.reinsurer_id)
     )
     and every company in @companies {
-      every stage in 1..10 { cover.fit_at_thresholds(@covers_of(company.id.value, stage)) }
+      every stage in 1..highest_saved_stage + 1 {
+        cover.fit_at_thresholds(@covers_of(company.id.value, stage))
+      }
     }
 }
 
