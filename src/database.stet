@@ -1,14 +1,7 @@
 // The tables, and the rules that the database itself enforces.
-import tasks
 import server/db
 import server/db_rules
 import server/idempotency_sql
-
-// A database that hangs counts as down, soon enough for the health check to say so in 10 seconds.
-pub fn is_answering() -> Bool {
-  _ = tasks.limit_waits(3s, () => db.one<Int>("select 1")) catch _ { return false }
-  true
-}
 
 pub type Migrations {}
 
@@ -201,9 +194,7 @@ pub Migrations is db.Schema {
       "run_contract",
       "exists (select 1 from run where id = new.run_id and created_at = now())",
     ).ignorable(),
-    // The rule of `cover.find_overlap`. A contract's share starts at its threshold, and stops at
-    // the first whole cent of loss that exhausts it. The `div` rounds up exactly, which `/`
-    // wouldn't.
+    // A later step drops this, for `stage_cedes_at_most_all`.
     db_rules.always(
       "company_cedes_at_most_all",
       "company",
@@ -285,7 +276,9 @@ pub Migrations is db.Schema {
       "add_contract_stage",
       "alter table contract add column stage integer not null default 1 constraint stage_in_range check (stage between 1 and 9)",
     ).block_rollback(),
-    // This is `company_cedes_at_most_all`, for each stage by itself.
+    // The rule of `cover.find_overlap`, for each stage by itself. A contract's share starts at its
+    // threshold, and stops at the first whole cent of loss that exhausts it. The `div` rounds up
+    // exactly, which `/` wouldn't.
     db_rules.always(
       "stage_cedes_at_most_all",
       "company",

@@ -1,6 +1,7 @@
 // The rules that the database enforces by itself, tried with SQL that a faulty route might send.
 import random
 import sql
+import tasks
 import server/test_db
 import ./calls {
   Failed, add_losses, admin, cede, in_stage, named, run, run_loss, set_up_circle, set_up_network,

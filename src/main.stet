@@ -14,6 +14,7 @@ import ./accounts
 import ./companies
 import ./contracts
 import ./database
+import ./health
 import ./name_keys
 import ./networks
 import ./reports
@@ -33,7 +34,7 @@ fn add_routes(edit router: http.Router<Bearer>) {
   scenarios.add_routes(edit router)
   runs.add_routes(edit router)
   reports.add_routes(edit router)
-  router.health("/healthz", database.is_answering)
+  router.health("/healthz", health.is_database_up)
 }
 
 // HOSTS lists the names that the server answers to, and DATABASE_URL names the database.
