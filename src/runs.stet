@@ -21,26 +21,8 @@ pub fn add_routes(edit router: http.Router<Bearer>) {
   })
 }
 
-// An empty `total` is refused, and isn't taken for one that was left out.
-data RunQuery { total: Total? }
-RunQuery is http.Query { null_is_none = false }
-
-// This reads `{}` and nothing else, since an unknown field is refused.
-data NoFields is Json {}
-
-// A report is kept for good, so a total that's misspelled or in the body must not be skipped.
-fn check_only_total(request: http.Request, body: http.Body, fields: http.Later<NoFields>) {
-  (_, query) = request.target().cut('?')
-  if url.parse_query(query else "").any(param => param.name != "total") { fail only_total() }
-  if not body.bytes.is_empty() {
-    _ = fields.read() catch _ { fail only_total() }
-  }
-}
-
-fn only_total() -> error.Error {
-  error.bad_request("A run takes only ?total=, with no other parameter and no body.")
-}
-
+// `change_after` passes a key for calls to other services, and a run makes none. The last three
+// parameters are for `read_total`.
 fn work_out(
   modeler: Modeler,
   take _key: http.CallKey,
@@ -51,8 +33,8 @@ fn work_out(
   body: http.Body,
   fields: http.Later<NoFields>,
 ) -> Draft {
-  check_only_total(request, body, fields)
-  asked = query.read()
+  // This comes first, so a bad request gets its 400 even if there's no such scenario.
+  asked = read_total(request, query, body, fields)
 
   snapshot = db.snapshot(tx => Snapshot {
     // The database's clock is the one that all copies of the server share.
@@ -63,7 +45,7 @@ fn work_out(
     contracts: contracts.all_in(edit tx, modeler.caller, network),
   })
 
-  total = asked.total else return request.compute(() => snapshot.draft())
+  total = asked else return request.compute(() => snapshot.draft())
   if not snapshot.scenario.has_loss() {
     fail error.conflict("This scenario has no loss to spread a total over.", code: "no_loss")
   }
@@ -73,4 +55,41 @@ fn work_out(
 
 fn save(modeler: Modeler, edit tx: Tx, draft: Draft) -> Created<Run> {
   Created(reports.save(modeler, edit tx, draft))
+}
+
+// ## What a run may be sent
+
+// An empty `total` is refused, and isn't taken for one that was left out.
+data RunQuery { total: Total? }
+RunQuery is http.Query { null_is_none = false }
+
+// This reads `{}` and nothing else, since an unknown field is refused.
+data NoFields is Json {}
+
+// Returns the total that was asked for, if any, and fails if anything else was sent. A report is
+// kept for good, so a total that's misspelled or in the body must not be skipped.
+//
+// The order matters: a caller is told of anything stray before a bad total. That's why the inputs
+// are `Later`s, or the library would refuse them before this ran, and in its own words.
+fn read_total(
+  request: http.Request,
+  query: http.Later<RunQuery>,
+  body: http.Body,
+  fields: http.Later<NoFields>,
+) -> Total? {
+  // `query` skips the parameters that it doesn't know, so look for those in the request itself.
+  (_, sent) = request.target().cut('?')
+  if url.parse_query(sent else "").any(param => param.name != "total") { fail only_total() }
+
+  // `fields` refuses an empty body, and only the bytes show that a chunked one is empty. Decoding
+  // those here wouldn't do, since the generated tests make up a body from the type of `fields`.
+  if not body.bytes.is_empty() {
+    _ = fields.read() catch _ { fail only_total() }
+  }
+
+  query.read().total
+}
+
+fn only_total() -> error.Error {
+  error.bad_request("A run takes only ?total=, with no other parameter and no body.")
 }
