@@ -1,48 +1,45 @@
-fn quota(share: Share, limit: Limit) -> Cover { Cover { share, threshold: 0, limit } }
-
-fn layer(limit: Limit, above: Amount, share: Share = 1) -> Cover {
-  Cover { share, threshold: above, limit }
-}
+import ./examples { share_cover, slice_cover }
 
 test "a share is paid from the first cent, up to its limit" {
-  expect quota(0.3, 60).claim_for(0) == 0
-  expect quota(0.3, 60).claim_for(100) == 30
-  expect quota(0.3, 60).claim_for(199.99) == 59.99
-  expect quota(0.3, 60).claim_for(5000) == 60
+  expect share_cover(0.3, 60).claim_for(0) == 0
+  expect share_cover(0.3, 60).claim_for(100) == 30
+  expect share_cover(0.3, 60).claim_for(199.99) == 59.99
+  expect share_cover(0.3, 60).claim_for(5000) == 60
 }
 
 test "a slice is paid above its threshold, up to its limit" {
-  expect layer(50, above: 100).claim_for(100) == 0
-  expect layer(50, above: 100).claim_for(100.01) == 0.01
-  expect layer(50, above: 100).claim_for(5000) == 50
-  expect layer(50, above: 100, share: 0.5).claim_for(160) == 30
+  expect slice_cover(50, above: 100).claim_for(100) == 0
+  expect slice_cover(50, above: 100).claim_for(100.01) == 0.01
+  expect slice_cover(50, above: 100).claim_for(5000) == 50
+  expect slice_cover(50, above: 100, share: 0.5).claim_for(160) == 30
 }
 
 test "covers may touch, or share a slice" {
   expect find_overlap([]) is none
-  expect find_overlap([layer(100, above: 150), layer(50, above: 100)]) is none
-  expect find_overlap([quota(0.3, 1000), layer(70, above: 100, share: 0.7)]) is none
-  expect find_overlap([quota(0.5, 50), layer(100, above: 100)]) is none
+  expect find_overlap([slice_cover(100, above: 150), slice_cover(50, above: 100)]) is none
+  expect find_overlap([share_cover(0.3, 1000), slice_cover(70, above: 100, share: 0.7)]) is none
+  expect find_overlap([share_cover(0.5, 50), slice_cover(100, above: 100)]) is none
 }
 
 test "covers may not take more than all of a slice" {
-  expect find_overlap([layer(100, above: 150), layer(50.01, above: 100)]) == 150
-  expect find_overlap([quota(0.5, 10), quota(0.500001, 10)]) == 0
-  expect find_overlap([quota(0.5, 50.01), layer(100, above: 100)]) == 100
+  expect find_overlap([slice_cover(100, above: 150), slice_cover(50.01, above: 100)]) == 150
+  expect find_overlap([share_cover(0.5, 10), share_cover(0.500001, 10)]) == 0
+  expect find_overlap([share_cover(0.5, 50.01), slice_cover(100, above: 100)]) == 100
 }
 
 test "a stage leaves its subject less its exact claims, rounded down" {
-  shares = [quota(0.3, 1000), quota(0.3, 1000)]
+  shares = [share_cover(0.3, 1000), share_cover(0.3, 1000)]
   expect left_after(shares, 100.03) == 40.01
   expect left_after(shares, 100.04) == 40.01
   expect left_after([], 100.03) == 100.03
-  expect left_after([quota(0.000001, 1000)], 0.01) == 0
+  expect left_after([share_cover(0.000001, 1000)], 0.01) == 0
 }
 
 test "a stage leaves what's below a threshold or beyond a limit" {
-  expect left_after([layer(50, above: 100)], 80) == 80
-  expect left_after([layer(50, above: 100)], 180) == 130
-  expect left_after([quota(1, 1_000_000_000_000)], 2_001_000_000_000_000) == 2_000_000_000_000_000
+  expect left_after([slice_cover(50, above: 100)], 80) == 80
+  expect left_after([slice_cover(50, above: 100)], 180) == 130
+  expect left_after([share_cover(1, 1_000_000_000_000)], 2_001_000_000_000_000)
+    == 2_000_000_000_000_000
 }
 
 type Tenths = Int where 1 <= it <= 10

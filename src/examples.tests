@@ -1,10 +1,17 @@
-// Short ways to write a market in a test, and to read its outcome.
+// Short ways to write covers, contracts and markets in a test, and to read an outcome.
 import ./cover { Cover, Limit, Share }
 import ./market { Company, Contract, Market, Stage }
 import ./model { Report }
 import ./money { Amount, Fraction }
 import ./outcome { Outcome }
 
+pub fn share_cover(share: Share, limit: Limit) -> Cover { Cover { share, threshold: 0, limit } }
+
+pub fn slice_cover(limit: Limit, above: Amount, share: Share = 1) -> Cover {
+  Cover { share, threshold: above, limit }
+}
+
+// A contract that covers a share.
 pub fn quota(
   cedent: Size,
   reinsurer: Size,
@@ -12,9 +19,10 @@ pub fn quota(
   limit: Limit,
   stage: Stage = 1,
 ) -> Contract {
-  Contract { cedent, reinsurer, stage, cover: Cover { share, threshold: 0, limit } }
+  Contract { cedent, reinsurer, stage, cover: share_cover(share, limit) }
 }
 
+// A contract that covers all of a slice.
 pub fn layer(
   cedent: Size,
   reinsurer: Size,
@@ -22,7 +30,7 @@ pub fn layer(
   above: Amount,
   stage: Stage = 1,
 ) -> Contract {
-  Contract { cedent, reinsurer, stage, cover: Cover { share: 1, threshold: above, limit } }
+  Contract { cedent, reinsurer, stage, cover: slice_cover(limit, above) }
 }
 
 pub fn market_of(

@@ -2,7 +2,7 @@ import random
 import ./cover { Cover }
 import ./examples { figures, layer, market_of, quota }
 import ./market { Company, Stage }
-import ./model
+import ./model { Deal, World }
 import ./money { Fraction }
 
 fn Outcome.retained(self) -> List<Money> { @burdens.map(burden => burden.retained) }
@@ -117,92 +117,87 @@ type Seat = Int where 0 <= it <= 3
 type Quarters = Int where 0 <= it <= 4
 type Cents = Int where 0 <= it <= 60
 
-// These are small, so that ties are common and a failure shrinks well. snapshot.tests has large
-// ones.
-data Deal {
+// What a test generates, to make a World from. Its values are small, so that ties are common and a
+// failure shrinks well. snapshot.tests has large ones.
+data Sketch { losses: [Cents; 4], quarters_paid: [Quarters; 4], links: List<Link> }
+
+data Link {
   cedent: Seat,
   reinsurer: Seat,
   stage: Stage,
-  share: Quarters,
+  quarters_ceded: Quarters,
   threshold: Cents,
   limit: Cents,
 }
 
-data World { losses: [Cents; 4], pays: [Quarters; 4], deals: List<Deal> }
+const quarter = 250_000
 
-fn quarters(count: Quarters) -> Fraction { Fraction.units(count * 250_000) }
+// Leaves out the deals that the service would refuse.
+fn Sketch.world(self) -> World {
+  deals = @links.map(link => Deal {
+    cedent: link.cedent,
+    reinsurer: link.reinsurer,
+    stage: link.stage,
+    share: link.quarters_ceded * quarter,
+    threshold: link.threshold,
+    limit: link.limit,
+  })
 
-fn market_for(world: World) -> Market? {
-  companies = List.filled_by(4, seat => {
-    Company { loss: Money.units(world.losses[seat]), pays: quarters(world.pays[seat]) }
+  World {
+    losses: @losses.map(loss => Int(loss)),
+    pays: @quarters_paid.map(count => count * quarter),
+    deals: deals.filter(deal => deal.share > 0 and deal.limit > 0),
+  }.accepted()
+}
+
+fn market_for(world: World) -> Market {
+  companies = List.filled_by(world.losses.size, at => {
+    Company { loss: Money.units(world.losses[at]), pays: Fraction.units(world.pays[at]) }
   })
 
   contracts = world.deals.map(deal => {
     (threshold, limit) = (Money.units(deal.threshold), Money.units(deal.limit))
-    terms = Cover { share: quarters(deal.share), threshold, limit }
+    terms = Cover { share: Fraction.units(deal.share), threshold, limit }
     Contract { cedent: deal.cedent, reinsurer: deal.reinsurer, stage: deal.stage, cover: terms }
   })
 
-  Market.of(companies, contracts)
+  Market.of(companies, contracts) else panic("the model accepted each deal")
 }
 
-// Leaves out the deals that the service would refuse.
-fn accepted(wanted: World) -> (World, Market) {
-  var world = World { ..wanted, deals: [] }
-  for deal in wanted.deals {
-    if deal.share == 0 or deal.limit == 0 { continue }
-    world.deals.push(deal)
-    if market_for(world) is none { _ = world.deals.pop() }
-  }
-
-  (world, market_for(world) else panic("each deal was tried"))
-}
-
-fn expect_as_in_model(wanted: World, rounds: Size) {
-  (world, market) = accepted(wanted)
-  plain = model.World {
-    losses: world.losses.map(loss => Int(loss)),
-    pays: world.pays.map(count => count * 250_000),
-    deals: world.deals.map(deal => model.Deal {
-      cedent: deal.cedent,
-      reinsurer: deal.reinsurer,
-      stage: deal.stage,
-      share: deal.share * 250_000,
-      threshold: deal.threshold,
-      limit: deal.limit,
-    }),
-  }
-
-  outcome = settle(market, rounds)
-  expect figures(outcome) == model.report(plain, rounds)
+fn expect_as_in_model(world: World, rounds: Size) {
+  outcome = settle(market_for(world), rounds)
+  expect figures(outcome) == model.report(world, rounds)
   expect outcome.burdens.all(burden => 0 <= burden.returned <= burden.assumed)
 }
 
-test "a run that's cut short agrees with the model" (world: World, rounds: FewRounds) {
-  expect_as_in_model(world, rounds)
+test "a run that's cut short agrees with the model" (sketch: Sketch, rounds: FewRounds) {
+  expect_as_in_model(sketch.world(), rounds)
 }
 
 // Generated markets are often quiet, so these have many deals and low thresholds.
 test "a busy market agrees with the model" (seed: u64) {
   var rng = random.new(seed)
   stages = each(1, 3, 9)
-  deals = List.filled_by(12, _ => Deal {
+  links = List.filled_by(12, _ => Link {
     cedent: rng.below(4),
     reinsurer: rng.below(4),
     stage: 1 + rng.below(stages),
-    share: 1 + rng.below(4),
+    quarters_ceded: 1 + rng.below(4),
     threshold: rng.below(3) * 10,
     limit: 1 + rng.below(60),
   })
 
   losses: [Cents; 4] = [rng.below(61), rng.below(61), rng.below(10), 0]
   for rounds in [2, 100] {
-    expect_as_in_model(World { losses, pays: [4, 4, 4, rng.below(5)], deals }, rounds)
+    expect_as_in_model(
+      Sketch { losses, quarters_paid: [4, 4, 4, rng.below(5)], links }.world(),
+      rounds,
+    )
   }
 }
 
-test "a larger loss lowers no claim" (wanted: World, seat: Seat, rounds: FewRounds) {
-  (_, market) = accepted(wanted)
+test "a larger loss lowers no claim" (sketch: Sketch, seat: Seat, rounds: FewRounds) {
+  market = market_for(sketch.world())
   var companies = copy market.companies
   companies[seat].loss += 0.01
   larger = Market.of(companies, market.contracts) else panic("the covers are the same")
@@ -211,22 +206,19 @@ test "a larger loss lowers no claim" (wanted: World, seat: Seat, rounds: FewRoun
 }
 
 test "if each company uses one stage, it doesn't matter which" (
-  wanted: World,
+  sketch: Sketch,
   stages: [Stage; 4],
   rounds: FewRounds,
 ) {
-  (_, first) =
-    accepted(World { ..wanted, deals: wanted.deals.map(deal => Deal { ..deal, stage: 1 }) })
-  (_, second) = accepted(World {
-    ..wanted,
-    deals: wanted.deals.map(deal => Deal { ..deal, stage: stages[deal.cedent] }),
-  })
-
+  in_first = sketch.links.map(link => Link { ..link, stage: 1 })
+  in_any = sketch.links.map(link => Link { ..link, stage: stages[link.cedent] })
+  first = market_for(Sketch { ..sketch, links: in_first }.world())
+  second = market_for(Sketch { ..sketch, links: in_any }.world())
   expect settle(first, rounds) == settle(second, rounds)
 }
 
-test "the order of entry changes nothing" (wanted: World, rounds: FewRounds) {
-  (_, market) = accepted(wanted)
+test "the order of entry changes nothing" (sketch: Sketch, rounds: FewRounds) {
+  market = market_for(sketch.world())
   mirrored = market.contracts.reversed().map(contract => {
     Contract { ..contract, cedent: 3 - contract.cedent, reinsurer: 3 - contract.reinsurer }
   })
