@@ -1,6 +1,8 @@
 #!/usr/bin/env python3
 """Runs the largest network's slowest scenario, with every company using all nine stages."""
-from largest import LARGEST, fill_network, run, with_server
+from support import (
+    COMPANIES, LARGEST, add_scenario, all_failing, check_report, fill_network, run, with_server,
+)
 
 # The last stage cedes all that's left, so only rounding lets any loss come to rest.
 PROGRAMME = [{"stage": stage, "share": 0.1} for stage in range(1, 9)] + [{"stage": 9, "share": 0.5}] * 2
@@ -19,12 +21,13 @@ def check_stages(report):
 
 def main():
     ids = fill_network(PROGRAMME)
-    endless = run("Endless spiral", ids, 10**8, [])
+    endless = run(add_scenario("Endless spiral", ids, 10**8))
+    check_report(endless, 10**8 * COMPANIES)
     check_stages(endless)
     assert all(line["unsettled"] > 0 and line["returned"] > 0 for line in endless["companies"])
 
-    failures = [{"company_id": each, "pays": 0.999999} for each in ids]
-    ruin = run("Largest losses", ids, LARGEST, failures)
+    ruin = run(add_scenario("Largest losses", ids, LARGEST, all_failing(ids)))
+    check_report(ruin, LARGEST * COMPANIES)
     check_stages(ruin)
     assert ruin["unsettled"] == 0
 
