@@ -25,6 +25,7 @@ proof fn rounding_is_in_turn(stakes: [Stake], cents: [Int], most: Int, all_losse
   claim is_in_turn(stakes, cents)
   claim cents.sum() <= if most == 0 { 0 } else { most + stakes.size }
 
+  // Each part is within half a cent of its exact share of `most`.
   prove every at, stake in stakes {
     cents[at] >= 0
       and (2 * cents[at] - 1) * all_losses
